@@ -1,0 +1,15 @@
+// What a file says about the music, apart from how it's laid out.
+
+// The place of one marking, such as the cello's bowing in bar 12. `bar` is empty for the lines
+// above the first bar.
+pub data Slot { bar: Text, kind: Kind, name: Text }
+
+// A remark is a line of free text. It's named by that text, and its only value is empty.
+pub type Kind = tempo | marking | remark
+
+// What's written in a slot. More than one value is a disagreement.
+pub type Values = Set<Text>
+
+pub type Marks = Map<Slot, Values>
+
+pub fn values_at(marks: Marks, slot: Slot) -> Values { marks.get(slot) else Set() }

@@ -1,0 +1,89 @@
+// A file of markings as the players wrote it. Any text can be read as one, since a line that isn't
+// a bar's heading or a marking is a remark.
+import unicode
+import ./marks { Kind, Marks, Slot }
+
+pub type Score { sections: List<Section> }
+
+// A bar's heading and the lines below it. The first section has no heading.
+type Section { bar: Text, heading: Text?, lines: List<Line> = [] }
+
+// A blank line has no mark.
+type Line { text: Text, mark: Mark? }
+
+// `label` is the slot's name as it was spelled.
+type Mark { slot: Slot, label: Text, value: Text }
+
+const byte_order_mark = "\u{feff}"
+
+pub fn parse(text: Str) -> Score {
+  var sections = List<Section>(), section = Section { bar: "", heading: none }
+  for line in text.trim_prefix(byte_order_mark).lines() {
+    words = unicode.trim(line).words().list().join(" ")
+    if bar_of_heading(words) is some(bar) {
+      sections.push(replace(edit section, Section { bar, heading: line }))
+    } else {
+      section.lines.push(Line { text: line, mark: parse_mark(section.bar, words) })
+    }
+  }
+
+  sections.push(section)
+  Score { sections }
+}
+
+// Reads a heading such as "bar 12", "Bar 12a:" or "bars 12-15".
+fn bar_of_heading(words: Str) -> Text? {
+  lower = words.lower_ascii()
+  label =
+    (try (lower.strip_prefix("bar ") else lower.strip_prefix("bars "))).trim_suffix(":").trim()
+  if not (try label.get(0)).is_digit() or label.has(' ') or label.has(':') { return none }
+
+  var bar = label
+  while bar.starts_with("0") and bar.get(1) is some(next) and next.is_digit() { bar = bar[1..] }
+  bar
+}
+
+fn parse_mark(bar: Str, words: Str) -> Mark? {
+  if words.is_empty() { return none }
+  (label, value) = split_marking(words)
+    else return Mark { slot: Slot { bar, kind: :remark, name: words }, label: words, value: "" }
+
+  name = unicode.name_key(label)
+  kind: Kind = if name == "tempo" or name.ends_with(" tempo") { :tempo } else { :marking }
+  Mark { slot: Slot { bar, kind, name }, label, value }
+}
+
+// Returns the label and the value of "cello bowing: down". A tempo needs no colon.
+fn split_marking(words: Str) -> (Str, Str)? {
+  line = words.trim_prefix("? ")
+  if line.starts_with("#") { return none }
+  if line.lower_ascii().starts_with("tempo") and line.get(5) is some(' ' | '=') {
+    value = line[5..].trim().trim_prefix("=").trim()
+    if value.get(0) is some(first) and (first.is_digit() or not value.has(':')) {
+      return (line[..5], value)
+    }
+  }
+
+  (label, some(value)) = line.cut(':') else return none
+  if label.is_blank() or value.is_blank() { return none }
+  (label.trim(), value.trim())
+}
+
+// Other text files may share the folder, and they aren't ours to merge.
+pub fn Score.has_bars(self) -> Bool { @sections.size > 1 }
+
+pub fn Score.marks(self) -> Marks {
+  var found: Marks = Map()
+  for section in @sections {
+    for line in section.lines {
+      if line.mark is some(mark) { found.get_or_insert(mark.slot, Set()).add(mark.value) }
+    }
+  }
+
+  found
+}
+
+// Sorts bar 9 before bar 12, and that before 12a.
+pub fn bar_order(bar: Str) -> (Int, Str) {
+  (bar.bytes.find_where(byte => not byte.is_digit()) else bar.size, bar)
+}
