@@ -1,9 +1,11 @@
 // A file of markings as the players wrote it. Any text can be read as one, since a line that isn't
 // a bar's heading or a marking is a remark.
-import unicode
-import ./marks { Kind, Marks, Slot }
+part rewrite
 
-pub type Score { sections: List<Section> }
+import unicode
+import ./marks { Kind, Marks, Slot, values_at }
+
+pub type Score { sections: List<Section>, has_byte_order_mark: Bool, uses_crlf: Bool }
 
 // A bar's heading and the lines below it. The first section has no heading.
 type Section { bar: Text, heading: Text?, lines: List<Line> = [] }
@@ -16,10 +18,13 @@ type Mark { slot: Slot, label: Text, value: Text }
 
 const byte_order_mark = "\u{feff}"
 
+// A merge puts this before each side of a disagreement. It's only there to catch the eye.
+const dispute_sign = "? "
+
 pub fn parse(text: Str) -> Score {
   var sections = List<Section>(), section = Section { bar: "", heading: none }
-  for line in text.trim_prefix(byte_order_mark).lines() {
-    words = unicode.trim(line).words().list().join(" ")
+  for line in text.lines() {
+    words = single_spaced(line)
     if bar_of_heading(words) is some(bar) {
       sections.push(replace(edit section, Section { bar, heading: line }))
     } else {
@@ -28,7 +33,22 @@ pub fn parse(text: Str) -> Score {
   }
 
   sections.push(section)
-  Score { sections }
+  Score {
+    sections,
+    has_byte_order_mark: text.starts_with(byte_order_mark),
+    uses_crlf: text.contains("\r\n"),
+  }
+}
+
+// Word processors put in other kinds of space, and joining two files can leave a byte order mark in
+// the middle.
+fn single_spaced(line: Str) -> Text {
+  var plain = ""
+  for char in line.chars {
+    plain.push_char(if char.is_space() or char == '\u{feff}' { ' ' } else { char })
+  }
+
+  plain.words().list().join(" ")
 }
 
 // Reads a heading such as "bar 12", "Bar 12a:" or "bars 12-15".
@@ -55,7 +75,8 @@ fn parse_mark(bar: Str, words: Str) -> Mark? {
 
 // Returns the label and the value of "cello bowing: down". A tempo needs no colon.
 fn split_marking(words: Str) -> (Str, Str)? {
-  line = words.trim_prefix("? ")
+  var line = words
+  while line.strip_prefix(dispute_sign) is some(rest) { line = rest }
   if line.starts_with("#") { return none }
   if line.lower_ascii().starts_with("tempo") and line.get(5) is some(' ' | '=') {
     value = line[5..].trim().trim_prefix("=").trim()

@@ -1,4 +1,5 @@
-import ./marks { values_at }
+import ./merge
+import ./samples { SampleLine, marks_of, text_of }
 
 fn values_in(text: Str, bar: Str, kind: Kind, name: Str) -> List<Text> {
   values_at(parse(text).marks(), Slot { bar, kind, name }).keys()
@@ -45,3 +46,91 @@ test "bars are sorted by number" {
 }
 
 test "any text can be read" (text: Text) { _ = parse(text).marks() }
+
+fn rewrite(text: Str, wanted: Str) -> Text {
+  parse(text).rewritten(marks_of(wanted), parse(wanted.replace(";", "\n")))
+}
+
+test "a rewrite leaves the other lines as they were" {
+  expect rewrite(
+    "Haydn\n\nBar 1:\n\tTempo  80\n\tCello Bowing: down\n\tviola bowing: up\n\nbar 9\n\t# calm\n",
+    "Haydn; bar 1; tempo: 80; cello bowing: up; Viola Fingering: 2; bar 9; # calm",
+  ) == "Haydn\n\nBar 1:\n\tTempo  80\n  Cello Bowing: up\n  Viola Fingering: 2\n\nbar 9\n\t# calm\n"
+}
+
+test "new bars go in order" {
+  expect rewrite(
+    "bar 2\n  # b\n\nbar 10\n  # d",
+    "bar 11; # e; bar 9; # c; bar 1; # a; bar 2; # b; bar 10; # d",
+  ) == "bar 1\n  # a\nbar 2\n  # b\n\nbar 9\n  # c\n\nbar 10\n  # d\nbar 11\n  # e\n"
+}
+
+test "each side of a disagreement has a question mark" {
+  expect rewrite("bar 1\n  tempo: 96\n", "bar 1; tempo: 96; tempo: 80")
+    == "bar 1\n  ? tempo: 80\n  ? tempo: 96\n"
+}
+
+test "a file from Windows stays one" {
+  expect rewrite("\u{feff}bar 1\r\n", "bar 1; # a") == "\u{feff}bar 1\r\n  # a\r\n"
+}
+
+fn check_merge_can_be_written(start: Str, ours: Str, theirs: Str) {
+  from = merge.Start { marks: parse(start).marks() }
+  wanted = merge.merge(from, parse(ours).marks(), parse(theirs).marks())
+  expect parse(parse(ours).rewritten(wanted, parse(theirs))).marks() == wanted
+}
+
+test "any merge of likely files can be written" (
+  start: List<SampleLine>,
+  ours: List<SampleLine>,
+  theirs: List<SampleLine>,
+) {
+  check_merge_can_be_written(text_of(start), text_of(ours), text_of(theirs))
+}
+
+// These are the pieces that the reader treats specially.
+table Piece       | text: Str {
+  line_feed       | "\n"
+  carriage_return | "\r"
+  space           | " "
+  wide_space      | "\u{a0}"
+  order_mark      | "\u{feff}"
+  colon           | ":"
+  equals          | "="
+  question        | "? "
+  hash            | "#"
+  bar             | "bar "
+  tempo           | "tempo"
+  one             | "1"
+  letter          | "a"
+}
+
+fn joined(pieces: [Piece]) -> Text { pieces.map(piece => piece.text).join("") }
+
+test "any merge of odd files can be written" (
+  start: List<Piece>,
+  ours: List<Piece>,
+  theirs: List<Piece>,
+) {
+  check_merge_can_be_written(joined(start), joined(ours), joined(theirs))
+}
+
+test "any short line can be added to a file, or dropped from it" {
+  ending = each("", "a", ":a", "1:a")
+  for first in Piece.all {
+    for second in Piece.all {
+      for third in Piece.all {
+        line = joined([first, second, third]) + ending
+        check_merge_can_be_written("", "", line)
+        check_merge_can_be_written("", "", "\n{line}")
+        check_merge_can_be_written(line, line, "")
+      }
+    }
+  }
+}
+
+test "stray byte order marks and other kinds of space are ignored" {
+  check_merge_can_be_written("", "", "? \u{a0}#:? ")
+  expect parse("\u{feff}\u{feff}\u{feff}\n\u{feff}bar 1\n# a").marks() == marks_of("bar 1; # a")
+  check_merge_can_be_written("", "\u{feff}\u{feff}\u{feff}", "")
+}
