@@ -1,4 +1,6 @@
 // What a file says about the music, apart from how it's laid out.
+import codec
+import sha256
 
 // The place of one marking, such as the cello's bowing in bar 12. `bar` is empty for the lines
 // above the first bar.
@@ -13,3 +15,13 @@ pub type Values = Set<Text>
 pub type Marks = Map<Slot, Values>
 
 pub fn values_at(marks: Marks, slot: Slot) -> Values { marks.get(slot) else Set() }
+
+// Returns a text that's the same for the same markings, whatever their order.
+pub fn fingerprint(marks: Marks) -> Text {
+  // Reading a file turns every tab into a space, so a tab can separate the parts.
+  lines = marks.map((slot, values) => {
+    "{slot.bar}\t{slot.kind.name}\t{slot.name}\t{values.keys().sorted().join("\t")}"
+  })
+
+  codec.hex(sha256.sha256(lines.sorted().join("\n")))
+}

@@ -1,0 +1,151 @@
+// The remembered versions of one file, and the choice of a merge's starting point.
+//
+// The order in which versions arrive doesn't say who saw what: a player's own saves and a
+// colleague's take turns under one name. So each version is taken to come from the closest earlier
+// one, which makes a family tree, and two files start from the version where their branches meet.
+//
+// A starting point that's too old only invents disagreements or brings back an erased marking. One
+// that's too new makes a player's work look as if the other had undone it. So when in doubt, the
+// rules here choose the older.
+import ./marks { Marks, Slot, Values, fingerprint, values_at }
+import ./merge { Start }
+
+// A version's position in its history. A parent's is lower than its child's.
+pub type VersionId = Size
+
+// The version with no markings, from which all others descend.
+const blank: VersionId = 0
+
+pub data Change { slot: Slot, before: Values, after: Values }
+
+pub data Version {
+  parent: VersionId,
+  changes: List<Change>,
+  fingerprint: Text,
+  is_merge: Bool = false,
+  was_in_conflict: Bool = false,
+}
+
+pub data History { versions: List<Version> }
+
+pub fn History.new() -> History {
+  History { versions: [Version { parent: blank, changes: [], fingerprint: fingerprint(Map()) }] }
+}
+
+// Returns the version, and then its parent, and so on back to the blank one.
+fn History.line_of(self, id: VersionId) -> List<VersionId> {
+  var line: List<VersionId> = [id], at = id
+  while at != blank {
+    at = @versions[at].parent
+    line.push(at)
+  }
+
+  line
+}
+
+pub fn History.descends_from(self, id: VersionId, ancestor: VersionId) -> Bool {
+  @line_of(id).has(ancestor)
+}
+
+pub fn History.marks_of(self, id: VersionId) -> Marks {
+  var found: Marks = Map()
+  for step in reverse @line_of(id) {
+    for change in @versions[step].changes { found[change.slot] = change.after }
+  }
+
+  found.retain((_, values) => not values.is_empty())
+  found
+}
+
+// Returns the latest version with this fingerprint.
+pub fn History.find(self, wanted: Str) -> VersionId? {
+  VersionId(try @versions.find_last_where(version => version.fingerprint == wanted))
+}
+
+// Returns the number of slots in which each version differs from `target`.
+fn History.distances(self, target: Marks) -> List<Int> {
+  var distances: List<Int> = [target.size]
+  for version in @versions[1..] {
+    var distance = distances[version.parent]
+    for change in version.changes {
+      values = values_at(target, change.slot)
+      if values == change.before { distance += 1 }
+      if values == change.after { distance -= 1 }
+    }
+
+    distances.push(distance)
+  }
+
+  distances
+}
+
+// Returns the version that differs from `target` in the fewest slots. A tie goes to the older
+// markings, but not to the blank version, which nobody really had.
+pub fn History.closest(self, target: Marks) -> VersionId {
+  distances = @distances(target)
+  best = 1 + (distances[1..].find_min_by(distance => distance) else return blank)
+  if distances[blank] < distances[best] { return blank }
+  @find(@versions[best].fingerprint) else panic("a version has its own fingerprint")
+}
+
+pub fn History.add(
+  edit self,
+  marks: Marks,
+  parent: VersionId,
+  is_merge: Bool = false,
+) -> VersionId {
+  earlier = @marks_of(parent)
+  changes = Set.of(earlier.keys() + marks.keys()).filter_map(slot => {
+    (before, after) = (values_at(earlier, slot), values_at(marks, slot))
+    if before == after { none } else { Change { slot, before, after } }
+  })
+
+  id = @versions.size
+  @versions.push(Version { parent, changes, fingerprint: fingerprint(marks), is_merge })
+  id
+}
+
+// Notes that two versions are in conflict, and returns what they started from.
+pub fn History.start_conflict(edit self, ours: VersionId, theirs: VersionId) -> Start {
+  was_tried = @versions[theirs].was_in_conflict
+  @versions[ours].was_in_conflict = true
+  @versions[theirs].was_in_conflict = true
+
+  base = @common_ancestor(ours, theirs)
+  var start = Start {
+    marks: @marks_of(base),
+    doubtful: @doubtful_slots(base, @marks_of(ours), @marks_of(theirs)),
+  }
+
+  if was_tried { start.doubt_disagreements() }
+  start
+}
+
+// Any side of a conflict is passed over. Several copies often come from one version that we never
+// saw, and they then look more like each other than like anything older.
+fn History.common_ancestor(self, ours: VersionId, theirs: VersionId) -> VersionId {
+  // If the original seems to come from its own conflict copy, it may be an old version come back.
+  first_like_ours = @versions.find_where(
+    version => version.fingerprint == @versions[ours].fingerprint
+  ) else panic("a version has its own fingerprint")
+  our_line =
+    Set.of(@line_of(if @descends_from(ours, theirs) { VersionId(first_like_ours) } else { ours }))
+  @line_of(theirs).first_where(id => our_line.has(id) and not @versions[id].was_in_conflict)
+    else blank
+}
+
+// Returns the slots that `base` changed, and that one side has as they were before. That side may
+// have changed them back, or may come from a version in between that we never saw.
+fn History.doubtful_slots(self, base: VersionId, ours: Marks, theirs: Marks) -> Set<Slot> {
+  version = @versions[base]
+
+  // Nothing comes between a merge and its parent. The first version has to be taken on trust, or
+  // none of its markings could be erased.
+  if version.is_merge or version.parent == blank { return Set() }
+
+  Set.of(version.changes.filter_map(change => {
+    is_undone = values_at(ours, change.slot) == change.before
+      or values_at(theirs, change.slot) == change.before
+    if is_undone { change.slot } else { none }
+  }))
+}
