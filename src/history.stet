@@ -32,6 +32,10 @@ pub fn History.new() -> History {
   History { versions: [Version { parent: blank, changes: [], fingerprint: fingerprint(Map()) }] }
 }
 
+pub fn History.is_sound(self) -> Bool {
+  not @versions.is_empty() and every id in 1..@versions.size { @versions[id].parent < id }
+}
+
 // Returns the version, and then its parent, and so on back to the blank one.
 fn History.line_of(self, id: VersionId) -> List<VersionId> {
   var line: List<VersionId> = [id], at = id

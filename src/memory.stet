@@ -1,0 +1,86 @@
+// All that's remembered about one original: its versions, and the copies merged into it.
+import bytes { Bytes }
+import ./history { History, VersionId }
+import ./marks { Marks, fingerprint }
+import ./merge
+
+pub type Memory {
+  history: History = History.new(),
+  original: VersionId = 0,  // the version that the original had when it was last seen
+  receipts: List<Receipt> = [],
+  pending: Pending? = none,
+}
+
+Memory is Bytes { is_saved = true }
+
+// Says that the markings of the copy with this name have been merged.
+data Receipt { name: Text, version: VersionId }
+
+// A merge that has been worked out. It counts as made once the original is seen with this
+// fingerprint, so it doesn't matter which side of the write a crash comes.
+data Pending { receipt: Receipt, fingerprint: Text }
+
+pub fn Memory.new() -> Memory { Memory {} }
+
+pub fn Memory.encode(self) -> List<u8> { bytes.encode(self) }
+
+// Returns none if the bytes are damaged.
+pub fn Memory.decode(saved: [u8]) -> Memory? {
+  memory = try bytes.try_decode<Memory>(saved)
+  count = memory.history.versions.size
+  is_sound = memory.history.is_sound()
+    and memory.original < count
+    and memory.receipts.all(receipt => receipt.version < count)
+    and (memory.pending?.receipt.version else 0) < count
+  if is_sound { memory } else { none }
+}
+
+pub fn Memory.original_marks(self) -> Marks { @history.marks_of(@original) }
+
+// Records what the original holds now. Returns false if that's nothing new.
+pub fn Memory.see_original(edit self, seen: Marks) -> ignorable Bool {
+  print = fingerprint(seen)
+  is_merge = @pending?.fingerprint == print
+  if is_merge and @pending.take() is some(made) { @receipts.push_unique(made.receipt) }
+  if print == @history.versions[@original].fingerprint { return is_merge }
+
+  // A return to earlier markings is a change of mind, as when a disagreement is settled.
+  follows_original = is_merge or @history.find(print) is not none
+  parent = if follows_original { @original } else { @history.closest(seen) }
+  @original = @history.add(seen, parent, is_merge)
+  true
+}
+
+// Returns true if this copy has been merged before, under this name or another.
+pub fn Memory.is_repeat(self, name: Str, theirs: Marks) -> Bool {
+  print = fingerprint(theirs)
+  earlier = @receipts.filter(receipt => @history.versions[receipt.version].fingerprint == print)
+  if earlier.is_empty() { return false }
+  if earlier.any(receipt => receipt.name == name) { return true }
+
+  // The original may have had just these markings since, and then lost a conflict of its own.
+  latest = @history.find(print) else panic("a receipt's version is remembered")
+  earlier.any(receipt => receipt.version == latest) or @history.descends_from(@original, latest)
+}
+
+// Returns true if the copy seems to come from the original as it is now. Then the edit that it
+// conflicted with may still be on its way.
+pub fn Memory.is_ahead_of_original(self, theirs: Marks) -> Bool {
+  @history.find(fingerprint(theirs)) is none and @history.closest(theirs) == @original
+}
+
+// Returns what the original should hold with this copy merged into it. The merge is finished by
+// `see_original`.
+pub fn Memory.begin_merge(edit self, name: Str, theirs: Marks) -> Marks {
+  is_repeat = @is_repeat(name, theirs)
+  ours = @original_marks()
+  version = @history.find(fingerprint(theirs)) else @history.add(theirs, @history.closest(theirs))
+  merged = if is_repeat {
+    ours
+  } else {
+    merge.merge(@history.start_conflict(@original, version), ours, theirs)
+  }
+
+  @pending = Pending { receipt: Receipt { name, version }, fingerprint: fingerprint(merged) }
+  merged
+}

@@ -1,0 +1,129 @@
+import ./marks { values_at }
+import ./samples { marks_of }
+
+fn bar(text: Str) -> Marks { marks_of("bar 1; {text}") }
+
+fn memory_of(texts: [Str]) -> Memory {
+  var memory = Memory.new()
+  for text in texts { memory.see_original(bar(text)) }
+  memory
+}
+
+fn Memory.receive(edit self, name: Str, theirs: Marks) -> ignorable Marks {
+  merged = @begin_merge(name, theirs)
+  @see_original(merged)
+  merged
+}
+
+test "the same copy doesn't reopen a settled disagreement, whatever it's called" {
+  var memory = memory_of(["a: 1; tempo 80", "a: 1; tempo 96"])
+  theirs = bar("a: 1; tempo 104")
+  expect memory.receive("copy", theirs) == bar("a: 1; tempo 96; tempo 104")
+
+  settled = bar(each("a: 1; tempo 96", "a: 1; tempo 104", "a: 1; tempo 80", "a: 2; tempo 100"))
+  memory.see_original(settled)
+  expect memory.receive(each("copy", "renamed"), theirs) == settled
+}
+
+test "a new copy under an old name is merged" {
+  var memory = memory_of(["a: 1", "a: 1; b: 1"])
+  memory.receive("copy", bar("a: 1; c: 1"))
+  expect memory.receive("copy", bar("a: 1; c: 1; d: 1")) == bar("a: 1; b: 1; c: 1; d: 1")
+}
+
+test "a settlement survives a copy that still has the disagreement" {
+  var memory = memory_of(["a: 1; b: 1", "a: 1; b: 2"])
+  memory.receive("first", bar("a: 1; b: 3"))
+  memory.see_original(bar("a: 1; b: 2"))
+  expect memory.receive("second", bar("a: 2; b: 2; b: 3")) == bar("a: 2; b: 2")
+}
+
+test "a merge that comes back as a conflict copy is merged again" {
+  var memory = memory_of(["a: 1"])
+  theirs = bar("a: 1; b: 1")
+  expect memory.is_ahead_of_original(theirs)
+  expect memory.receive("early", theirs) == theirs
+
+  memory.see_original(bar("a: 1; c: 1"))
+  expect not memory.is_ahead_of_original(theirs)
+  expect memory.receive("displaced", theirs) == bar("a: 1; b: 1; c: 1")
+}
+
+test "a merge that was never written doesn't count" {
+  var memory = memory_of(["a: 1", "a: 1; b: 1"])
+  _ = memory.begin_merge("copy", bar("a: 1; c: 1"))
+  memory.see_original(bar("a: 1; b: 2"))
+  expect memory.receive("copy", bar("a: 1; c: 1")) == bar("a: 1; b: 2; c: 1")
+}
+
+test "damaged memory is refused, or at least doesn't crash a merge" (position: u16, byte: u8) {
+  var memory = memory_of(["a: 1", "a: 1; b: 1"])
+  memory.receive("copy", bar("a: 1; c: 1"))
+  var saved = memory.encode()
+  expect Memory.decode(saved) == memory
+
+  saved[Int(position) % saved.size] = byte
+  if Memory.decode(saved) is some(decoded) {
+    var damaged = copy decoded
+    damaged.receive("other", bar("a: 2"))
+  }
+}
+
+// A model of two players, which knows who really started from what. It keeps a number for each of a
+// few markings, and each edit writes a number that was never used before.
+type Place = Int where 0 <= it < 6
+type Save = List<Place> where 1 <= it.size <= 3
+type Saves = List<Save> where 1 <= it.size <= 4
+type Sheet = Map<Int, Int>
+
+fn marks_of_sheet(sheet: Sheet) -> Marks {
+  marks_of(sheet.map((place, number) => "bar {place}; bowing: {number}").join(";"))
+}
+
+fn play(start: Sheet, saves: Saves, edit number: Int) -> List<Sheet> {
+  var sheet = copy start, versions = List<Sheet>()
+  for save in saves {
+    for place in save {
+      number += 1
+      sheet[place] = number
+    }
+
+    versions.push(sheet)
+  }
+
+  versions
+}
+
+test "no new marking is lost, on whichever machine the watcher runs" (
+  shared_saves: Saves,
+  our_saves: Saves,
+  their_saves: Saves,
+  sees_ours: Bool,
+  sees_theirs: Bool,
+) {
+  var number = 0, memory = Memory.new()
+  agreed = play(Map(), shared_saves, edit number)
+  start = agreed[agreed.size - 1]
+  our_versions = play(start, our_saves, edit number)
+  their_versions = play(start, their_saves, edit number)
+  (ours, theirs) = (our_versions[our_saves.size - 1], their_versions[their_saves.size - 1])
+
+  var seen = copy agreed
+  if sees_theirs { seen.extend(their_versions) }
+  if sees_ours { seen.extend(our_versions) } else { seen.push(ours) }
+  for sheet in seen { memory.see_original(marks_of_sheet(sheet)) }
+  merged = memory.receive("copy", marks_of_sheet(theirs))
+
+  for place in 0..6 {
+    kept = values_at(merged, marks.Slot { bar: "{place}", kind: :marking, name: "bowing" })
+    for side in [ours, theirs] {
+      if side.get(place) is some(written) and start.get(place) != written {
+        expect kept.has("{written}")
+      }
+    }
+
+    if ours.get(place) == theirs.get(place) {
+      expect kept.size == if ours.has(place) { 1 } else { 0 }
+    }
+  }
+}
