@@ -1,19 +1,72 @@
+// pencil merge FOLDER
 // pencil list FILE
 import cli
+import error
 import io
+import settings
+import system
 import ./discussion
+import ./memory_store { MemoryStore }
 import ./score
+import ./shared_folder { SharedFolder }
+import ./sweep { Sweeper }
 
 // Merges a sync tool's conflict copies of score markings, bar by bar.
 type Command =
-  | list(file: cli.File)  // print the bars to discuss
+  | merge(folder: cli.File, Options)  // merge the conflict copies that are there now
+  | list(file: cli.File)              // print the bars to discuss
+
+data Options {
+  memory: cli.File?,        // where to remember versions, in place of ~/.local/state/pencil
+  patience: Patience = 2m,  // how long a copy waits for an original that looks out of date
+}
+
+type Patience = Duration where it >= 0s, "can't be negative"
 
 Command is cli.Cli
 
-fn main() -> u8 {
-  :list(file) = cli.read<Command>("pencil") catch e { return cli.report(e) }
-  text = io.read_text(file.path()) catch e { return io.report(1, "pencil: {e}") }
-  list = discussion.describe("{file}", score.parse(text).marks())
-  io.write_stdout(list) catch e { return io.report(1, "pencil: {e}") }
+Options is cli.Cli {
+  memory as "--memory FOLDER", patience as "--patience DURATION"
+}
+
+fn memory_place(options: Options) -> Path {
+  options.memory?.path()
+    else settings.path("XDG_STATE_HOME/pencil")
+    else settings.path("HOME/.local/state/pencil")
+    else fail error.other("HOME isn't set, so pass --memory")
+}
+
+// Runs `work` while no other pencil on this machine is changing the folder.
+fn with_sweeper<E>(path: Path, options: Options, work: fn(Sweeper) -> u8 fails E) -> u8 {
+  folder = SharedFolder.open(path)
+  _lock = folder.files.lock(0s) catch io.Error { reason: :busy, .. } {
+    return io.report(1, "pencil: another pencil is using {path.display()}")
+  }
+
+  memories = MemoryStore.open(memory_place(options), path)
+  sweeper = Sweeper { folder, memories, patience: options.patience }
+  work(sweeper)
+}
+
+fn merge_once(sweeper: Sweeper) -> u8 {
+  left = sweeper.sweep()
+  for message in left.waiting + left.failures { Log.line("{system.unquoted_line(message)}") }
+  if left.failures.is_empty() { 0 } else { 1 }
+}
+
+fn print_list(file: cli.File) -> u8 {
+  io.write_stdout(discussion.describe("{file}", score.parse(io.read_text(file.path())).marks()))
   0
+}
+
+fn run(command: Command) -> u8 {
+  match command {
+    :merge(folder, options) => with_sweeper(folder.path(), options, merge_once)
+    :list(file) => print_list(file)
+  }
+}
+
+fn main() -> u8 {
+  command = cli.read<Command>("pencil") catch e { return cli.report(e) }
+  run(command) catch e { io.report(1, "pencil: {e}") }
 }

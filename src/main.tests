@@ -1,5 +1,147 @@
 // These tests run the real main on a simulated machine.
-import server/scenarios { CommandResult, run_command }
+import server/scenarios { CommandResult, main_host, read_file, run_command, wait, write_file }
+
+const original = "q/haydn.txt"
+const bens_copy = "q/haydn (Ben's conflicted copy).txt"
+
+const agreed = "bar 1\n  tempo: 80\n  cello bowing: down\nbar 2\n  viola fingering: 1\n"
+const anns = "bar 1\n  tempo: 96\n  cello bowing: up\nbar 2\n  viola fingering: 1\n"
+const bens = "bar 1\n  tempo: 104\n  cello bowing: down\nbar 2\n  viola fingering: 3\n"
+
+const merged =
+  "bar 1\n  ? tempo: 104\n  ? tempo: 96\n  cello bowing: up\nbar 2\n  viola fingering: 3\n"
+
+fn merge() -> CommandResult { run_command("merge q") }
+
+// Runs a scene in which the agreed version is remembered.
+fn with_agreed_version(scene: fn()) {
+  scenarios.run(
+    main,
+    autostart: false,
+    settings: ["HOME=home"],
+    files: [(original, agreed)],
+    () => {
+      expect merge() == CommandResult {}
+      scene()
+    },
+  )
+}
+
+fn with_conflict(scene: fn()) {
+  with_agreed_version(() => {
+    write_file(original, anns)
+    write_file(bens_copy, bens)
+    scene()
+  })
+}
+
+fn files_below(folder: Str) -> Map<Text, List<u8>> {
+  main_host().edit_disk(disk => disk.files.filter((path, _) => path.starts_with(folder)))
+}
+
+fn is_put_away(text: Str) -> Bool {
+  files_below("q/.pencil/put-away/").any((_, contents) => contents == text.bytes)
+}
+
+test "a conflict copy is merged, and both files are put away" with scenarios {
+  with_conflict(() => {
+    expect merge()
+      == CommandResult { stderr: "merged \"haydn (Ben's conflicted copy).txt\" into haydn.txt\n" }
+    expect read_file(original) == merged and read_file(bens_copy) is none
+    expect is_put_away(anns) and is_put_away(bens)
+  })
+}
+
+test "receiving the same copy again changes nothing" with scenarios {
+  with_conflict(() => {
+    _ = merge()
+    write_file(original, each(merged, anns))
+    _ = merge()
+    before = files_below("q/")
+
+    write_file(bens_copy, bens)
+    expect merge().stderr.contains("was merged before")
+    expect files_below("q/") == before
+  })
+}
+
+test "a copy waits for an original that's missing" with scenarios {
+  with_agreed_version(() => {
+    scenarios.remove_file(original)
+    write_file(bens_copy, bens)
+    wait(24h)
+    expect merge().stderr.contains("its original hasn't arrived")
+    expect read_file(original) is none and read_file(bens_copy) == bens
+
+    write_file(original, anns)
+    _ = merge()
+    expect read_file(original) == merged
+  })
+}
+
+test "a copy waits for an original that's out of date" with scenarios {
+  with_agreed_version(() => {
+    write_file(bens_copy, bens)
+    expect merge().stderr.contains("a newer original may be on its way")
+    expect read_file(original) == agreed
+
+    write_file(original, anns)
+    _ = merge()
+    expect read_file(original) == merged
+  })
+}
+
+test "once its patience is over, a copy is merged without overruling anything" with scenarios {
+  with_agreed_version(() => {
+    write_file(bens_copy, agreed.replace("down", "up"))
+    wait(3m)
+    _ = merge()
+    expect read_file(original)
+      == agreed.replace("  cello bowing: down", "  ? cello bowing: down\n  ? cello bowing: up")
+  })
+}
+
+test "copies that were there before the first run keep all their markings" with scenarios {
+  scenarios.run(main, autostart: false, () => {
+    write_file("q/sub/a.txt", "bar 1\n  a: 1\n  b: 1\n  c: 1\n")
+    write_file("q/sub/a (conflicted copy 1).txt", "bar 1\na: 1\nb: 1\nd: 1\n")
+    write_file("q/sub/a (conflicted copy 2).txt", "bar 1\na: 1\nb: 1\ne: 1\n")
+    expect run_command("merge q --memory m --patience 0s").exit_code == 0
+    expect read_file("q/sub/a.txt") == "bar 1\n  a: 1\n  b: 1\n  c: 1\n  d: 1\n  e: 1\n"
+  })
+}
+
+test "what can't be merged is left alone, and doesn't hold up the rest" with scenarios {
+  with_conflict(() => {
+    write_file("q/haydn (Al's conflicted copy).txt", [0xe9])
+    write_file("q/dates.txt", "Monday\n")
+    write_file("q/dates (conflicted copy).txt", "Tuesday\n")
+    write_file("q/part (conflicted copy).pdf", bens)
+
+    expect merge().exit_code == 1 and read_file(original) == merged
+    expect files_below("q/")
+        .count((path, _) => path.contains("conflicted") and not path.contains(".pencil"))
+      == 3
+    expect read_file("q/dates.txt") == "Monday\n"
+  })
+}
+
+test "damaged memory stops a merge, and the message says what to do" with scenarios {
+  with_conflict(() => {
+    for path in files_below("home/").keys() { write_file(path, "damaged") }
+    result = merge()
+    expect result.exit_code == 1 and result.stderr.contains("remove home/.local/state/pencil/")
+    expect read_file(original) == anns and read_file(bens_copy) == bens
+  })
+}
+
+test "a wrong command line or a missing folder is reported" with scenarios {
+  with_agreed_version(() => {
+    expect run_command("merge").exit_code == 2
+    expect run_command("merge nowhere")
+      == CommandResult { exit_code: 1, stderr: "pencil: \"nowhere\": no such file or folder\n" }
+  })
+}
 
 test "list prints the bars to discuss" with scenarios {
   scenarios.run(main, autostart: false, files: [("a.txt", "bar 1\ntempo: 80\ntempo: 96\n")], () => {

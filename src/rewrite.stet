@@ -4,6 +4,12 @@ part of score
 // The new text wouldn't have read back as the markings that were asked for.
 pub data Unwritable {}
 
+Unwritable is Shown {
+  fn text(self) -> LogLine {
+    "the merged markings wouldn't read back, which is a bug in pencil"
+  }
+}
+
 // Returns this file's text with `wanted` as its markings. Only the slots that differ are rewritten,
 // so the players' own layout stays. New names are spelled as they are in `other`.
 pub fn Score.rewritten(self, wanted: Marks, other: Score) -> Text {

@@ -8,8 +8,10 @@
 //     .pencil/holding/KEEP-DROP/PATH   KEEP is the file's digest, and DROP is its replacement's
 //     .pencil/put-away/KEEP/PATH
 import codec
+import file_details
 import io
 import sha256
+import system
 import ./names
 
 pub type SharedFolder { pub readonly files: io.Folder }
@@ -102,4 +104,30 @@ fn SharedFolder.release(self, held: Str, digests: Str, path: Str) {
   target = if found == keep { "{archive}/{found}/{path}" } else { names.new_copy_of(path, found) }
   @make_room_for(target)
   @files.rename(held, target)
+}
+
+// Returns when a file was last written or moved into place. A sync tool sets the time of
+// modification to the sender's, but can't set this one.
+pub fn SharedFolder.arrival(self, path: Str) -> system.FileTime {
+  (file_details.metadata_in(@files, path) else fail @files.error(path, :missing)).changed
+}
+
+// Returns the paths of the files that may hold markings, each original with its conflict copies.
+// An original is listed even if only its copies exist.
+pub fn find_originals(files: io.Folder, on_failure: fn(io.Error)) -> Map<Text, List<Text>> {
+  entries = files.walk(
+    "",
+    below => not names.is_hidden(names.split_path(below).1),
+    (below, e) => if below.is_empty() { fail e } else { on_failure(e) },
+  )
+
+  var originals = Map<Text, List<Text>>()
+  for entry in entries {
+    if entry.stat.kind is not :file or not names.may_hold_markings(entry.name) { continue }
+    original = names.original_of(entry.name)
+    edit copies = originals.get_or_insert(original, [])
+    if entry.name != original { copies.push(entry.name) }
+  }
+
+  originals
 }

@@ -1,0 +1,119 @@
+// One look at the whole folder, which remembers each original and merges its conflict copies. It
+// goes by what's on the disk and not by what it was told, so it's always safe to run again.
+import io
+import system
+import ./memory { Memory }
+import ./memory_store { MemoryStore }
+import ./score { Score }
+import ./shared_folder { SharedFolder }
+
+pub data Sweeper {
+  folder: SharedFolder,
+  memories: MemoryStore,
+  patience: Duration,  // how long a copy waits for an original that looks out of date
+}
+
+// What a sweep had to leave for a later one.
+pub data Leftovers { waiting: List<Text> = [], failures: List<Text> = [] }
+
+pub table Wait | reason: Str {
+  no_original  | "its original hasn't arrived in full"
+  old_original | "a newer original may be on its way"
+  unfinished   | "it hasn't arrived in full"
+  no_bars      | "it has no bars, so it's left alone"
+}
+
+// A file's text, and what it says.
+data Reading { text: Text, score: Score }
+
+pub fn Sweeper.sweep(self) -> Leftovers {
+  var left = Leftovers {}
+  @folder.release_held() catch e { left.failures.push("{e}") }
+  originals = shared_folder.find_originals(@folder.files, e => left.failures.push("{e}"))
+  for original, copies in originals {
+    if copies.is_empty() {
+      @remember(original) catch e { left.failures.push("can't remember {original}: {e}") }
+    }
+
+    for conflict_copy in copies {
+      wait = @merge_copy(original, conflict_copy) catch e {
+        left.failures.push("can't merge {conflict_copy}: {e}")
+        continue
+      }
+
+      if wait is some(why) {
+        left.waiting.push("{conflict_copy} is waiting: {why.reason}")
+      }
+    }
+  }
+
+  left
+}
+
+fn Sweeper.read(self, path: Str) -> Reading? {
+  text = try @folder.read_finished(path)
+  Reading { score: score.parse(text), text }
+}
+
+fn Sweeper.remember(self, original: Str) {
+  // A file in another encoding is only worth a message once it has a conflict.
+  found = @read(original) catch io.Error { reason: :not_utf8, .. } { return }
+  if found is some(ours) and ours.score.has_bars() { _ = @memory_with(original, ours) }
+}
+
+// Returns an original's memory, brought up to date.
+fn Sweeper.memory_with(self, original: Str, ours: Reading) -> Memory {
+  var remembered = @memories.load(original)
+  if remembered.see_original(ours.score.marks()) { @record(original, remembered) }
+  remembered
+}
+
+// The original goes first, or a power cut could leave a receipt for a merge that it undid.
+fn Sweeper.record(self, original: Str, remembered: Memory) {
+  @folder.make_durable(original)
+  @memories.save(original, remembered)
+}
+
+// Returns none once the copy is merged and put away.
+fn Sweeper.merge_copy(self, original: Str, conflict_copy: Str) -> Wait? {
+  ours = @read(original) else return :no_original
+  theirs = @read(conflict_copy) else {
+    @remember(original)
+    return :unfinished
+  }
+
+  if not ours.score.has_bars() and not theirs.score.has_bars() { return :no_bars }
+
+  var remembered = @memory_with(original, ours)
+  their_marks = theirs.score.marks()
+  if @came_recently_after(conflict_copy, original)
+      and remembered.is_ahead_of_original(their_marks) {
+    return :old_original
+  }
+
+  is_repeat = remembered.is_repeat(conflict_copy, their_marks)
+  merged = remembered.begin_merge(conflict_copy, their_marks)
+  @memories.save(original, remembered)
+
+  // A file that already has the markings isn't written, so the sync tool has nothing to send.
+  if ours.score.marks() != merged {
+    @folder.replace(original, ours.text, ours.score.rewritten(merged, theirs.score))
+  }
+
+  remembered.see_original(merged)
+  @record(original, remembered)
+  @folder.put_away(conflict_copy, theirs.text)
+
+  if is_repeat {
+    Log.line("put away {conflict_copy}, which was merged before")
+  } else {
+    Log.line("merged {conflict_copy} into {original}")
+  }
+
+  none
+}
+
+fn Sweeper.came_recently_after(self, conflict_copy: Str, original: Str) -> Bool {
+  arrival = @folder.arrival(conflict_copy)
+  @folder.arrival(original) <= arrival and (Clock.now() - arrival.moment()).abs() < @patience
+}
