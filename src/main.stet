@@ -1,20 +1,19 @@
 // pencil merge FOLDER
-// pencil list FILE
+// pencil list FOLDER
 import cli
 import error
 import io
 import settings
 import system
-import ./discussion
+import ./agenda
 import ./memory_store { MemoryStore }
-import ./score
 import ./shared_folder { SharedFolder }
 import ./sweep { Sweeper }
 
 // Merges a sync tool's conflict copies of score markings, bar by bar.
 type Command =
   | merge(folder: cli.File, Options)  // merge the conflict copies that are there now
-  | list(file: cli.File)              // print the bars to discuss
+  | list(folder: cli.File)            // print the bars to discuss
 
 data Options {
   memory: cli.File?,        // where to remember versions, in place of ~/.local/state/pencil
@@ -54,15 +53,15 @@ fn merge_once(sweeper: Sweeper) -> u8 {
   if left.failures.is_empty() { 0 } else { 1 }
 }
 
-fn print_list(file: cli.File) -> u8 {
-  io.write_stdout(discussion.describe("{file}", score.parse(io.read_text(file.path())).marks()))
+fn print_list(path: Path) -> u8 {
+  io.write_stdout(agenda.of_folder(io.Folder.open_to_read(path)))
   0
 }
 
 fn run(command: Command) -> u8 {
   match command {
     :merge(folder, options) => with_sweeper(folder.path(), options, merge_once)
-    :list(file) => print_list(file)
+    :list(folder) => print_list(folder.path())
   }
 }
 

@@ -1,8 +1,10 @@
 // These tests run the real main on a simulated machine.
+import file_details
 import server/scenarios { CommandResult, main_host, read_file, run_command, wait, write_file }
 
 const original = "q/haydn.txt"
 const bens_copy = "q/haydn (Ben's conflicted copy).txt"
+const list_file = "q/bars-to-discuss.txt"
 
 const agreed = "bar 1\n  tempo: 80\n  cello bowing: down\nbar 2\n  viola fingering: 1\n"
 const anns = "bar 1\n  tempo: 96\n  cello bowing: up\nbar 2\n  viola fingering: 1\n"
@@ -143,9 +145,34 @@ test "a wrong command line or a missing folder is reported" with scenarios {
   })
 }
 
-test "list prints the bars to discuss" with scenarios {
-  scenarios.run(main, autostart: false, files: [("a.txt", "bar 1\ntempo: 80\ntempo: 96\n")], () => {
-    expect run_command("list a.txt")
-      == CommandResult { stdout: "a.txt\n  bar 1, tempo: 80  OR  96\n" }
+const list_heading = "Bars to discuss at the next rehearsal\n\n"
+
+test "a disagreement is on the list until someone settles it" with scenarios {
+  with_conflict(() => {
+    expect run_command("list q").stdout
+      == list_heading + "Not merged yet: haydn (Ben's conflicted copy).txt\n"
+
+    _ = merge()
+    list = list_heading + "haydn.txt\n  bar 1, tempo: 104  OR  96\n"
+    expect run_command("list q") == CommandResult { stdout: list }
+    expect (read_file(list_file) else "").starts_with(list)
+
+    write_file(original, merged.replace("  ? tempo: 104\n", ""))
+    _ = merge()
+    expect (read_file(list_file) else "").starts_with(list_heading + "None.\n")
+  })
+}
+
+test "a file that can't be read is on the list" with scenarios {
+  with_agreed_version(() => {
+    main_host().run_function(() => file_details.chmod("q/haydn.txt", 0) catch e { panic("{e}") })
+    expect run_command("list q").stdout == list_heading + "Can't read haydn.txt: access is denied\n"
+  })
+}
+
+test "a player's own file isn't overwritten by the list" with scenarios {
+  with_agreed_version(() => {
+    write_file(list_file, "my notes")
+    expect merge().exit_code == 1 and read_file(list_file) == "my notes"
   })
 }

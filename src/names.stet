@@ -2,6 +2,9 @@
 
 const extensions: List<Text> = ["txt", "marks"]
 
+// The list of bars to discuss, at the top of the shared folder.
+pub const agenda = "bars-to-discuss.txt"
+
 // Editors and sync tools give their unfinished files and their own folders such names.
 pub fn is_hidden(name: Str) -> Bool { name.starts_with(".") or name.starts_with("~") }
 
@@ -14,7 +17,7 @@ pub fn split_path(path: Str) -> (Str, Str) {
 pub fn may_hold_markings(path: Str) -> Bool {
   name = split_path(path).1
   (_, some(extension)) = name.cut_last('.') else return false
-  not is_hidden(name) and extensions.has(extension.lower_ascii())
+  not is_hidden(name) and extensions.has(extension.lower_ascii()) and original_of(path) != agenda
 }
 
 // Returns the path of the file that this is a conflict copy of, or the same path if it isn't one.

@@ -33,6 +33,7 @@ test "other names aren't taken for copies" {
 test "only visible text files may hold markings" {
   expect may_hold_markings(each("a.txt", "haydn/A.TXT", "a.marks"))
   expect not may_hold_markings(each("a.pdf", "txt", "a/.b.txt", "~$a.txt", "a.txt~", "a.txt/b"))
+  expect not may_hold_markings(each(agenda, "bars-to-discuss (conflicted copy).txt"))
 }
 
 test "an original isn't itself a copy" (path: Text) {

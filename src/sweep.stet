@@ -1,7 +1,8 @@
-// One look at the whole folder, which remembers each original and merges its conflict copies. It
-// goes by what's on the disk and not by what it was told, so it's always safe to run again.
+// One look at the whole folder, which remembers each original, merges its conflict copies and lists
+// the bars to discuss. It goes by what's on the disk, so it's always safe to run again.
 import io
 import system
+import ./agenda
 import ./memory { Memory }
 import ./memory_store { MemoryStore }
 import ./score { Score }
@@ -45,6 +46,10 @@ pub fn Sweeper.sweep(self) -> Leftovers {
         left.waiting.push("{conflict_copy} is waiting: {why.reason}")
       }
     }
+  }
+
+  agenda.publish(@folder.files, agenda.of_folder(@folder.files)) catch e {
+    left.failures.push("can't write the list of bars: {e}")
   }
 
   left

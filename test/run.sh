@@ -3,4 +3,4 @@
 set -eu
 
 printf 'bar 1\n  tempo: 80\n  tempo: 96\n' > haydn.txt
-"$PROGRAM" list haydn.txt | grep -q 'bar 1, tempo: 80  OR  96'
+"$PROGRAM" list . | grep -q 'bar 1, tempo: 80  OR  96'
