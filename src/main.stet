@@ -1,3 +1,4 @@
+// pencil watch FOLDER
 // pencil merge FOLDER
 // pencil list FOLDER
 import cli
@@ -9,9 +10,11 @@ import ./agenda
 import ./memory_store { MemoryStore }
 import ./shared_folder { SharedFolder }
 import ./sweep { Sweeper }
+import ./watcher
 
 // Merges a sync tool's conflict copies of score markings, bar by bar.
 type Command =
+  | watch(folder: cli.File, Options)  // merge conflict copies as they arrive
   | merge(folder: cli.File, Options)  // merge the conflict copies that are there now
   | list(folder: cli.File)            // print the bars to discuss
 
@@ -47,6 +50,14 @@ fn with_sweeper<E>(path: Path, options: Options, work: fn(Sweeper) -> u8 fails E
   work(sweeper)
 }
 
+// Stopping at any point is as safe as a crash, so there's nothing to clean up.
+fn watch(path: Path, options: Options) -> u8 {
+  with_sweeper(path, options, sweeper => {
+    watcher.watch(path, sweeper)
+    0
+  })
+}
+
 fn merge_once(sweeper: Sweeper) -> u8 {
   left = sweeper.sweep()
   for message in left.waiting + left.failures { Log.line("{system.unquoted_line(message)}") }
@@ -60,6 +71,7 @@ fn print_list(path: Path) -> u8 {
 
 fn run(command: Command) -> u8 {
   match command {
+    :watch(folder, options) => watch(folder.path(), options)
     :merge(folder, options) => with_sweeper(folder.path(), options, merge_once)
     :list(folder) => print_list(folder.path())
   }

@@ -1,6 +1,8 @@
 // These tests run the real main on a simulated machine.
 import file_details
-import server/scenarios { CommandResult, main_host, read_file, run_command, wait, write_file }
+import server/scenarios {
+  CommandResult, main_host, read_file, run_command, start_command, wait, write_file,
+}
 
 const original = "q/haydn.txt"
 const bens_copy = "q/haydn (Ben's conflicted copy).txt"
@@ -174,5 +176,59 @@ test "a player's own file isn't overwritten by the list" with scenarios {
   with_agreed_version(() => {
     write_file(list_file, "my notes")
     expect merge().exit_code == 1 and read_file(list_file) == "my notes"
+  })
+}
+
+test "the watcher merges a copy as it arrives, before or after its original" with scenarios {
+  with_agreed_version(() => {
+    process = start_command("watch q")
+    files = [(original, anns), (bens_copy, bens)]
+    for index in each([0, 1], [1, 0]) {
+      wait(20s)
+      write_file(files[index].0, files[index].1)
+    }
+
+    wait(2s)
+    expect read_file(original) == merged and read_file(bens_copy) is none
+    expect (read_file(list_file) else "").contains("bar 1, tempo: 104  OR  96")
+    expect process.exit_code() is none
+  })
+}
+
+test "the watcher remembers each save, and merges the one that the sync tool displaces"
+    with scenarios {
+  with_agreed_version(() => {
+    _ = start_command("watch q")
+    for text in [agreed.replace("fingering: 1", "fingering: 3"), bens] {
+      write_file(original, text)
+      wait(2s)
+    }
+
+    write_file(bens_copy, bens)
+    write_file(original, anns)
+    wait(2s)
+    expect read_file(original) == merged
+  })
+}
+
+test "the watcher says once that a copy is waiting, and merges it when its patience is over"
+    with scenarios {
+  with_agreed_version(() => {
+    process = start_command("watch q")
+    write_file(bens_copy, agreed + "  # breathe\n")
+    wait(110s)
+    expect read_file(original) == agreed and process.stderr().count("is waiting") == 1
+    wait(20s)
+    expect read_file(original) == agreed + "  # breathe\n"
+  })
+}
+
+test "a second pencil refuses to work in the same folder" with scenarios {
+  with_agreed_version(() => {
+    _ = start_command("watch q")
+    wait(1s)
+    expect run_command(each("watch q", "merge q"))
+      == CommandResult { exit_code: 1, stderr: "pencil: another pencil is using q\n" }
+    expect run_command("list q").exit_code == 0
   })
 }

@@ -15,7 +15,12 @@ pub data Sweeper {
 }
 
 // What a sweep had to leave for a later one.
-pub data Leftovers { waiting: List<Text> = [], failures: List<Text> = [] }
+pub data Leftovers {
+  waiting: List<Text> = [],
+  failures: List<Text> = [],
+  // Nothing announces that a disk has room again, or that a network drive has changed.
+  sweep_again_after: Duration = 1m,
+}
 
 pub table Wait | reason: Str {
   no_original  | "its original hasn't arrived in full"
