@@ -1,5 +1,6 @@
 // These tests run the real main on a simulated machine.
 import file_details
+import sim
 import server/scenarios {
   CommandResult, main_host, read_file, run_command, start_command, wait, write_file,
 }
@@ -231,4 +232,75 @@ test "a second pencil refuses to work in the same folder" with scenarios {
       == CommandResult { exit_code: 1, stderr: "pencil: another pencil is using q\n" }
     expect run_command("list q").exit_code == 0
   })
+}
+
+// The copy is still there to merge, or else its markings are in the original.
+fn expect_nothing_lost() {
+  expect read_file(original) == merged
+    or (read_file(original) == anns and read_file(bens_copy) == bens)
+}
+
+test "whatever fails, a copy is put away only once it's merged, and the next run finishes"
+    with scenarios {
+  set_time_limit(120s)
+  with_conflict(() => {
+    simulate(() => { _ = merge() })
+    expect_nothing_lost()
+    scenarios.power_loss()
+    expect_nothing_lost()
+
+    expect merge().exit_code == 0
+    scenarios.power_loss()
+    expect read_file(original) == merged and read_file(bens_copy) is none
+    expect is_put_away(anns) and is_put_away(bens)
+    expect files_below("q/.pencil/holding").is_empty()
+
+    write_file(original, anns)
+    write_file(bens_copy, bens)
+    expect merge().exit_code == 0 and read_file(original) == anns
+  })
+}
+
+// This is more than a merge has, so that none is left out.
+const file_operations = 400
+
+// Runs a merge, and does something just before one of its file operations. Returns false if the
+// merge was over by then.
+fn merge_interrupted_by(interruption: concurrent fn()) -> Bool {
+  operation = each(1..=file_operations)
+  (_, done) = sim.pause_at_file_operation(operation, 1m, merge, _ => interruption())
+  if operation == file_operations { expect done is none }
+  done is not none
+}
+
+test "a run that follows a killed one makes its work safe from a power cut" with scenarios {
+  set_time_limit(120s)
+  with_conflict(() => {
+    _ = merge_interrupted_by(() => scenarios.kill())
+    expect merge().exit_code == 0
+    scenarios.power_loss()
+    expect read_file(original) == merged and read_file(bens_copy) is none
+  })
+}
+
+test "a save at any moment of a merge isn't lost" with scenarios {
+  set_time_limit(120s)
+  with_conflict(() => {
+    path = each(original, bens_copy)
+    is_saved = merge_interrupted_by(() => {
+      write_file(path, ((read_file(path) else bens).bytes) + "bar 3\n  violin bowing: up\n")
+    })
+
+    expect merge().exit_code == 0
+    expect read_file(original)
+      == if is_saved { merged + "bar 3\n  violin bowing: up\n" } else { merged }
+    expect files_below("q/haydn").size == 1
+  })
+}
+
+test "two commands at once act as if one ran after the other" with scenarios {
+  set_time_limit(120s)
+  with_conflict(() => scenarios.check_concurrent("merge q", "merge q", reads: ["list q"], busy: [
+    "another pencil",
+  ]))
 }
