@@ -1,5 +1,6 @@
 // These tests run the real main on a simulated machine.
 import file_details
+import io
 import sim
 import server/scenarios {
   CommandResult, main_host, read_file, run_command, start_command, wait, write_file,
@@ -258,6 +259,18 @@ test "whatever fails, a copy is put away only once it's merged, and the next run
     write_file(original, anns)
     write_file(bens_copy, bens)
     expect merge().exit_code == 0 and read_file(original) == anns
+  })
+}
+
+test "an original that already has the markings is synced before the copy goes" with scenarios {
+  with_agreed_version(() => {
+    main_host()
+      .run_function(() => io.save("q/haydn.txt", bens, durable: false) catch e { panic("{e}") })
+    write_file(bens_copy, bens)
+    expect merge().exit_code == 0
+    seed = each(0..10)
+    main_host().edit_disk(disk => disk.restart(seed))
+    expect read_file(original) == bens and read_file(bens_copy) is none
   })
 }
 
