@@ -12,6 +12,9 @@ import ./shared_folder { SharedFolder }
 import ./sweep { Sweeper }
 import ./watcher
 
+// merge_copy's claim says when a copy may be put away, and nothing else may do it.
+claim never uses SharedFolder.put_away except [Sweeper.merge_copy]
+
 // Merges a sync tool's conflict copies of score markings, bar by bar.
 type Command =
   | watch(folder: cli.File, Options)  // merge conflict copies as they arrive

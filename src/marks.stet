@@ -16,6 +16,16 @@ pub type Marks = Map<Slot, Values>
 
 pub fn values_at(marks: Marks, slot: Slot) -> Values { marks.get(slot) else Set() }
 
+// Whether the markings give this value to this slot.
+pub spec fn says(marks: Marks, slot: Slot, value: Text) -> Bool {
+  marks.get(slot) is some(values) and values.has(value)
+}
+
+// Whether two versions have the same values in this slot.
+pub spec fn agree(one: Marks, other: Marks, slot: Slot) -> Bool {
+  every value: Text { says(one, slot, value) == says(other, slot, value) }
+}
+
 // Returns a text that's the same for the same markings, whatever their order.
 pub fn fingerprint(marks: Marks) -> Text {
   // Reading a file turns every tab into a space, so a tab can separate the parts.

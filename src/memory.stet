@@ -72,6 +72,9 @@ pub fn Memory.is_ahead_of_original(self, theirs: Marks) -> Bool {
 // Returns what the original should hold with this copy merged into it. The merge is finished by
 // `see_original`.
 pub fn Memory.begin_merge(edit self, name: Str, theirs: Marks) -> Marks {
+  // A copy that has a receipt changes nothing.
+  claim if (old self).is_repeat(name, theirs) { identical(result, (old self).original_marks()) }
+
   is_repeat = @is_repeat(name, theirs)
   ours = @original_marks()
   version = @history.find(fingerprint(theirs)) else @history.add(theirs, @history.closest(theirs))

@@ -1,5 +1,5 @@
 // The three-way merge. Each slot is merged by itself, so changes to different slots can't clash.
-import ./marks { Marks, Slot, Values, values_at }
+import ./marks { Marks, Slot, Values, agree, says, values_at }
 
 // What both sides started from. In a doubtful slot we can't tell who changed what.
 pub data Start { marks: Marks = Map(), doubtful: Set<Slot> = Set() }
@@ -15,23 +15,61 @@ pub fn Start.doubt_disagreements(edit self) {
   }
 }
 
-fn merge_slot(start: Start, slot: Slot, ours: Values, theirs: Values) -> Values {
-  if ours == theirs { return ours }
-  if not start.doubtful.has(slot) {
-    before = values_at(start.marks, slot)
-    if theirs == before { return ours }
-    if ours == before { return theirs }
+// Whether a slot has this value after the merge, before any remarks are added.
+spec fn survives(start: Start, ours: Marks, theirs: Marks, slot: Slot, value: Text) -> Bool {
+  is_sure = not start.doubtful.has(slot)
+  if agree(ours, theirs, slot) or (is_sure and agree(theirs, start.marks, slot)) {
+    says(ours, slot, value)
+  } else if is_sure and agree(ours, start.marks, slot) {
+    says(theirs, slot, value)
+  } else {
+    says(ours, slot, value)
+      or says(theirs, slot, value)
+      or (value == erased
+        and slot.kind is not :remark
+        and (is_blank(ours, slot) or is_blank(theirs, slot)))
+  }
+}
+
+spec fn is_blank(side: Marks, slot: Slot) -> Bool {
+  every value: Text { not says(side, slot, value) }
+}
+
+fn merge_slot(start: Start, ours: Marks, theirs: Marks, slot: Slot) -> Values {
+  claim every value: Text {
+    result.has(value) == survives(start, ours, theirs, slot, value)
   }
 
-  var both = ours.union(theirs)
-  if slot.kind is not :remark and (ours.is_empty() or theirs.is_empty()) { both.add(erased) }
+  (our_values, their_values) = (values_at(ours, slot), values_at(theirs, slot))
+  if our_values == their_values { return our_values }
+  if not start.doubtful.has(slot) {
+    before = values_at(start.marks, slot)
+    if their_values == before { return our_values }
+    if our_values == before { return their_values }
+  }
+
+  var both = our_values.union(their_values)
+  if slot.kind is not :remark and (our_values.is_empty() or their_values.is_empty()) {
+    both.add(erased)
+  }
+
   both
 }
 
 fn merge_slots(start: Start, ours: Marks, theirs: Marks) -> Marks {
+  claim every slot: Slot, value: Text {
+    says(result, slot, value) == survives(start, ours, theirs, slot, value)
+  }
+
   var merged: Marks = Map()
-  for slot in ours.keys() + theirs.keys() {
-    values = merge_slot(start, slot, values_at(ours, slot), values_at(theirs, slot))
+  slots = ours.keys() + theirs.keys()
+  for at, slot in slots {
+    invariant every done: Slot, value: Text {
+      says(merged, done, value)
+        == (slots[..at].has(done) and survives(start, ours, theirs, done, value))
+    }
+
+    values = merge_slot(start, ours, theirs, slot)
     if not values.is_empty() { merged[slot] = values }
   }
 
@@ -45,18 +83,89 @@ pub fn tempo_remark(slot: Slot, tempo: Str) -> Slot {
 
 // The starting point is only a guess, so no tempo is dropped on its word without a trace.
 fn remark_on_dropped_tempos(edit merged: Marks, side: Marks) {
+  claim only_adds_remarks(old merged, merged)
+  claim every slot: Slot, tempo: Text {
+    if slot.kind is :tempo and says(side, slot, tempo) { is_traced(merged, slot, tempo) }
+  }
+
   for slot, tempos in side {
-    if slot.kind is not :tempo { continue }
-    for tempo in tempos {
-      if not values_at(merged, slot).has(tempo) {
-        merged.get_or_insert(tempo_remark(slot, tempo), Set()).add("")
+    invariant only_adds_remarks(old merged, merged)
+    invariant every done: Slot, tempo: Text {
+      if done.kind is :tempo and says(side, done, tempo) and not _rest.has(done) {
+        is_traced(merged, done, tempo)
       }
+    }
+
+    if slot.kind is :tempo { remark_on_slot(edit merged, slot, tempos) }
+  }
+}
+
+fn remark_on_slot(edit merged: Marks, slot: Slot, tempos: Values) {
+  claim only_adds_remarks(old merged, merged)
+  claim every tempo in tempos { is_traced(merged, slot, tempo) }
+
+  for tempo in tempos {
+    invariant only_adds_remarks(old merged, merged)
+    invariant every done in tempos { _rest.has(done) or is_traced(merged, slot, done) }
+
+    if not values_at(merged, slot).has(tempo) {
+      merged.get_or_insert(tempo_remark(slot, tempo), Set()).add("")
+    }
+  }
+}
+
+spec fn is_traced(merged: Marks, slot: Slot, tempo: Text) -> Bool {
+  says(merged, slot, tempo) or says(merged, tempo_remark(slot, tempo), "")
+}
+
+spec fn only_adds_remarks(before: Marks, after: Marks) -> Bool {
+  every slot: Slot, value: Text {
+    if says(before, slot, value) {
+      says(after, slot, value)
+    } else {
+      slot.kind is :remark or not says(after, slot, value)
     }
   }
 }
 
 // Merges the markings of an original, `ours`, with those of its conflict copy, `theirs`.
 pub fn merge(start: Start, ours: Marks, theirs: Marks) -> Marks {
+  // Whatever either side has written since the start survives, and so does what both still have.
+  claim every slot: Slot, value: Text {
+    if (says(ours, slot, value) or says(theirs, slot, value))
+        and not says(start.marks, slot, value) {
+      says(result, slot, value)
+    }
+  }
+
+  claim every slot: Slot, value: Text {
+    if says(ours, slot, value) and says(theirs, slot, value) { says(result, slot, value) }
+  }
+
+  // A marking that only one side changed is just as that side has it, even if it was erased.
+  claim every slot: Slot {
+    if slot.kind is not :remark and not start.doubtful.has(slot) {
+      (if agree(theirs, start.marks, slot) { agree(result, ours, slot) })
+        and (if agree(ours, start.marks, slot) { agree(result, theirs, slot) })
+    }
+  }
+
+  // If both changed a marking, neither side's values are dropped.
+  claim every slot: Slot, value: Text {
+    if not agree(ours, start.marks, slot)
+        and not agree(theirs, start.marks, slot)
+        and (says(ours, slot, value) or says(theirs, slot, value)) {
+      says(result, slot, value)
+    }
+  }
+
+  // However wrong the start is, each side's tempos are either kept or named in a remark.
+  claim every slot: Slot, tempo: Text {
+    if slot.kind is :tempo and (says(ours, slot, tempo) or says(theirs, slot, tempo)) {
+      says(result, slot, tempo) or says(result, tempo_remark(slot, tempo), "")
+    }
+  }
+
   var merged = merge_slots(start, ours, theirs)
   remark_on_dropped_tempos(edit merged, ours)
   remark_on_dropped_tempos(edit merged, theirs)

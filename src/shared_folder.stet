@@ -61,6 +61,8 @@ pub fn SharedFolder.replace(self, path: Str, was: Str, now: Str) {
 
 // Makes sure that a file which someone else wrote would survive a power cut.
 pub fn SharedFolder.make_durable(self, path: Str) {
+  claim if succeeds { io.Folder.sync(path: path) returned _ }
+
   @files.sync(path)
   @files.sync(folder_of(path))
 }

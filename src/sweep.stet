@@ -80,12 +80,18 @@ fn Sweeper.memory_with(self, original: Str, ours: Reading) -> Memory {
 
 // The original goes first, or a power cut could leave a receipt for a merge that it undid.
 fn Sweeper.record(self, original: Str, remembered: Memory) {
+  claim before MemoryStore.save(_, _, _) { SharedFolder.make_durable(path: original) returned _ }
+  claim if succeeds { MemoryStore.save(original: original) returned _ }
+
   @folder.make_durable(original)
   @memories.save(original, remembered)
 }
 
 // Returns none once the copy is merged and put away.
 fn Sweeper.merge_copy(self, original: Str, conflict_copy: Str) -> Wait? {
+  // The copy is put away only after the merge has been worked out, written and recorded.
+  claim before SharedFolder.put_away(_, _, _) { Sweeper.write_merge(original: original) returned _ }
+
   ours = @read(original) else return :no_original
   theirs = @read(conflict_copy) else {
     @remember(original)
@@ -102,16 +108,7 @@ fn Sweeper.merge_copy(self, original: Str, conflict_copy: Str) -> Wait? {
   }
 
   is_repeat = remembered.is_repeat(conflict_copy, their_marks)
-  merged = remembered.begin_merge(conflict_copy, their_marks)
-  @memories.save(original, remembered)
-
-  // A file that already has the markings isn't written, so the sync tool has nothing to send.
-  if ours.score.marks() != merged {
-    @folder.replace(original, ours.text, ours.score.rewritten(merged, theirs.score))
-  }
-
-  remembered.see_original(merged)
-  @record(original, remembered)
+  @write_merge(original, ours, conflict_copy, theirs, edit remembered)
   @folder.put_away(conflict_copy, theirs.text)
 
   if is_repeat {
@@ -121,6 +118,38 @@ fn Sweeper.merge_copy(self, original: Str, conflict_copy: Str) -> Wait? {
   }
 
   none
+}
+
+fn Sweeper.write_merge(
+  self,
+  original: Str,
+  ours: Reading,
+  conflict_copy: Str,
+  theirs: Reading,
+  edit remembered: Memory,
+) {
+  // The original had the merged markings already, or was replaced by a text that has them.
+  claim if succeeds {
+    last Memory.begin_merge returned merged
+      and (ours.score.marks() == merged
+        or any SharedFolder.replace(_, path, _, text) returned _ {
+          path == original and score.parse(text).marks() == merged
+        })
+  }
+
+  claim if succeeds { Sweeper.record(original: original) returned _ }
+  claim before SharedFolder.replace(_, _, _, _) { Sweeper.record never called }
+
+  merged = remembered.begin_merge(conflict_copy, theirs.score.marks())
+  @memories.save(original, remembered)
+
+  // A file that already has the markings isn't written, so the sync tool has nothing to send.
+  if ours.score.marks() != merged {
+    @folder.replace(original, ours.text, ours.score.rewritten(merged, theirs.score))
+  }
+
+  remembered.see_original(merged)
+  @record(original, remembered)
 }
 
 fn Sweeper.came_recently_after(self, conflict_copy: Str, original: Str) -> Bool {
