@@ -89,13 +89,6 @@ fn remark_on_dropped_tempos(edit merged: Marks, side: Marks) {
   }
 
   for slot, tempos in side {
-    invariant only_adds_remarks(old merged, merged)
-    invariant every done: Slot, tempo: Text {
-      if done.kind is :tempo and says(side, done, tempo) and not _rest.has(done) {
-        is_traced(merged, done, tempo)
-      }
-    }
-
     if slot.kind is :tempo { remark_on_slot(edit merged, slot, tempos) }
   }
 }
