@@ -25,6 +25,16 @@ test "the same copy doesn't reopen a settled disagreement, whatever it's called"
   expect memory.receive(each("copy", "renamed"), theirs) == settled
 }
 
+test "all four players' changes survive, whichever copy comes first" {
+  var memory = memory_of(["a: 1; b: 1; c: 1; d: 1", "a: 2; b: 1; c: 1; d: 1"])
+  copies = ["a: 1; b: 2; c: 1; d: 1", "a: 1; b: 1; c: 2; d: 1", "a: 1; b: 1; c: 1"]
+  for index in each([0, 1, 2], [0, 2, 1], [1, 0, 2], [1, 2, 0], [2, 0, 1], [2, 1, 0]) {
+    memory.receive("copy {index}", bar(copies[index]))
+  }
+
+  expect memory.original_marks() == bar("a: 2; b: 2; c: 2")
+}
+
 test "a new copy under an old name is merged" {
   var memory = memory_of(["a: 1", "a: 1; b: 1"])
   memory.receive("copy", bar("a: 1; c: 1"))
