@@ -2,6 +2,9 @@
 
 ## Open questions
 - **Is it a disagreement when only one player changed a tempo?** The spec says that changes survive, and also that two tempos are never settled silently. The starting point is a guess, so "only one changed it" is a guess too. We take the new tempo, and leave a remark under the bar with the one that it replaced. The bar isn't listed for discussion.
+- **Should we guess when the files can't say who saw what?** A conflict copy doesn't name its starting point, and the spec says to pick the closest. We lean to older versions, which can list a bar that needed no discussion. The guess can still overrule a player in these cases, where both files are in .pencil/put-away and a tempo gets its remark:
+  - A player puts a marking back just as it was in an earlier version, or erases one that was just added. That can look like never having seen the change, so the change comes back.
+  - The real starting point was never seen, or both sides made some of the same changes, and one side then saved again. That side's earlier save can be taken for the starting point, and the other side's values win over it.
 - **Which sync tool, and which file format?** The spec names neither. README.md gives the format and the names of conflict copies that we chose.
 
 ## Rules that must always hold
@@ -12,3 +15,17 @@
 5. Receiving the same copy again changes nothing, even after we've settled its disagreements.
 6. A copy that comes before its original waits for it.
 7. What I save while a merge is going on isn't overwritten.
+
+## Other rules
+- With no older version to start from, and when a copy's patience runs out, nothing is erased and every differing marking is a disagreement.
+- A version that was one side of a conflict is never a starting point.
+- If one side lacks a change that the starting point itself brought in, that's a disagreement, since it may never have seen it. The first remembered version and pencil's own merges are exempt.
+- A copy with the same markings as one that was merged is a repeat, whatever its name or layout, unless it's a later version of the original that has lost a conflict of its own.
+- A merge changes only the lines whose markings change, and doesn't write a file that already has them all.
+- A save that lands just as a file is replaced or put away comes back as a new conflict copy, for the next sweep to merge. On a disk that can't swap two files, such as NFS, such a save of the original can be lost, and the replaced original isn't kept.
+- A file that's empty or open for writing hasn't arrived yet. Linux only says who's writing for the user's own files on a local disk.
+- Hidden names and symbolic links are ignored. A copy is left alone if neither it nor its original has a bar, or if either isn't UTF-8.
+- Bars are matched by their headings, so `bars 12-15` and `bar 12` are different bars.
+- bars-to-discuss.txt also names the copies that aren't merged yet and the files that can't be read. A player's own file of that name isn't overwritten, and conflict copies of the list are ignored.
+- Memory belongs to a file's full path, and keeps every version. A file or a folder that's moved starts afresh. If a file's memory is damaged, its copies aren't merged until that's removed.
+- The watcher also sweeps every minute, and exits if its folder is moved or removed. A second `watch` or `merge` in the same folder is refused.
