@@ -17,8 +17,8 @@
 7. What I save while a merge is going on isn't overwritten.
 
 ## Other rules
-- With no older version to start from, and when a copy's patience runs out, nothing is erased and every differing marking is a disagreement.
-- A version that was one side of a conflict is never a starting point.
+- A version that was one side of a conflict is never a starting point. So when a copy's patience runs out, it's merged from the version before the original.
+- With no older version to start from, nothing is erased, and a marking that the two files give differently is a disagreement.
 - If one side lacks a change that the starting point itself brought in, that's a disagreement, since it may never have seen it. The first remembered version and pencil's own merges are exempt.
 - A copy with the same markings as one that was merged is a repeat, whatever its name or layout, unless it's a later version of the original that has lost a conflict of its own.
 - A merge changes only the lines whose markings change, and doesn't write a file that already has them all.
