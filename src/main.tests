@@ -167,6 +167,83 @@ test "a disagreement is on the list until someone settles it" with scenarios {
   })
 }
 
+const opening = "bar 1\n  cello bowing: down\n"
+
+// Runs a scene just after two files that both started from `opening` have been merged.
+fn with_merge_of(ours: Str, theirs: Str, scene: fn()) {
+  scenarios.run(
+    main,
+    autostart: false,
+    settings: ["HOME=home"],
+    files: [(original, opening)],
+    () => {
+      expect merge() == CommandResult {}
+      write_file(original, ours)
+      write_file(bens_copy, theirs)
+      expect run_command("merge q --patience 0s").exit_code == 0 and read_file(bens_copy) is none
+      scene()
+    },
+  )
+}
+
+fn listed() -> Text { run_command("list q").stdout.trim_prefix(list_heading) }
+
+test "the same bowing in two new bars is kept in both, however they're headed" with scenarios {
+  (first, second) = each(
+    ("bar 12 (letter A)", "bar 40 (coda)"),
+    ("bar 12: letter A", "bar 40: coda"),
+    ("bar12", "bar40"),
+    ("bars 12 - 15", "bars 20 - 22"),
+  )
+  (ours, theirs) = ("{first}\n  viola bowing: up\n", "{second}\n  viola bowing: up\n")
+  with_merge_of(opening + ours, opening + theirs, () => {
+    expect read_file(original) == opening + ours + theirs
+    expect listed() == "None.\n"
+  })
+}
+
+test "a coda's tempo doesn't disagree with the bar before it" with scenarios {
+  with_agreed_version(() => {
+    write_file(original, "bar 1\n  tempo: 80\nbar 40 (coda)\n  tempo: 60\n")
+    expect listed() == "None.\n"
+  })
+}
+
+test "two tempos under different spellings of a heading are listed, and each has a line"
+    with scenarios {
+  (ours, theirs, heading, bar) = each(
+    ("bars 12-15\n  tempo: 96\n", "bars 12 – 15\n  tempo: 104\n", "bars 12-15", "12-15"),
+    ("bar 12.\n  tempo: 96\n", "bar 12\n  tempo: 104\n", "bar 12.", "12"),
+    ("bar 12: tempo 96\n", "bar 12\n  tempo: 104\n", "bar 12", "12"),
+  )
+  with_merge_of(opening + ours, opening + theirs, () => {
+    expect read_file(original) == "{opening}{heading}\n  ? tempo: 104\n  ? tempo: 96\n"
+    expect listed() == "haydn.txt\n  bar {bar}, tempo: 104  OR  96\n"
+  })
+}
+
+test "the words in the copy's heading go below the original's heading, once" with scenarios {
+  ours = opening + "bar 40 (coda)\n  viola bowing: up\n"
+  theirs = opening + "bar 40 (letter F)\n  cello bowing: up\n"
+  with_merge_of(ours, theirs, () => {
+    expect read_file(original) == ours + "  (letter F)\n  cello bowing: up\n"
+    expect listed() == "None.\n"
+
+    before = files_below("q/")
+    write_file(bens_copy, theirs)
+    expect merge().stderr.contains("was merged before") and files_below("q/") == before
+  })
+}
+
+test "an indented remark about another bar begins no bar" with scenarios {
+  ours = opening + "  viola fingering: 3\n"
+  (above, below) =
+    each(("", "  bar 12 is the same\n  viola bowing: up\n"), ("  bar 12 needs work\n", ""))
+  with_merge_of(ours, above + opening + below, () => {
+    expect read_file(original) == above + ours + below
+  })
+}
+
 test "a file that can't be read is on the list" with scenarios {
   with_agreed_version(() => {
     main_host().run_function(() => file_details.chmod("q/haydn.txt", 0) catch e { panic("{e}") })
