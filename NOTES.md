@@ -1,22 +1,22 @@
 # Notes
 
 ## Open questions
-- **Is it a disagreement when only one player changed a tempo?** The spec says that changes survive, and also that two tempos are never settled silently. The starting point is a guess, so "only one changed it" is a guess too. We take the new tempo, and leave a remark under the bar with the one that it replaced. The bar isn't listed for discussion.
-- **Should we guess when the files can't say who saw what?** A conflict copy doesn't name its starting point, and the spec says to pick the closest. We lean to older versions, which can list a bar that needed no discussion. The guess can still overrule a player in these cases, where both files are in .pencil/put-away and a tempo gets its remark:
-  - A player puts a marking back just as it was in an earlier version, or erases one that was just added. That can look like never having seen the change, so the change comes back.
-  - The real starting point was never seen, or both sides made some of the same changes, and one side then saved again. That side's earlier save can be taken for the starting point, and the other side's values win over it.
-- **Which sync tool, and which file format?** The spec names neither. README.md gives the format and the names of conflict copies that we chose.
+- **Where does a bar's number end?** The rule for headings doesn't say. Letters or a decimal part that touch the number belong to it, so `bar 12a`, `bar 12bis` and `bar 12.3` aren't bar 12. An ordinal doesn't end a range, so `bar 12 - 2nd time` is bar 12.
 
 ## Rules that must always hold
-1. If we changed different instruments or different bars, both changes are in the merged file.
+1. If we changed different instruments or different bars, both changes are in the merged file, each under the bar where it was written.
 2. If we changed the same marking differently, both versions stay in the file, and the bar is on the list to discuss until one of us settles it.
 3. Two different tempos for one bar are never settled silently, even if the starting point was guessed wrongly.
 4. A conflict copy is put away only after its markings are safely on the disk, whenever the power fails.
 5. Receiving the same copy again changes nothing, even after we've settled its disagreements.
 6. A copy that comes before its original waits for it.
 7. What I save while a merge is going on isn't overwritten.
+8. Two different tempos for one bar are listed under that bar, in any of README.md's spellings of its heading.
 
 ## Other rules
+- The starting point is a guess that leans to older versions, which can list a bar that needed no discussion. It can still overrule a player in these cases, where both files are in .pencil/put-away and a tempo gets its remark:
+  - A player puts a marking back just as it was in an earlier version, or erases one that was just added. That can look like never having seen the change, so the change comes back.
+  - The real starting point was never seen, or both sides made some of the same changes, and one side then saved again. That side's earlier save can be taken for the starting point, and the other side's values win over it.
 - A version that was one side of a conflict is never a starting point. So when a copy's patience runs out, it's merged from the version before the original.
 - With no older version to start from, nothing is erased, and a marking that the two files give differently is a disagreement.
 - If one side lacks a change that the starting point itself brought in, that's a disagreement, since it may never have seen it. The first remembered version and pencil's own merges are exempt.
@@ -26,6 +26,8 @@
 - A file that's empty or open for writing hasn't arrived yet. Linux only says who's writing for the user's own files on a local disk.
 - Hidden names and symbolic links are ignored. A copy is left alone if neither it nor its original has a bar, or if either isn't UTF-8.
 - Bars are matched by their headings, so `bars 12-15` and `bar 12` are different bars.
+- If the original erased a bar that the copy added to, the copy's heading comes back without the words that were erased.
+- A heading's remark that's itself a heading, as in `bar 12, bar 13`, can't have a line of its own. A merge writes it in a second heading for its bar.
 - bars-to-discuss.txt also names the copies that aren't merged yet and the files that can't be read. A player's own file of that name isn't overwritten, and conflict copies of the list are ignored.
 - Memory belongs to a file's full path, and keeps every version. A file or a folder that's moved starts afresh. If a file's memory is damaged, its copies aren't merged until that's removed.
 - The watcher also sweeps every minute, and exits if its folder is moved or removed. A second `watch` or `merge` in the same folder is refused.

@@ -1,10 +1,37 @@
-// These tests draw the music first and then write it out, so they know which bar each line belongs
-// to without asking the reader.
 import ./discussion
 import ./marks { Kind, Marks, Slot }
 import ./merge
 import ./score
 
+fn parts(words: Str) -> (Text, Text)? {
+  found = try parse(words, is_indented: false)
+  (found.bar, found.rest)
+}
+
+test parts {
+  "bar 40(coda)"          => ("40", "(coda)")
+  "bar 12...: tempo 96"   => ("12", "tempo 96")
+  "Bar 12Bis"             => ("12bis", "")
+  "bar 12.3"              => ("12.3", "")
+  "bar 12. 3 times"       => ("12", "3 times")
+  "bar 00"                => ("0", "")
+  "bars 09a – 010b, trio" => ("9a-10b", "trio")
+  "bar 12 - coda"         => ("12", "- coda")
+  "bar 12 - 2nd time"     => ("12", "- 2nd time")
+  "bar 3 is hard"         => ("3", "is hard")
+  "bars"                  => none
+  "barre 3"               => none
+  "m. 12"                 => none
+}
+
+test "an indented line is a heading only if nothing follows its punctuation" {
+  words = each("bar 12", "bar12.", "bar 12,", "bar 12 :", "bars 12 – 15:")
+  expect parse(words, is_indented: true) is not none
+  expect parse("{words} coda", is_indented: true) is none
+}
+
+// The test below draws the music first and then writes it out, so it knows which bar each line
+// belongs to without asking the reader.
 table Bar  | first: Str | last: Str? | listed_as: Str {
   opening  | "1"        | none       | "1"
   plain    | "12"       | none       | "12"

@@ -11,7 +11,8 @@ Unwritable is Shown {
 }
 
 // Returns this file's text with `wanted` as its markings. Only the slots that differ are rewritten,
-// so the players' own layout stays. New names are spelled as they are in `other`.
+// so the players' own layout stays. New names and headings are spelled as they are in `other`,
+// which has to have each bar that's new.
 pub fn Score.rewritten(self, wanted: Marks, other: Score) -> Text {
   claim if succeeds { parse(result).marks() == wanted }
 
@@ -26,7 +27,7 @@ pub fn Score.rewritten(self, wanted: Marks, other: Score) -> Text {
     additions.get_or_insert(slot.bar, []).append(lines_of(slot, wanted, labels))
   }
 
-  score.add(additions)
+  score.add(additions, wanted, other)
   text = score.text()
   if parse(text).marks() != wanted { fail Unwritable {} }
   text
@@ -36,9 +37,9 @@ pub fn Score.rewritten(self, wanted: Marks, other: Score) -> Text {
 fn labels_in(sections: [Section]) -> Map<Slot, Text> {
   var labels = Map<Slot, Text>()
   for section in sections {
-    for line in section.lines {
-      if line.mark is some(mark) and not labels.has(mark.slot) { labels[mark.slot] = mark.label }
-    }
+    section.each_mark(mark => {
+      if not labels.has(mark.slot) { labels[mark.slot] = mark.label }
+    })
   }
 
   labels
@@ -48,19 +49,33 @@ fn labels_in(sections: [Section]) -> Map<Slot, Text> {
 fn lines_of(slot: Slot, wanted: Marks, labels: Map<Slot, Text>) -> List<Line> {
   values = values_at(wanted, slot).keys().sorted()
   label = labels.get(slot) else slot.name
-  indent = if slot.bar.is_empty() { "" } else { "  " }
   sign = if values.size > 1 { dispute_sign } else { "" }
   values.map(value => Line {
-    text: if slot.kind is :remark { "{indent}{label}" } else { "{indent}{sign}{label}: {value}" },
+    text: placed_in(slot.bar, if slot.kind is :remark { label } else { "{sign}{label}: {value}" }),
     mark: Mark { slot, label, value },
   })
 }
 
-// A changed slot's new lines go where its first line was.
+// Lays out a line so that it's read as part of this bar, even if it begins like a heading.
+fn placed_in(bar: Str, words: Str) -> Text {
+  // Words such as "bar 13" can only be a remark in a heading, so the bar is written again for them.
+  if heading.parse(words, is_indented: true) is not none { return "bar {bar}, {words}" }
+
+  needs_indent = not bar.is_empty() or heading.parse(words, is_indented: false) is not none
+  if needs_indent { "  {words}" } else { words }
+}
+
+// A changed slot's new lines go where its first line was, or just below if that was a heading.
 fn Score.replace_changed(edit self, current: Marks, wanted: Marks, labels: Map<Slot, Text>) {
   var replaced = Set<Slot>()
   for edit section in @sections {
-    for line in replace(edit section.lines, []) {
+    var first_lines = List<Line>()
+    if section.heading?.mark is some(mark) and values_at(wanted, mark.slot) != current[mark.slot] {
+      if replaced.add(mark.slot) { first_lines = lines_of(mark.slot, wanted, labels) }
+      section.shorten_heading()
+    }
+
+    for line in replace(edit section.lines, first_lines) {
       if line.mark is some(mark) and values_at(wanted, mark.slot) != current[mark.slot] {
         if replaced.add(mark.slot) { section.lines.append(lines_of(mark.slot, wanted, labels)) }
       } else {
@@ -70,23 +85,54 @@ fn Score.replace_changed(edit self, current: Marks, wanted: Marks, labels: Map<S
   }
 }
 
+// Removes whatever follows the bar in the heading.
+fn Section.shorten_heading(edit self) {
+  words = single_spaced(@heading?.text else panic("a bar has a heading"))
+  found = heading.parse(words, is_indented: false) else panic("it was read as a heading")
+  @heading = Line { text: found.spelling, mark: none }
+}
+
 // Adds lines to their bars. A new bar goes before the first one with a higher number.
-fn Score.add(edit self, take additions: Map<Text, List<Line>>) {
+fn Score.add(edit self, take additions: Map<Text, List<Line>>, wanted: Marks, other: Score) {
   for edit section in @sections {
     if additions.swap_remove(section.bar) is some(lines) { section.add(lines) }
   }
 
-  var new_bars = additions.keys().sorted_by(bar => bar_order(bar)).reversed()
+  if additions.is_empty() { return }
+
+  var new_bars =
+    other.sections_for(additions, wanted).sorted_by(section => bar_order(section.bar)).reversed()
   for section in replace(edit @sections, []) {
-    while new_bars.last() is some(bar) and bar_order(bar) < bar_order(section.bar) {
-      @push_bar(bar, additions[bar])
+    while new_bars.last() is some(next) and bar_order(next.bar) < bar_order(section.bar) {
+      @push_bar(next)
       _ = new_bars.pop()
     }
 
     @sections.push(section)
   }
 
-  for bar in reverse new_bars { @push_bar(bar, additions[bar]) }
+  for section in reverse new_bars { @push_bar(section) }
+}
+
+// Puts each bar's lines under the first heading that this file has for it.
+fn Score.sections_for(self, take additions: Map<Text, List<Line>>, wanted: Marks) -> List<Section> {
+  own = @marks()
+  var sections = List<Section>()
+  for written in @sections {
+    lines = additions.swap_remove(written.bar) else continue
+    var section = Section { bar: written.bar, heading: written.heading, lines }
+    if written.heading?.mark is some(mark) {
+      if values_at(wanted, mark.slot) == own[mark.slot] {
+        section.lines.retain(line => line.mark?.slot != mark.slot or line.mark?.value != mark.value)
+      } else {
+        section.shorten_heading()
+      }
+    }
+
+    sections.push(section)
+  }
+
+  sections
 }
 
 // Blank lines at the end of a section separate it from the next, so they stay last.
@@ -97,9 +143,9 @@ fn Section.add(edit self, take lines: List<Line>) {
 }
 
 // The new bar ends with a blank line if the one before it does.
-fn Score.push_bar(edit self, bar: Str, take lines: List<Line>) {
-  if @sections.last()?.lines.last() is some(line) and line.mark is none { lines.push(line) }
-  @sections.push(Section { bar, heading: "bar {bar}", lines })
+fn Score.push_bar(edit self, take section: Section) {
+  if @sections.last()?.lines.last() is some(line) and line.mark is none { section.lines.push(line) }
+  @sections.push(section)
 }
 
 fn Score.text(self) -> Text {
@@ -107,7 +153,7 @@ fn Score.text(self) -> Text {
   var text = ""
   if @has_byte_order_mark { text.add(byte_order_mark) }
   for section in @sections {
-    if section.heading is some(heading) { text.add("{heading}{ending}") }
+    if section.heading is some(line) { text.add("{line.text}{ending}") }
     for line in section.lines { text.add("{line.text}{ending}") }
   }
 

@@ -10,6 +10,9 @@ pub table SampleLine | text: Str {
   bar_1              | "bar 1"
   bar_2              | "Bar 2:"
   bar_10             | "bar 10"
+  bar_2_coda         | "bar2 (coda)"
+  bar_10_with_tempo  | "bar 10: tempo 96"
+  mention            | "  bar 2 is the same"
   slow               | "  tempo: 80"
   fast               | "Tempo 96"
   disputed           | "  ? tempo: 104"

@@ -3,14 +3,15 @@
 part rewrite
 
 import unicode
+import ./heading
 import ./marks { Kind, Marks, Slot, values_at }
 
 pub type Score { sections: List<Section>, has_byte_order_mark: Bool, uses_crlf: Bool }
 
 // A bar's heading and the lines below it. The first section has no heading.
-type Section { bar: Text, heading: Text?, lines: List<Line> = [] }
+type Section { bar: Text, heading: Line?, lines: List<Line> = [] }
 
-// A blank line has no mark.
+// A blank line has no mark, and nor has a heading with nothing after its bar.
 type Line { text: Text, mark: Mark? }
 
 // `label` is the slot's name as it was spelled.
@@ -25,8 +26,9 @@ pub fn parse(text: Str) -> Score {
   var sections = List<Section>(), section = Section { bar: "", heading: none }
   for line in text.lines() {
     words = single_spaced(line)
-    if bar_of_heading(words) is some(bar) {
-      sections.push(replace(edit section, Section { bar, heading: line }))
+    if heading.parse(words, is_indented(line)) is some(found) {
+      first = Line { text: line, mark: parse_mark(found.bar, found.rest) }
+      sections.push(replace(edit section, Section { bar: found.bar, heading: first }))
     } else {
       section.lines.push(Line { text: line, mark: parse_mark(section.bar, words) })
     }
@@ -51,16 +53,12 @@ fn single_spaced(line: Str) -> Text {
   plain.words().list().join(" ")
 }
 
-// Reads a heading such as "bar 12", "Bar 12a:" or "bars 12-15".
-fn bar_of_heading(words: Str) -> Text? {
-  lower = words.lower_ascii()
-  label =
-    (try (lower.strip_prefix("bar ") else lower.strip_prefix("bars "))).trim_suffix(":").trim()
-  if not (try label.get(0)).is_digit() or label.has(' ') or label.has(':') { return none }
+fn is_indented(line: Str) -> Bool {
+  for char in line.chars {
+    if char != '\u{feff}' { return char.is_space() }
+  }
 
-  var bar = label
-  while bar.starts_with("0") and bar.get(1) is some(next) and next.is_digit() { bar = bar[1..] }
-  bar
+  false
 }
 
 fn parse_mark(bar: Str, words: Str) -> Mark? {
@@ -96,12 +94,17 @@ pub fn Score.has_bars(self) -> Bool { @sections.size > 1 }
 pub fn Score.marks(self) -> Marks {
   var found: Marks = Map()
   for section in @sections {
-    for line in section.lines {
-      if line.mark is some(mark) { found.get_or_insert(mark.slot, Set()).add(mark.value) }
-    }
+    section.each_mark(mark => { found.get_or_insert(mark.slot, Set()).add(mark.value) })
   }
 
   found
+}
+
+fn Section.each_mark(self, visit: fn(Mark)) {
+  if @heading?.mark is some(mark) { visit(mark) }
+  for line in @lines {
+    if line.mark is some(mark) { visit(mark) }
+  }
 }
 
 // Sorts bar 9 before bar 12, and that before 12a.

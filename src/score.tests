@@ -31,8 +31,22 @@ test "an instrument's tempo is a tempo, and a tempo change isn't" {
 }
 
 test "any other line is a remark" {
-  line = each("# tempo: 96", "bar lines are faint", "bar 3 is hard", "viola:", ": up", "tempo")
-  expect values_in("bar 1\n{line}", "1", :remark, line) == [""]
+  line = each(
+    "# tempo: 96",
+    "bar lines are faint",
+    "  bar 3 is hard",
+    "m. 12",
+    "viola:",
+    ": up",
+    "tempo",
+  )
+  expect values_in("bar 1\n{line}", "1", :remark, line.trim()) == [""]
+}
+
+test "any kind of space is an indent, and a byte order mark isn't" {
+  indent = each(" ", "\t", "\u{a0}", "\u{feff} ")
+  expect values_in("bar 1\n{indent}bar 2 too", "1", :remark, "bar 2 too") == [""]
+  expect values_in("bar 1\n\u{feff}bar 2 too", "2", :remark, "too") == [""]
 }
 
 test "a bar that's written twice is one bar" {
@@ -48,7 +62,7 @@ test "bars are sorted by number" {
 test "any text can be read" (text: Text) { _ = parse(text).marks() }
 
 fn rewrite(text: Str, wanted: Str) -> Text {
-  parse(text).rewritten(marks_of(wanted), parse(wanted.replace(";", "\n")))
+  parse(text).rewritten(marks_of(wanted), parse(wanted.replace("; ", "\n")))
 }
 
 test "a rewrite leaves the other lines as they were" {
@@ -68,6 +82,33 @@ test "new bars go in order" {
 test "each side of a disagreement has a question mark" {
   expect rewrite("bar 1\n  tempo: 96\n", "bar 1; tempo: 96; tempo: 80")
     == "bar 1\n  ? tempo: 80\n  ? tempo: 96\n"
+}
+
+test "a heading gives up its marking only if that changes" {
+  text = "Bar 1: tempo 80\n  # a\nBar 2 (coda)\n  # b\n"
+  expect rewrite(text, "bar 1; tempo: 96; # a; bar 2; (coda)")
+    == "Bar 1\n  tempo: 96\n  # a\nBar 2 (coda)\n"
+  expect rewrite(text, "bar 1; tempo: 80; bar 2; # b") == "Bar 1: tempo 80\nBar 2\n  # b\n"
+}
+
+test "a new bar's heading is copied as written, and its marking isn't repeated" {
+  expect rewrite("", "Bar  9: Tempo 96; bars 2 – 3.; # a")
+    == "bars 2 – 3.\n  # a\nBar  9: Tempo 96\n"
+  expect rewrite("", "bar 9: tempo 96; tempo: 80") == "bar 9: tempo 96\n  ? tempo: 80\n"
+}
+
+test "a new bar's heading doesn't bring back what was erased" {
+  other = parse("Bar 40 (coda)\n  # a\n")
+  expect parse("").rewritten(marks_of("bar 40; # a"), other) == "Bar 40\n  # a\n"
+}
+
+test "a remark that's only the name of a bar is written in a heading" {
+  expect rewrite("bar 12\n  # a\n", "bar 12, bar 13; # a; # b")
+    == "bar 12\n  # a\nbar 12, bar 13\n  # b\n"
+}
+
+test "a marking that's named after a bar can be written above the first one" {
+  check_merge_can_be_written("", "", each("  bar 1: a", "? bar 1: a", "? bar 1: .", "  bar 1: :"))
 }
 
 test "a file from Windows stays one" {
@@ -96,10 +137,13 @@ table Piece       | text: Str {
   wide_space      | "\u{a0}"
   order_mark      | "\u{feff}"
   colon           | ":"
+  period          | "."
+  hyphen          | "-"
   equals          | "="
   question        | "? "
   hash            | "#"
   bar             | "bar "
+  whole_heading   | "bar2 "
   tempo           | "tempo"
   one             | "1"
   letter          | "a"
