@@ -30,4 +30,5 @@
 - A heading's remark that's itself a heading, as in `bar 12, bar 13`, can't have a line of its own. A merge writes it in a second heading for its bar.
 - bars-to-discuss.txt also names the copies that aren't merged yet and the files that can't be read. A player's own file of that name isn't overwritten, and conflict copies of the list are ignored.
 - Memory belongs to a file's full path, and keeps every version. A file or a folder that's moved starts afresh. If a file's memory is damaged, its copies aren't merged until that's removed.
+- A file may have versions that were remembered before pencil knew its headings. A conflict that starts from one of those, or from the next version, lists what it can't be sure of as a disagreement, and can bring back what was erased under such a heading.
 - The watcher also sweeps every minute, and exits if its folder is moved or removed. A second `watch` or `merge` in the same folder is refused.

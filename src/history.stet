@@ -7,6 +7,7 @@
 // A starting point that's too old only invents disagreements or brings back an erased marking. One
 // that's too new makes a player's work look as if the other had undone it. So when in doubt, the
 // rules here choose the older.
+import ./heading
 import ./marks { Marks, Slot, Values, fingerprint, values_at }
 import ./merge { Start }
 
@@ -24,6 +25,8 @@ pub data Version {
   fingerprint: Text,
   is_merge: Bool = false,
   was_in_conflict: Bool = false,
+  // Saved by a pencil that read "bar 40 (coda)" as a line of the bar before, and lacked this field.
+  is_legacy: Bool = true,
 }
 
 pub data History { versions: List<Version> }
@@ -105,7 +108,14 @@ pub fn History.add(
   })
 
   id = @versions.size
-  @versions.push(Version { parent, changes, fingerprint: fingerprint(marks), is_merge })
+  @versions.push(Version {
+    parent,
+    changes,
+    fingerprint: fingerprint(marks),
+    is_merge,
+    is_legacy: false,
+  })
+
   id
 }
 
@@ -145,11 +155,61 @@ fn History.doubtful_slots(self, base: VersionId, ours: Marks, theirs: Marks) -> 
 
   // Nothing comes between a merge and its parent. The first version has to be taken on trust, or
   // none of its markings could be erased.
-  if version.is_merge or version.parent == blank { return Set() }
+  is_trusted = version.is_merge or version.parent == blank
+  var doubtful = if is_trusted { Set<Slot>() } else { version.undone_slots(ours, theirs) }
+  if @versions[version.parent].is_legacy { doubtful.add_all(@legacy_doubts(base, ours, theirs)) }
+  doubtful
+}
 
-  Set.of(version.changes.filter_map(change => {
+fn Version.undone_slots(self, ours: Marks, theirs: Marks) -> Set<Slot> {
+  Set.of(@changes.filter_map(change => {
     is_undone = values_at(ours, change.slot) == change.before
       or values_at(theirs, change.slot) == change.before
     if is_undone { change.slot } else { none }
   }))
+}
+
+// Returns what's in doubt if headings were misread in the legacy versions. `base` is one of those,
+// or comes just after them.
+fn History.legacy_doubts(self, base: VersionId, ours: Marks, theirs: Marks) -> Set<Slot> {
+  misread = @misread_bars()
+  var doubtful = Set<Slot>()
+  if misread.is_empty() { return doubtful }
+
+  // A copy no longer looks like the version that it came from, so it may not have seen any change
+  // since the first one. If a change was in a misread bar, only its name says where it is now.
+  var moved_names = Set<Text>()
+  for id, version in @versions {
+    if id <= 1 or not version.is_legacy { continue }
+    doubtful.add_all(version.undone_slots(ours, theirs))
+    for change in version.changes {
+      if misread.has(change.slot.bar) { moved_names.add(change.slot.name) }
+    }
+  }
+
+  if @versions[base].is_legacy {
+    // What a misread bar held may really have been in the next one.
+    doubtful.extend(@marks_of(base).keys().filter(slot => misread.has(slot.bar)))
+  } else {
+    for change in @versions[base].changes {
+      if moved_names.has(change.slot.name) { doubtful.add(change.slot) }
+    }
+  }
+
+  doubtful
+}
+
+// Returns the bars of legacy versions that now have another name, or hold what may be a heading.
+fn History.misread_bars(self) -> Set<Text> {
+  var bars = Set<Text>()
+  for version in @versions {
+    if not version.is_legacy { break }
+    for change in version.changes {
+      Slot { bar, name, .. } = change.slot
+      is_renamed = (heading.parse("bar {bar}", is_indented: false)?.bar else "") != bar
+      if is_renamed or heading.parse(name, is_indented: false) is not none { bars.add(bar) }
+    }
+  }
+
+  bars
 }

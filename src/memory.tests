@@ -79,6 +79,55 @@ test "damaged memory is refused, or at least doesn't crash a merge" (position: u
   }
 }
 
+// A legacy pencil read this file's coda as part of bar 1.
+fn with_coda(lines: Str) -> Text {
+  "bar 1; {lines}; # a; # b; # c;bar 40 (coda); viola bowing: up"
+}
+
+// It saved this after seeing "cello bowing: down; tempo: 80", and then the bowing changed to up.
+const legacy_edited: [u8] = embed "legacy_memories/edited.bin"
+
+fn opened(saved: [u8]) -> Memory { Memory.decode(saved) else panic("a legacy memory opens") }
+
+test "a copy of an older legacy version doesn't undo a change that it never saw" {
+  var memory = opened(legacy_edited)
+  memory.see_original(marks_of(with_coda("cello bowing: up; tempo: 80")))
+  later = each("", "; # ann")
+  memory.see_original(marks_of(with_coda("cello bowing: up; tempo: 80{later}")))
+  expect memory.receive("copy", marks_of(with_coda("cello bowing: down; tempo: 80; # ben")))
+    == marks_of(with_coda("cello bowing: up; cello bowing: down; tempo: 80; # ben{later}"))
+}
+
+test "a new marking isn't taken for one that a legacy version has under the wrong bar" {
+  var memory = opened(legacy_edited)
+  memory.see_original(marks_of(with_coda("cello bowing: up; tempo: 80; # ann")))
+  theirs = "cello bowing: up; tempo: 80; viola bowing: up"
+  expect memory.receive("copy", marks_of(with_coda(theirs)))
+    == marks_of(with_coda("{theirs}; viola bowing: (erased); # ann"))
+}
+
+test "a copy doesn't undo a change that a legacy version has under the wrong bar" {
+  // A legacy pencil would have saved the same memory if the cello's bowing had been in the coda.
+  var memory = opened(legacy_edited)
+  for added in ["", "; # ann"] {
+    memory.see_original(marks_of(with_coda("tempo: 80{added}") + "; cello bowing: up"))
+  }
+
+  expect memory.receive("copy", marks_of(with_coda("tempo: 80") + "; cello bowing: down"))
+    == marks_of(with_coda("tempo: 80; # ann") + "; cello bowing: up; cello bowing: down")
+}
+
+test "legacy versions raise no doubts once the players have moved on" {
+  var memory = opened(legacy_edited)
+  for added in ["", "; # all", "; # all; # ann"] {
+    memory.see_original(marks_of(with_coda("cello bowing: up; tempo: 80{added}")))
+  }
+
+  theirs = "cello bowing: down; tempo: 80; # all"
+  expect memory.receive("copy", marks_of(with_coda(theirs)))
+    == marks_of(with_coda("{theirs}; # ann"))
+}
+
 // A model of two players, which knows who really started from what. It keeps a number for each of a
 // few markings, and each edit writes a number that was never used before.
 type Place = Int where 0 <= it < 6
