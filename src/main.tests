@@ -244,6 +244,24 @@ test "an indented remark about another bar begins no bar" with scenarios {
   })
 }
 
+// A legacy pencil saved this once it had merged the copy below, and the tempo was settled as 96.
+const legacy_settled: [u8] = embed "legacy_memories/settled.bin"
+
+test "a copy that was merged before its headings were known is still a repeat" with scenarios {
+  with_agreed_version(() => {
+    ending = "  # a\n  # b\n  # c\nbar 40 (coda)\n  viola bowing: up\n"
+    settled = "bar 1\n  cello bowing: up\n  tempo: 96\n{ending}"
+    for path in files_below("home/").keys() { write_file(path, legacy_settled) }
+    write_file(original, settled)
+
+    for _ in 0..2 {
+      write_file(bens_copy, "bar 1\n  cello bowing: down\n  tempo: 104\n{ending}")
+      expect merge().stderr.contains("was merged before")
+      expect read_file(original) == settled and read_file(bens_copy) is none
+    }
+  })
+}
+
 test "a file that can't be read is on the list" with scenarios {
   with_agreed_version(() => {
     main_host().run_function(() => file_details.chmod("q/haydn.txt", 0) catch e { panic("{e}") })

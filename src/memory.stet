@@ -3,6 +3,7 @@ import bytes { Bytes }
 import ./history { History, VersionId }
 import ./marks { Marks, fingerprint }
 import ./merge
+import ./score
 
 pub type Memory {
   history: History = History.new(),
@@ -49,6 +50,23 @@ pub fn Memory.see_original(edit self, seen: Marks) -> ignorable Bool {
   parent = if follows_original { @original } else { @history.closest(seen) }
   @original = @history.add(seen, parent, is_merge)
   true
+}
+
+// If this copy was merged as a legacy version, gives it a receipt for its markings as they're read
+// now. The name has to match, since different copies could have the same legacy version.
+pub fn Memory.renew_receipt(edit self, name: Str, text: Str) {
+  legacy = @receipts.first_where(receipt => {
+    version = @history.versions[receipt.version]
+    version.is_legacy
+      and receipt.name == name
+      and version.fingerprint == fingerprint(score.legacy_marks(text))
+  }) else return
+
+  theirs = score.parse(text).marks()
+  if @is_repeat(name, theirs) { return }
+  version = @history.add(theirs, legacy.version)
+  @history.versions[version].was_in_conflict = true
+  @receipts.push(Receipt { name, version })
 }
 
 // Returns true if this copy has been merged before, under this name or another.

@@ -1,6 +1,6 @@
 // A file of markings as the players wrote it. Any text can be read as one, since a line that isn't
 // a bar's heading or a marking is a remark.
-part rewrite
+part legacy, rewrite
 
 import unicode
 import ./heading

@@ -101,6 +101,7 @@ fn Sweeper.merge_copy(self, original: Str, conflict_copy: Str) -> Wait? {
   if not ours.score.has_bars() and not theirs.score.has_bars() { return :no_bars }
 
   var remembered = @memory_with(original, ours)
+  remembered.renew_receipt(conflict_copy, theirs.text)
   their_marks = theirs.score.marks()
   if @came_recently_after(conflict_copy, original)
       and remembered.is_ahead_of_original(their_marks) {
