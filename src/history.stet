@@ -131,6 +131,10 @@ pub fn History.start_conflict(edit self, ours: VersionId, theirs: VersionId) -> 
     doubtful: @doubtful_slots(base, @marks_of(ours), @marks_of(theirs)),
   }
 
+  for side in [ours, theirs] {
+    start.doubtful.add_all(@reverted_slots(base, start.marks, side))
+  }
+
   if was_tried { start.doubt_disagreements() }
   start
 }
@@ -167,6 +171,24 @@ fn Version.undone_slots(self, ours: Marks, theirs: Marks) -> Set<Slot> {
       or values_at(theirs, change.slot) == change.before
     if is_undone { change.slot } else { none }
   }))
+}
+
+// Returns the slots that `side` lost by going back, at any point, to markings older than `base`.
+// That's remembered as a change of mind, but the player may never have seen `base`. A disagreement
+// isn't included, since settling one often leads back to older markings.
+fn History.reverted_slots(self, base: VersionId, start: Marks, side: VersionId) -> Set<Slot> {
+  older = Set.of(@versions[..base].map(version => version.fingerprint))
+  var slots = Set<Slot>()
+  for id in @line_of(side) {
+    if id <= base or not older.has(@versions[id].fingerprint) { continue }
+    reverted = @marks_of(id)
+    for slot in start.keys() + reverted.keys() {
+      values = values_at(start, slot)
+      if values.size <= 1 and values != values_at(reverted, slot) { slots.add(slot) }
+    }
+  }
+
+  slots
 }
 
 // Returns what's in doubt if headings were misread in the legacy versions. `base` is one of those,

@@ -59,6 +59,13 @@ test "a merge that comes back as a conflict copy is merged again" {
   expect memory.receive("displaced", theirs) == bar("a: 1; b: 1; c: 1")
 }
 
+test "an old version that displaces a player's saves, and is then edited, doesn't undo them" {
+  saves = ["a: 1; b: 1", "a: 1; b: 1; c: 1", "a: 1; b: 1; c: 1; d: 1"]
+  var memory = memory_of(["a: 1", saves[0], saves[1], saves[2], "a: 1", "a: 1; e: 1"])
+  expect memory.receive("displaced", bar(saves[2]))
+    == bar("{saves[2]}; b: (erased); c: (erased); e: 1")
+}
+
 test "a merge that was never written doesn't count" {
   var memory = memory_of(["a: 1", "a: 1; b: 1"])
   _ = memory.begin_merge("copy", bar("a: 1; c: 1"))

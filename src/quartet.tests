@@ -16,12 +16,14 @@ table Place   | bar: Str | kind: Kind | label: Str {
 fn Place.slot(self) -> Slot { Slot { bar: @bar, kind: @kind, name: @label } }
 
 type Word = up | down
+type Age = Int where 1 <= it <= 3
 
 type Edit =
   | write(Place)  // a value that was never used before
   | reuse(Place, Word)
   | erase(Place)
   | settle(keeps_first: Bool)  // every open disagreement
+  | restore(age: Age)          // every place, as it was in an earlier version
 
 type Save = List<Edit> where 1 <= it.size <= 3
 type Saves = List<Save> where 1 <= it.size <= 3
@@ -40,10 +42,24 @@ data Round { shared: SharedSaves, winner: Branch, losers: Losers }
 
 type Rounds = List<Round> where 1 <= it.size <= 4
 
-data ConflictCopy { name: Text, start: Marks, marks: Marks }
+// The version that a player really started from, and how much had happened by then.
+data Fork { marks: Marks, earlier: List<Marks>, changes_made: Size }
 
-// One merge, and the version that its two sides really started from.
-data Meeting { start: Marks, ours: Marks, theirs: Marks, merged: Marks, is_repeat: Bool }
+data ConflictCopy { name: Text, start: Fork, marks: Marks }
+
+// The saves in one branch have the same author.
+data Change { author: Text, slot: Slot, values: Values }
+
+// One merge, and every change that was made between its start and its end.
+data Meeting {
+  start: Fork,
+  changes: List<Change>,
+  versions_seen: Size,
+  ours: Marks,
+  theirs: Marks,
+  merged: Marks,
+  is_repeat: Bool,
+}
 
 // If `is_signed`, each save also adds more remarks than there are places, so it's plain which
 // version it came from.
@@ -52,6 +68,7 @@ data Quartet {
   memory: Memory = Memory.new(),
   original: Marks = Map(),
   seen: List<Marks> = [],
+  changes: List<Change> = [],
   meetings: List<Meeting> = [],
   number: Int = 0,
 }
@@ -69,7 +86,11 @@ fn Quartet.sign(edit self, edit sheet: Marks) {
   }
 }
 
-fn Quartet.saved(edit self, before: Marks, save: [Edit]) -> Marks {
+fn Quartet.fork(self) -> Fork {
+  Fork { marks: @original, earlier: @seen, changes_made: @changes.size }
+}
+
+fn Quartet.saved(edit self, start: Fork, before: Marks, save: [Edit]) -> Marks {
   var sheet = copy before
   for change in save {
     match change {
@@ -79,6 +100,14 @@ fn Quartet.saved(edit self, before: Marks, save: [Edit]) -> Marks {
       :settle(keeps_first) => for slot in sheet.keys() {
         values = sheet[slot].keys().sorted()
         sheet[slot] = only(values[if keeps_first { 0 } else { values.size - 1 }])
+      }
+      :restore(age) => for place in Place.all {
+        values = values_at(start.earlier[max(start.earlier.size - 1 - age, 0)], place.slot())
+        if values.is_empty() {
+          _ = sheet.swap_remove(place.slot())
+        } else {
+          sheet[place.slot()] = values
+        }
       }
     }
   }
@@ -95,10 +124,17 @@ fn Quartet.show(edit self, sheet: Marks) {
   @memory = Memory.decode(@memory.encode()) else panic("a saved memory opens")
 }
 
-fn Quartet.branch_off(edit self, start: Marks, branch: Branch) -> Marks {
-  var sheet = copy start
+fn Quartet.branch_off(edit self, start: Fork, branch: Branch) -> Marks {
+  author = @unused_word()
+  var sheet = copy start.marks
   for save in branch.saves {
-    sheet = @saved(sheet, save)
+    before = replace(edit sheet, @saved(start, sheet, save))
+    for place in Place.all {
+      values = values_at(sheet, place.slot())
+      if values == values_at(before, place.slot()) { continue }
+      @changes.push(Change { author, slot: place.slot(), values })
+    }
+
     if branch.is_watched { @show(sheet) }
   }
 
@@ -110,6 +146,8 @@ fn Quartet.receive(edit self, arrived: ConflictCopy) {
   merged = @memory.begin_merge(arrived.name, arrived.marks)
   @meetings.push(Meeting {
     start: arrived.start,
+    changes: @changes[arrived.start.changes_made..],
+    versions_seen: @seen.size,
     ours: @original,
     theirs: arrived.marks,
     merged,
@@ -121,16 +159,22 @@ fn Quartet.receive(edit self, arrived: ConflictCopy) {
 
 fn play(rounds: [Round], is_signed: Bool) -> Quartet {
   var quartet = Quartet { is_signed }, late = List<ConflictCopy>()
-  var first =
-    quartet.saved(Map(), [:reuse(:tempo, :up), :reuse(:bowing, :down), :write(:fingering)])
+  var first = quartet.saved(quartet.fork(), Map(), [
+    :reuse(:tempo, :up),
+    :reuse(:bowing, :down),
+    :write(:fingering),
+  ])
   quartet.sign(edit first)
   quartet.show(first)
 
   for round in rounds {
-    for save in round.shared { quartet.show(quartet.saved(quartet.original, save)) }
+    for save in round.shared {
+      _ = quartet.branch_off(quartet.fork(), Branch { saves: [save], is_watched: true })
+    }
+
     for arrived in replace(edit late, []) { quartet.receive(arrived) }
 
-    start = copy quartet.original
+    start = quartet.fork()
     var prompt = List<ConflictCopy>()
     for loser in round.losers {
       name = "copy {quartet.unused_word()}"
@@ -149,11 +193,11 @@ fn play(rounds: [Round], is_signed: Bool) -> Quartet {
 // NOTES.md: "If one side lacks a change that the starting point itself brought in, that's a
 // disagreement. The first remembered version and pencil's own merges are exempt."
 fn Quartet.may_be_unseen(self, meeting: Meeting, slot: Slot) -> Bool {
-  at = @seen.find(meeting.start) else panic("the start was seen")
-  if at == 0 or @meetings.any(earlier => earlier.merged == meeting.start) { return false }
-  before = values_at(@seen[at - 1], slot)
+  Fork { marks: start, earlier, .. } = meeting.start
+  if earlier.size == 1 or @meetings.any(other => other.merged == start) { return false }
+  before = values_at(earlier[earlier.size - 2], slot)
   [meeting.ours, meeting.theirs].any(side => values_at(side, slot) == before)
-    and before != values_at(meeting.start, slot)
+    and before != values_at(start, slot)
 }
 
 test "where each save's origin is plain, a merge is the one that the players would make" (
@@ -163,7 +207,7 @@ test "where each save's origin is plain, a merge is the one that the players wou
   for meeting in quartet.meetings {
     for place in Place.all {
       slot = place.slot()
-      start = values_at(meeting.start, slot)
+      start = values_at(meeting.start.marks, slot)
       (ours, theirs) = (values_at(meeting.ours, slot), values_at(meeting.theirs, slot))
       var both = ours.union(theirs)
       if ours.is_empty() != theirs.is_empty() { both.add("(erased)") }
@@ -196,4 +240,45 @@ test "however the players edit, a merge drops no tempo without a trace, and make
       }
     }
   }
+}
+
+// NOTES.md lets a merge overrule a player who puts a marking back, or an earlier save's values if
+// two players made the same change.
+fn Meeting.is_put_back(self, slot: Slot, values: Values) -> Bool {
+  @start.earlier.any(version => values_at(version, slot) == values)
+}
+
+fn Meeting.has_same_changes(self) -> Bool {
+  @changes.any(one => {
+    @changes.any(
+      other => one.author != other.author and one.slot == other.slot and one.values == other.values
+    )
+  })
+}
+
+fn Quartet.was_saved_earlier(self, meeting: Meeting, slot: Slot, value: Str) -> Bool {
+  @seen[..meeting.versions_seen].any(version => {
+    version != meeting.ours and version != meeting.theirs and values_at(version, slot).has(value)
+  })
+}
+
+fn check_new_values(rounds: [Round]) {
+  quartet = play(rounds, is_signed: false)
+  for meeting in quartet.meetings {
+    if meeting.is_repeat { continue }
+    for place in Place.all {
+      slot = place.slot()
+      for side in [meeting.ours, meeting.theirs] {
+        if meeting.is_put_back(slot, values_at(side, slot)) { continue }
+        for value in values_at(side, slot) {
+          expect values_at(meeting.merged, slot).has(value)
+            or (meeting.has_same_changes() and quartet.was_saved_earlier(meeting, slot, value))
+        }
+      }
+    }
+  }
+}
+
+test "a player's new value is only overruled as NOTES.md allows" (rounds: Rounds) {
+  check_new_values(rounds)
 }
