@@ -9,7 +9,7 @@
 // rules here choose the older.
 import ./heading
 import ./marks { Marks, Slot, Values, fingerprint, values_at }
-import ./merge { Start }
+import ./merge { Start, erased }
 
 // A version's position in its history. A parent's is lower than its child's.
 pub type VersionId = Size
@@ -131,10 +131,12 @@ pub fn History.start_conflict(edit self, ours: VersionId, theirs: VersionId) -> 
     doubtful: @doubtful_slots(base, @marks_of(ours), @marks_of(theirs)),
   }
 
-  for side in [ours, theirs] {
-    start.doubtful.add_all(@reverted_slots(base, start.marks, side))
-  }
+  revived = @revived_versions(base, ours, theirs)
+  for id in revived { start.doubtful.extend(undone_by(start.marks, @marks_of(id))) }
 
+  // Once old markings have come back, even an earlier disagreement may be the one that's settled.
+  since = if revived.is_empty() { base } else { blank }
+  start.doubtful.add_all(@slots_disputed_since(since, start.marks))
   if was_tried { start.doubt_disagreements() }
   start
 }
@@ -173,18 +175,43 @@ fn Version.undone_slots(self, ours: Marks, theirs: Marks) -> Set<Slot> {
   }))
 }
 
-// Returns the slots that `side` lost by going back, at any point, to markings older than `base`.
-// That's remembered as a change of mind, but the player may never have seen `base`. A disagreement
-// isn't included, since settling one often leads back to older markings.
-fn History.reverted_slots(self, base: VersionId, start: Marks, side: VersionId) -> Set<Slot> {
-  older = Set.of(@versions[..base].map(version => version.fingerprint))
+// Returns the versions before `base` whose markings came back in it, or on the way from it to
+// either side. That's remembered as a change of mind, but the player may never have seen `base`.
+fn History.revived_versions(
+  self,
+  base: VersionId,
+  ours: VersionId,
+  theirs: VersionId,
+) -> List<VersionId> {
+  since_base = (@line_of(ours) + @line_of(theirs)).filter(id => id >= base)
+  prints = Set.of(since_base.map(id => @versions[id].fingerprint))
+  var revived = List<VersionId>()
+  for id in 0..base {
+    if prints.has(@versions[id].fingerprint) { revived.push(id) }
+  }
+
+  revived
+}
+
+// A disagreement isn't included, since settling one often leads back to older markings.
+fn undone_by(start: Marks, older: Marks) -> List<Slot> {
+  (start.keys() + older.keys()).filter(slot => {
+    values = values_at(start, slot)
+    values.size <= 1 and values != values_at(older, slot)
+  })
+}
+
+// Returns the slots whose value in `start` was one side of a disagreement after this version. A
+// player who has that value may have chosen it as a settlement, and not just left it alone.
+fn History.slots_disputed_since(self, id: VersionId, start: Marks) -> Set<Slot> {
   var slots = Set<Slot>()
-  for id in @line_of(side) {
-    if id <= base or not older.has(@versions[id].fingerprint) { continue }
-    reverted = @marks_of(id)
-    for slot in start.keys() + reverted.keys() {
-      values = values_at(start, slot)
-      if values.size <= 1 and values != values_at(reverted, slot) { slots.add(slot) }
+  for version in @versions[id + 1..] {
+    for change in version.changes {
+      if change.after.size <= 1 { continue }
+      values = values_at(start, change.slot).keys()
+      if values.size <= 1 and change.after.has(values.first() else erased) {
+        slots.add(change.slot)
+      }
     }
   }
 

@@ -48,6 +48,22 @@ test "a settlement survives a copy that still has the disagreement" {
   expect memory.receive("second", bar("a: 2; b: 2; b: 3")) == bar("a: 2; b: 2")
 }
 
+test "opposite settlements meet, even if an earlier save had one of them" {
+  var memory = memory_of(["a: 1; b: 1", "a: 2; b: 1", "a: 2; b: 2"])
+  expect memory.receive("first", bar("a: 3; b: 1")) == bar("a: 2; a: 3; b: 2")
+  (ours, theirs) = each(("a: 3", "a: 2"), ("a: 2", "a: 3"))
+  memory.see_original(bar("{ours}; b: 2; c: 1"))
+  expect memory.receive("second", bar("{theirs}; b: 2; d: 1"))
+    == bar("a: 2; a: 3; b: 2; c: 1; d: 1")
+}
+
+test "a settlement that leads back to an old version isn't overruled by a new value" {
+  var memory = memory_of(["a: 1; b: 1", "a: 2; b: 2"])
+  memory.receive("first", bar("a: 3; b: 1"))
+  for text in ["a: 2; b: 2; c: 1", "a: 2; b: 2"] { memory.see_original(bar(text)) }
+  expect memory.receive("second", bar("a: 4; b: 2")) == bar("a: 2; a: 4; b: 2")
+}
+
 test "a merge that comes back as a conflict copy is merged again" {
   var memory = memory_of(["a: 1"])
   theirs = bar("a: 1; b: 1")

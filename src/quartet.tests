@@ -243,9 +243,21 @@ test "however the players edit, a merge drops no tempo without a trace, and make
 }
 
 // NOTES.md lets a merge overrule a player who puts a marking back, or an earlier save's values if
-// two players made the same change.
+// two players made the same change. A settlement only puts a marking back if that disagreement has
+// been settled the same way before.
 fn Meeting.is_put_back(self, slot: Slot, values: Values) -> Bool {
-  @start.earlier.any(version => values_at(version, slot) == values)
+  earlier = @start.earlier.map(version => values_at(version, slot))
+  since = if settles(values, values_at(@start.marks, slot)) {
+    earlier.find_where(open => settles(values, open)) else panic("the start was seen")
+  } else {
+    0
+  }
+
+  earlier[since..].has(values)
+}
+
+fn settles(chosen: Values, open: Values) -> Bool {
+  chosen.size == 1 and open.size > 1 and open.has_all(chosen)
 }
 
 fn Meeting.has_same_changes(self) -> Bool {
@@ -281,4 +293,27 @@ fn check_new_values(rounds: [Round]) {
 
 test "a player's new value is only overruled as NOTES.md allows" (rounds: Rounds) {
   check_new_values(rounds)
+}
+
+// Returns the rounds with a first one that leaves disagreements, which each player then settles.
+fn with_settlements(first: Round, second: Round, keeps_first: Bool) -> List<Round> {
+  var disputing = copy first, settling = copy second
+  dispute: Save = [:write(:tempo), :write(:bowing)]
+  disputing.winner.saves[0] = dispute
+  disputing.losers[0] = Loser {
+    branch: Branch { saves: [dispute], is_watched: first.losers[0].branch.is_watched },
+    is_late: false,
+  }
+
+  settling.winner.saves[0] = [:settle(keeps_first)]
+  for edit loser in settling.losers { loser.branch.saves[0] = [:settle(not keeps_first)] }
+  [disputing, settling]
+}
+
+test "one player's settlement isn't overruled by another's" (
+  first: Round,
+  second: Round,
+  keeps_first: Bool,
+) {
+  check_new_values(with_settlements(first, second, keeps_first))
 }
