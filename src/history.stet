@@ -193,11 +193,14 @@ fn History.revived_versions(
   revived
 }
 
-// A disagreement isn't included, since settling one often leads back to older markings.
+// A settlement isn't included, since it often leads back to older markings.
 fn undone_by(start: Marks, older: Marks) -> List<Slot> {
   (start.keys() + older.keys()).filter(slot => {
-    values = values_at(start, slot)
-    values.size <= 1 and values != values_at(older, slot)
+    (values, older_values) = (values_at(start, slot), values_at(older, slot))
+    is_settlement = values.size > 1
+      and older_values.size <= 1
+      and values.has(older_values.keys().first() else erased)
+    values != older_values and not is_settlement
   })
 }
 

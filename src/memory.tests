@@ -64,6 +64,14 @@ test "a settlement that leads back to an old version isn't overruled by a new va
   expect memory.receive("second", bar("a: 4; b: 2")) == bar("a: 2; a: 4; b: 2")
 }
 
+test "a copy of an old version that came back for a while doesn't end a disagreement" {
+  var memory = memory_of(["a: 1", "a: 2"])
+  open = memory.receive("first", bar("a: 3"))
+  memory.see_original(bar("a: 1"))
+  memory.see_original(open)
+  expect memory.receive("late", bar("a: 1")) == bar("a: 1; a: 2; a: 3")
+}
+
 test "a merge that comes back as a conflict copy is merged again" {
   var memory = memory_of(["a: 1"])
   theirs = bar("a: 1; b: 1")

@@ -45,7 +45,7 @@ type Rounds = List<Round> where 1 <= it.size <= 4
 // The version that a player really started from, and how much had happened by then.
 data Fork { marks: Marks, earlier: List<Marks>, changes_made: Size }
 
-data ConflictCopy { name: Text, start: Fork, marks: Marks }
+data ConflictCopy { name: Text, start: Fork, marks: Marks, versions_seen: Size }
 
 // The saves in one branch have the same author.
 data Change { author: Text, slot: Slot, values: Values }
@@ -59,6 +59,7 @@ data Meeting {
   theirs: Marks,
   merged: Marks,
   is_repeat: Bool,
+  has_later_twin: Bool,  // the original has had just the copy's markings since the copy was made
 }
 
 // If `is_signed`, each save also adds more remarks than there are places, so it's plain which
@@ -152,6 +153,7 @@ fn Quartet.receive(edit self, arrived: ConflictCopy) {
     theirs: arrived.marks,
     merged,
     is_repeat,
+    has_later_twin: @seen[arrived.versions_seen..].has(arrived.marks),
   })
 
   @show(merged)
@@ -178,7 +180,8 @@ fn play(rounds: [Round], is_signed: Bool) -> Quartet {
     var prompt = List<ConflictCopy>()
     for loser in round.losers {
       name = "copy {quartet.unused_word()}"
-      made = ConflictCopy { name, start, marks: quartet.branch_off(start, loser.branch) }
+      last_save = quartet.branch_off(start, loser.branch)
+      made = ConflictCopy { name, start, marks: last_save, versions_seen: quartet.seen.size }
       if loser.is_late { late.push(made) } else { prompt.push(made) }
     }
 
@@ -200,6 +203,16 @@ fn Quartet.may_be_unseen(self, meeting: Meeting, slot: Slot) -> Bool {
     and before != values_at(start, slot)
 }
 
+// NOTES.md: "If the starting point's value has since been one side of a disagreement", it may be
+// one again.
+fn Quartet.was_disputed_since(self, meeting: Meeting, slot: Slot) -> Bool {
+  (from, to) = (meeting.start.earlier.size, meeting.versions_seen)
+  copies = @meetings.filter(other => from <= other.versions_seen <= to).map(other => other.theirs)
+  start = meeting.start.marks.get(slot) else only("(erased)")
+  @seen[from..to].any(version => settles(start, values_at(version, slot)))
+    or copies.any(version => settles(start, values_at(version, slot)))
+}
+
 test "where each save's origin is plain, a merge is the one that the players would make" (
   rounds: Rounds,
 ) {
@@ -212,9 +225,11 @@ test "where each save's origin is plain, a merge is the one that the players wou
       var both = ours.union(theirs)
       if ours.is_empty() != theirs.is_empty() { both.add("(erased)") }
 
+      kept = values_at(meeting.merged, slot)
+      if kept == both and quartet.was_disputed_since(meeting, slot) { continue }
+
       is_dispute = (ours != start and theirs != start) or quartet.may_be_unseen(meeting, slot)
-      expect values_at(meeting.merged, slot)
-        == if is_dispute { both } else if ours == start { theirs } else { ours }
+      expect kept == if is_dispute { both } else if ours == start { theirs } else { ours }
     }
 
     for side in [meeting.ours, meeting.theirs] {
@@ -277,7 +292,7 @@ fn Quartet.was_saved_earlier(self, meeting: Meeting, slot: Slot, value: Str) -> 
 fn check_new_values(rounds: [Round]) {
   quartet = play(rounds, is_signed: false)
   for meeting in quartet.meetings {
-    if meeting.is_repeat { continue }
+    if meeting.is_repeat or meeting.has_later_twin { continue }
     for place in Place.all {
       slot = place.slot()
       for side in [meeting.ours, meeting.theirs] {
@@ -316,4 +331,29 @@ test "one player's settlement isn't overruled by another's" (
   keeps_first: Bool,
 ) {
   check_new_values(with_settlements(first, second, keeps_first))
+}
+
+fn check_erasures(rounds: [Round]) {
+  quartet = play(rounds, is_signed: false)
+  first = quartet.seen[0]
+  for meeting in quartet.meetings {
+    // From here on there may be no older version to start from, and then nothing is erased.
+    if meeting.ours == first or meeting.theirs == first { return }
+    if meeting.is_repeat or meeting.has_later_twin or meeting.has_same_changes() { continue }
+    for place in Place.all {
+      slot = place.slot()
+      if meeting.is_put_back(slot, Set()) or (meeting.ours.has(slot) and meeting.theirs.has(slot)) {
+        continue
+      }
+
+      kept = values_at(meeting.merged, slot)
+      expect kept.is_empty() or kept.has("(erased)")
+    }
+  }
+}
+
+test "a marking that was always there, once erased, stays erased or is a disagreement" (
+  rounds: Rounds,
+) {
+  check_erasures(rounds)
 }
