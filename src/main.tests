@@ -141,6 +141,18 @@ test "damaged memory stops a merge, and the message says what to do" with scenar
   })
 }
 
+test "damage that the memory doesn't notice isn't written into the score" with scenarios {
+  with_agreed_version(() => {
+    write_file(original, anns)
+    _ = merge()
+    for path, saved in files_below("home/") { write_file(path, saved.replace("up", "uq")) }
+    for _ in 0..2 {
+      write_file(bens_copy, bens)
+      expect run_command("merge q --patience 0s").exit_code == 0 and read_file(original) == merged
+    }
+  })
+}
+
 test "a wrong command line or a missing folder is reported" with scenarios {
   with_agreed_version(() => {
     expect run_command("merge").exit_code == 2

@@ -36,8 +36,6 @@ pub fn Memory.decode(saved: [u8]) -> Memory? {
   if is_sound { memory } else { none }
 }
 
-pub fn Memory.original_marks(self) -> Marks { @history.marks_of(@original) }
-
 // Records what the original holds now. Returns false if that's nothing new.
 pub fn Memory.see_original(edit self, seen: Marks) -> ignorable Bool {
   print = fingerprint(seen)
@@ -88,13 +86,13 @@ pub fn Memory.is_ahead_of_original(self, theirs: Marks) -> Bool {
 }
 
 // Returns what the original should hold with this copy merged into it. The merge is finished by
-// `see_original`.
-pub fn Memory.begin_merge(edit self, name: Str, theirs: Marks) -> Marks {
+// `see_original`. `ours` has to come from the file itself, so that a damaged memory can only spoil
+// the starting point.
+pub fn Memory.begin_merge(edit self, name: Str, ours: Marks, theirs: Marks) -> Marks {
   // A copy that has a receipt changes nothing.
-  claim if (old self).is_repeat(name, theirs) { identical(result, (old self).original_marks()) }
+  claim if (old self).is_repeat(name, theirs) { identical(result, ours) }
 
   is_repeat = @is_repeat(name, theirs)
-  ours = @original_marks()
   version = @history.find(fingerprint(theirs)) else @history.add(theirs, @history.closest(theirs))
   merged = if is_repeat {
     ours

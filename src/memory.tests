@@ -9,8 +9,10 @@ fn memory_of(texts: [Str]) -> Memory {
   memory
 }
 
+fn Memory.original_marks(self) -> Marks { @history.marks_of(@original) }
+
 fn Memory.receive(edit self, name: Str, theirs: Marks) -> ignorable Marks {
-  merged = @begin_merge(name, theirs)
+  merged = @begin_merge(name, @original_marks(), theirs)
   @see_original(merged)
   merged
 }
@@ -92,7 +94,7 @@ test "an old version that displaces a player's saves, and is then edited, doesn'
 
 test "a merge that was never written doesn't count" {
   var memory = memory_of(["a: 1", "a: 1; b: 1"])
-  _ = memory.begin_merge("copy", bar("a: 1; c: 1"))
+  _ = memory.begin_merge("copy", memory.original_marks(), bar("a: 1; c: 1"))
   memory.see_original(bar("a: 1; b: 2"))
   expect memory.receive("copy", bar("a: 1; c: 1")) == bar("a: 1; b: 2; c: 1")
 }

@@ -144,7 +144,7 @@ fn Quartet.branch_off(edit self, start: Fork, branch: Branch) -> Marks {
 
 fn Quartet.receive(edit self, arrived: ConflictCopy) {
   is_repeat = @memory.is_repeat(arrived.name, arrived.marks)
-  merged = @memory.begin_merge(arrived.name, arrived.marks)
+  merged = @memory.begin_merge(arrived.name, @original, arrived.marks)
   @meetings.push(Meeting {
     start: arrived.start,
     changes: @changes[arrived.start.changes_made..],

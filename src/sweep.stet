@@ -138,14 +138,20 @@ fn Sweeper.write_merge(
         })
   }
 
+  // A repeat doesn't touch the original.
+  claim if (old remembered).is_repeat(conflict_copy, theirs.score.marks()) {
+    SharedFolder.replace never called
+  }
+
   claim if succeeds { Sweeper.record(original: original) returned _ }
   claim before SharedFolder.replace(_, _, _, _) { Sweeper.record never called }
 
-  merged = remembered.begin_merge(conflict_copy, theirs.score.marks())
+  our_marks = ours.score.marks()
+  merged = remembered.begin_merge(conflict_copy, our_marks, theirs.score.marks())
   @memories.save(original, remembered)
 
   // A file that already has the markings isn't written, so the sync tool has nothing to send.
-  if ours.score.marks() != merged {
+  if our_marks != merged {
     @folder.replace(original, ours.text, ours.score.rewritten(merged, theirs.score))
   }
 
