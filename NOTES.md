@@ -2,6 +2,7 @@
 
 ## Open questions
 - **Where does a bar's number end?** The rule for headings doesn't say. Letters or a decimal part that touch the number belong to it, so `bar 12a`, `bar 12bis` and `bar 12.3` aren't bar 12. An ordinal doesn't end a range, so `bar 12 - 2nd time` is bar 12.
+- **Is a new copy with an old copy's markings a repeat?** Rules 3 and 5 disagree here. If two players settle a tempo in opposite ways, the loser's file can have just the markings of the copy that began the disagreement. pencil tells them apart by the `?` that's left on the line. If the player removed that too, or typed the old markings again, rule 5 wins: the copy goes to .pencil/put-away, and its tempo is neither listed nor remarked on.
 
 ## Rules that must always hold
 1. If we changed different instruments or different bars, both changes are in the merged file, each under the bar where it was written.
@@ -23,7 +24,7 @@
 - If one side lacks a change that the starting point itself brought in, that's a disagreement, since it may never have seen it. The first remembered version and pencil's own merges are exempt.
 - If one side went back to a whole version that's older than the starting point, whatever it undid is a disagreement too, unless it settled one.
 - If the starting point's value has since been one side of a disagreement, a file that has it may have settled on it. So it's a disagreement again if the other file differs, even if the copy is only late. Where a whole older version has come back, that goes for earlier disagreements too.
-- A copy with the same markings as one that was merged is a repeat, whatever its name or layout, unless it's a later version of the original that has lost a conflict of its own. If it was merged before pencil knew its headings, it needs the same name too.
+- A copy with the same markings as one that was merged is a repeat, whatever its name or layout, unless it's a later version of the original that has lost a conflict of its own. It's also new if the two differ in which markings have a lone `?` line, since that's what a settlement leaves. If it was merged before pencil knew its headings, it needs the same name too.
 - A merge changes only the lines whose markings change, and doesn't write a file that already has them all.
 - A save that lands just as a file is replaced or put away comes back as a new conflict copy, for the next sweep to merge. On a disk that can't swap two files, such as NFS, such a save of the original can be lost, and the replaced original isn't kept.
 - A file that's empty or open for writing hasn't arrived yet. Linux only says who's writing for the user's own files on a local disk.

@@ -214,6 +214,26 @@ test "the same bowing in two new bars is kept in both, however they're headed" w
   })
 }
 
+test "a settlement isn't taken for a repeat of the copy that it agrees with" with scenarios {
+  with_merge_of(opening + "  tempo: 96\n", opening + "  tempo: 104\n", () => {
+    open = opening + "  ? tempo: 104\n  ? tempo: 96\n"
+    expect read_file(original) == open
+
+    // Ann and Ben each delete the other's line. The watcher may be on Ben's machine.
+    (anns_choice, bens_choice) = (opening + "  ? tempo: 96\n", opening + "  ? tempo: 104\n")
+    write_file(original, each(open, bens_choice))
+    _ = merge()
+    write_file(each(bens_copy, "q/haydn (conflicted copy 2).txt"), bens_choice)
+    write_file(original, anns_choice)
+    _ = merge()
+    expect read_file(original) == open and listed() == "haydn.txt\n  bar 1, tempo: 104  OR  96\n"
+
+    write_file(original, anns_choice)
+    write_file(bens_copy, each(bens_choice, opening + "  tempo: 104\n"))
+    expect merge().stderr.contains("was merged before") and read_file(original) == anns_choice
+  })
+}
+
 test "a coda's tempo doesn't disagree with the bar before it" with scenarios {
   with_agreed_version(() => {
     write_file(original, "bar 1\n  tempo: 80\nbar 40 (coda)\n  tempo: 60\n")

@@ -1,9 +1,9 @@
 // All that's remembered about one original: its versions, and the copies merged into it.
 import bytes { Bytes }
 import ./history { History, VersionId }
-import ./marks { Marks, fingerprint }
+import ./marks { Marks, Slot, fingerprint }
 import ./merge
-import ./score
+import ./score { Score }
 
 pub type Memory {
   history: History = History.new(),
@@ -14,8 +14,17 @@ pub type Memory {
 
 Memory is Bytes { is_saved = true }
 
-// Says that the markings of the copy with this name have been merged.
-data Receipt { name: Text, version: VersionId }
+// A player who settles a disagreement can end up with just the markings of the copy that caused it.
+// Only `settled` tells that file from a repeat.
+pub data ConflictCopy { name: Text, marks: Marks, settled: Set<Slot> = Set() }
+
+pub fn ConflictCopy.of(name: Str, found: Score) -> ConflictCopy {
+  ConflictCopy { name, marks: found.marks(), settled: found.settled_slots() }
+}
+
+// Says that the markings of the copy with this name have been merged. `settled` is none if an
+// earlier pencil saved this.
+data Receipt { name: Text, version: VersionId, settled: Set<Slot>? = none }
 
 // A merge that has been worked out. It counts as made once the original is seen with this
 // fingerprint, so it doesn't matter which side of the write a crash comes.
@@ -60,19 +69,23 @@ pub fn Memory.renew_receipt(edit self, name: Str, text: Str) {
       and version.fingerprint == fingerprint(score.legacy_marks(text))
   }) else return
 
-  theirs = score.parse(text).marks()
-  if @is_repeat(name, theirs) { return }
-  version = @history.add(theirs, legacy.version)
+  theirs = ConflictCopy.of(name, score.parse(text))
+  if @is_repeat(theirs) { return }
+  version = @history.add(theirs.marks, legacy.version)
   @history.versions[version].was_in_conflict = true
-  @receipts.push(Receipt { name, version })
+  @receipts.push(Receipt { name, version, settled: theirs.settled })
 }
 
 // Returns true if this copy has been merged before, under this name or another.
-pub fn Memory.is_repeat(self, name: Str, theirs: Marks) -> Bool {
-  print = fingerprint(theirs)
-  earlier = @receipts.filter(receipt => @history.versions[receipt.version].fingerprint == print)
+pub fn Memory.is_repeat(self, theirs: ConflictCopy) -> Bool {
+  print = fingerprint(theirs.marks)
+  earlier = @receipts.filter(receipt => {
+    @history.versions[receipt.version].fingerprint == print
+      and (receipt.settled is none or receipt.settled == theirs.settled)
+  })
+
   if earlier.is_empty() { return false }
-  if earlier.any(receipt => receipt.name == name) { return true }
+  if earlier.any(receipt => receipt.name == theirs.name) { return true }
 
   // The original may have had just these markings since, and then lost a conflict of its own.
   latest = @history.find(print) else panic("a receipt's version is remembered")
@@ -88,18 +101,20 @@ pub fn Memory.is_ahead_of_original(self, theirs: Marks) -> Bool {
 // Returns what the original should hold with this copy merged into it. The merge is finished by
 // `see_original`. `ours` has to come from the file itself, so that a damaged memory can only spoil
 // the starting point.
-pub fn Memory.begin_merge(edit self, name: Str, ours: Marks, theirs: Marks) -> Marks {
+pub fn Memory.begin_merge(edit self, ours: Marks, theirs: ConflictCopy) -> Marks {
   // A copy that has a receipt changes nothing.
-  claim if (old self).is_repeat(name, theirs) { identical(result, ours) }
+  claim if (old self).is_repeat(theirs) { identical(result, ours) }
 
-  is_repeat = @is_repeat(name, theirs)
-  version = @history.find(fingerprint(theirs)) else @history.add(theirs, @history.closest(theirs))
+  is_repeat = @is_repeat(theirs)
+  version = @history.find(fingerprint(theirs.marks))
+    else @history.add(theirs.marks, @history.closest(theirs.marks))
   merged = if is_repeat {
     ours
   } else {
-    merge.merge(@history.start_conflict(@original, version), ours, theirs)
+    merge.merge(@history.start_conflict(@original, version), ours, theirs.marks)
   }
 
-  @pending = Pending { receipt: Receipt { name, version }, fingerprint: fingerprint(merged) }
+  receipt = Receipt { name: theirs.name, version, settled: theirs.settled }
+  @pending = Pending { receipt, fingerprint: fingerprint(merged) }
   merged
 }

@@ -12,7 +12,7 @@ fn memory_of(texts: [Str]) -> Memory {
 fn Memory.original_marks(self) -> Marks { @history.marks_of(@original) }
 
 fn Memory.receive(edit self, name: Str, theirs: Marks) -> ignorable Marks {
-  merged = @begin_merge(name, @original_marks(), theirs)
+  merged = @begin_merge(@original_marks(), ConflictCopy { name, marks: theirs })
   @see_original(merged)
   merged
 }
@@ -25,6 +25,15 @@ test "the same copy doesn't reopen a settled disagreement, whatever it's called"
   settled = bar(each("a: 1; tempo 96", "a: 1; tempo 104", "a: 1; tempo 80", "a: 2; tempo 100"))
   memory.see_original(settled)
   expect memory.receive(each("copy", "renamed"), theirs) == settled
+}
+
+test "a receipt from an earlier pencil covers its copy, whatever that had settled" {
+  var memory = memory_of(["a: 1", "a: 2"])
+  memory.receive("copy", bar("a: 3"))
+  again = ConflictCopy.of("copy", score.parse("bar 1\n  ? a: 3"))
+  expect not memory.is_repeat(again)
+  memory.receipts[0].settled = none
+  expect memory.is_repeat(again)
 }
 
 test "all four players' changes survive, whichever copy comes first" {
@@ -94,7 +103,11 @@ test "an old version that displaces a player's saves, and is then edited, doesn'
 
 test "a merge that was never written doesn't count" {
   var memory = memory_of(["a: 1", "a: 1; b: 1"])
-  _ = memory.begin_merge("copy", memory.original_marks(), bar("a: 1; c: 1"))
+  _ = memory.begin_merge(memory.original_marks(), ConflictCopy {
+    name: "copy",
+    marks: bar("a: 1; c: 1"),
+  })
+
   memory.see_original(bar("a: 1; b: 2"))
   expect memory.receive("copy", bar("a: 1; c: 1")) == bar("a: 1; b: 2; c: 1")
 }

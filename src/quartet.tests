@@ -1,7 +1,7 @@
 // A model of the four players over several conflicts. Unlike pencil, it knows who really started
 // from what.
 import ./marks { Kind, Marks, Slot, Values, values_at }
-import ./memory { Memory }
+import ./memory { ConflictCopy, Memory }
 
 // There are few of these, so that the players often change the same one.
 table Place   | bar: Str | kind: Kind | label: Str {
@@ -45,7 +45,7 @@ type Rounds = List<Round> where 1 <= it.size <= 4
 // The version that a player really started from, and how much had happened by then.
 data Fork { marks: Marks, earlier: List<Marks>, changes_made: Size }
 
-data ConflictCopy { name: Text, start: Fork, marks: Marks, versions_seen: Size }
+data Delivery { file: ConflictCopy, start: Fork, versions_seen: Size }
 
 // The saves in one branch have the same author.
 data Change { author: Text, slot: Slot, values: Values }
@@ -142,25 +142,25 @@ fn Quartet.branch_off(edit self, start: Fork, branch: Branch) -> Marks {
   sheet
 }
 
-fn Quartet.receive(edit self, arrived: ConflictCopy) {
-  is_repeat = @memory.is_repeat(arrived.name, arrived.marks)
-  merged = @memory.begin_merge(arrived.name, @original, arrived.marks)
+fn Quartet.receive(edit self, arrived: Delivery) {
+  is_repeat = @memory.is_repeat(arrived.file)
+  merged = @memory.begin_merge(@original, arrived.file)
   @meetings.push(Meeting {
     start: arrived.start,
     changes: @changes[arrived.start.changes_made..],
     versions_seen: @seen.size,
     ours: @original,
-    theirs: arrived.marks,
+    theirs: arrived.file.marks,
     merged,
     is_repeat,
-    has_later_twin: @seen[arrived.versions_seen..].has(arrived.marks),
+    has_later_twin: @seen[arrived.versions_seen..].has(arrived.file.marks),
   })
 
   @show(merged)
 }
 
 fn play(rounds: [Round], is_signed: Bool) -> Quartet {
-  var quartet = Quartet { is_signed }, late = List<ConflictCopy>()
+  var quartet = Quartet { is_signed }, late = List<Delivery>()
   var first = quartet.saved(quartet.fork(), Map(), [
     :reuse(:tempo, :up),
     :reuse(:bowing, :down),
@@ -177,11 +177,11 @@ fn play(rounds: [Round], is_signed: Bool) -> Quartet {
     for arrived in replace(edit late, []) { quartet.receive(arrived) }
 
     start = quartet.fork()
-    var prompt = List<ConflictCopy>()
+    var prompt = List<Delivery>()
     for loser in round.losers {
       name = "copy {quartet.unused_word()}"
-      last_save = quartet.branch_off(start, loser.branch)
-      made = ConflictCopy { name, start, marks: last_save, versions_seen: quartet.seen.size }
+      file = ConflictCopy { name, marks: quartet.branch_off(start, loser.branch) }
+      made = Delivery { file, start, versions_seen: quartet.seen.size }
       if loser.is_late { late.push(made) } else { prompt.push(made) }
     }
 

@@ -19,7 +19,7 @@ type Mark { slot: Slot, label: Text, value: Text }
 
 const byte_order_mark = "\u{feff}"
 
-// A merge puts this before each side of a disagreement. It's only there to catch the eye.
+// A merge puts this before each side of a disagreement, to catch the eye.
 const dispute_sign = "? "
 
 pub fn parse(text: Str) -> Score {
@@ -98,6 +98,23 @@ pub fn Score.marks(self) -> Marks {
   }
 
   found
+}
+
+// Returns the slots in which one side of a disagreement is left, still with its sign.
+pub fn Score.settled_slots(self) -> Set<Slot> {
+  var signed = Set<Slot>()
+  for section in @sections {
+    for line in section.lines {
+      if line.mark is some(mark) and line.text.trim_start().starts_with(dispute_sign) {
+        signed.add(mark.slot)
+      }
+    }
+  }
+
+  if signed.is_empty() { return signed }
+  all = @marks()
+  signed.retain(slot => all[slot].size == 1)
+  signed
 }
 
 fn Section.each_mark(self, visit: fn(Mark)) {

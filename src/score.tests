@@ -54,6 +54,11 @@ test "a bar that's written twice is one bar" {
     == ["96", "104"]
 }
 
+test "a marking is settled if it has one value, and still has its question mark" {
+  text = "bar 1\n  ? a: 1\n  ? b: 1\n  ? b: 2\n  c: 1\n  ? d: 1\n  d: 2"
+  expect parse(text).settled_slots().keys() == marks_of("bar 1; a: 1").keys()
+}
+
 test "bars are sorted by number" {
   bars: List<Text> = ["12a", "100", "", "12", "9", "12-15"]
   expect bars.sorted_by(bar => bar_order(bar)) == ["", "9", "12", "12-15", "12a", "100"]

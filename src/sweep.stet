@@ -3,7 +3,7 @@
 import io
 import system
 import ./agenda
-import ./memory { Memory }
+import ./memory { ConflictCopy, Memory }
 import ./memory_store { MemoryStore }
 import ./score { Score }
 import ./shared_folder { SharedFolder }
@@ -102,14 +102,14 @@ fn Sweeper.merge_copy(self, original: Str, conflict_copy: Str) -> Wait? {
 
   var remembered = @memory_with(original, ours)
   remembered.renew_receipt(conflict_copy, theirs.text)
-  their_marks = theirs.score.marks()
+  arrived = ConflictCopy.of(conflict_copy, theirs.score)
   if @came_recently_after(conflict_copy, original)
-      and remembered.is_ahead_of_original(their_marks) {
+      and remembered.is_ahead_of_original(arrived.marks) {
     return :old_original
   }
 
-  is_repeat = remembered.is_repeat(conflict_copy, their_marks)
-  @write_merge(original, ours, conflict_copy, theirs, edit remembered)
+  is_repeat = remembered.is_repeat(arrived)
+  @write_merge(original, ours, theirs, arrived, edit remembered)
   @folder.put_away(conflict_copy, theirs.text)
 
   if is_repeat {
@@ -125,8 +125,8 @@ fn Sweeper.write_merge(
   self,
   original: Str,
   ours: Reading,
-  conflict_copy: Str,
   theirs: Reading,
+  arrived: ConflictCopy,
   edit remembered: Memory,
 ) {
   // The original had the merged markings already, or was replaced by a text that has them.
@@ -139,15 +139,13 @@ fn Sweeper.write_merge(
   }
 
   // A repeat doesn't touch the original.
-  claim if (old remembered).is_repeat(conflict_copy, theirs.score.marks()) {
-    SharedFolder.replace never called
-  }
+  claim if (old remembered).is_repeat(arrived) { SharedFolder.replace never called }
 
   claim if succeeds { Sweeper.record(original: original) returned _ }
   claim before SharedFolder.replace(_, _, _, _) { Sweeper.record never called }
 
   our_marks = ours.score.marks()
-  merged = remembered.begin_merge(conflict_copy, our_marks, theirs.score.marks())
+  merged = remembered.begin_merge(our_marks, arrived)
   @memories.save(original, remembered)
 
   // A file that already has the markings isn't written, so the sync tool has nothing to send.
