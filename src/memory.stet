@@ -76,19 +76,24 @@ pub fn Memory.renew_receipt(edit self, name: Str, text: Str) {
   @receipts.push(Receipt { name, version, settled: theirs.settled })
 }
 
-// Returns true if this copy has been merged before, under this name or another.
-pub fn Memory.is_repeat(self, theirs: ConflictCopy) -> Bool {
+// Returns the receipts for copies that had the same contents as this one.
+fn Memory.receipts_like(self, theirs: ConflictCopy) -> List<Receipt> {
   print = fingerprint(theirs.marks)
-  earlier = @receipts.filter(receipt => {
+  @receipts.filter(receipt => {
     @history.versions[receipt.version].fingerprint == print
       and (receipt.settled is none or receipt.settled == theirs.settled)
   })
+}
 
+// Returns true if this copy has been merged before, under this name or another.
+pub fn Memory.is_repeat(self, theirs: ConflictCopy) -> Bool {
+  earlier = @receipts_like(theirs)
   if earlier.is_empty() { return false }
   if earlier.any(receipt => receipt.name == theirs.name) { return true }
 
   // The original may have had just these markings since, and then lost a conflict of its own.
-  latest = @history.find(print) else panic("a receipt's version is remembered")
+  latest = @history.find(@history.versions[earlier[0].version].fingerprint)
+    else panic("a receipt's version is remembered")
   earlier.any(receipt => receipt.version == latest) or @history.descends_from(@original, latest)
 }
 
@@ -105,13 +110,13 @@ pub fn Memory.begin_merge(edit self, ours: Marks, theirs: ConflictCopy) -> Marks
   // A copy that has a receipt changes nothing.
   claim if (old self).is_repeat(theirs) { identical(result, ours) }
 
-  is_repeat = @is_repeat(theirs)
-  version = @history.find(fingerprint(theirs.marks))
-    else @history.add(theirs.marks, @history.closest(theirs.marks))
-  merged = if is_repeat {
-    ours
+  (version, merged) = if @is_repeat(theirs) {
+    // It mustn't vouch for a later version with the same markings, which may yet lose a conflict.
+    (@receipts_like(theirs)[0].version, copy ours)
   } else {
-    merge.merge(@history.start_conflict(@original, version), ours, theirs.marks)
+    id = @history.find(fingerprint(theirs.marks))
+      else @history.add(theirs.marks, @history.closest(theirs.marks))
+    (id, merge.merge(@history.start_conflict(@original, id), ours, theirs.marks))
   }
 
   receipt = Receipt { name: theirs.name, version, settled: theirs.settled }

@@ -101,6 +101,16 @@ test "an old version that displaces a player's saves, and is then edited, doesn'
     == bar("{saves[2]}; b: (erased); c: (erased); e: 1")
 }
 
+test "a repeat doesn't stop a later version with its markings from being merged" {
+  var memory = memory_of(["a: 1; b: 1", "a: 2; b: 1"])
+  theirs = bar("a: 1; b: 2")
+  memory.receive("copy", theirs)
+  memory.see_original(theirs)
+  memory.receive("copy", theirs)
+  memory.see_original(bar("a: 2; b: 3"))
+  expect memory.receive("displaced", theirs) == bar("a: 2; b: 2; b: 3")
+}
+
 test "a merge that was never written doesn't count" {
   var memory = memory_of(["a: 1", "a: 1; b: 1"])
   _ = memory.begin_merge(memory.original_marks(), ConflictCopy {

@@ -52,6 +52,7 @@ data Change { author: Text, slot: Slot, values: Values }
 
 // One merge, and every change that was made between its start and its end.
 data Meeting {
+  name: Text,
   start: Fork,
   changes: List<Change>,
   versions_seen: Size,
@@ -63,9 +64,10 @@ data Meeting {
 }
 
 // If `is_signed`, each save also adds more remarks than there are places, so it's plain which
-// version it came from.
+// version it came from. If `resends`, every copy comes again after each later save and merge.
 data Quartet {
   is_signed: Bool,
+  resends: Bool,
   memory: Memory = Memory.new(),
   original: Marks = Map(),
   seen: List<Marks> = [],
@@ -123,6 +125,19 @@ fn Quartet.show(edit self, sheet: Marks) {
   @seen.push(sheet)
   @memory.see_original(sheet)
   @memory = Memory.decode(@memory.encode()) else panic("a saved memory opens")
+  if @resends { @resend_all() }
+}
+
+fn Quartet.resend_all(edit self) {
+  for meeting in @meetings {
+    // Under a new name, it could be a later version of the original that has lost a conflict.
+    first = @meetings.first_where(other => other.theirs == meeting.theirs) else meeting
+    may_be_renamed = not @seen[first.versions_seen..].has(meeting.theirs)
+    name = if may_be_renamed and @seen.size % 2 == 0 { "again {@seen.size}" } else { meeting.name }
+    again = ConflictCopy { name, marks: meeting.theirs }
+    expect @memory.is_repeat(again) and @memory.begin_merge(@original, again) == @original
+    @memory.see_original(@original)
+  }
 }
 
 fn Quartet.branch_off(edit self, start: Fork, branch: Branch) -> Marks {
@@ -146,6 +161,7 @@ fn Quartet.receive(edit self, arrived: Delivery) {
   is_repeat = @memory.is_repeat(arrived.file)
   merged = @memory.begin_merge(@original, arrived.file)
   @meetings.push(Meeting {
+    name: arrived.file.name,
     start: arrived.start,
     changes: @changes[arrived.start.changes_made..],
     versions_seen: @seen.size,
@@ -159,8 +175,8 @@ fn Quartet.receive(edit self, arrived: Delivery) {
   @show(merged)
 }
 
-fn play(rounds: [Round], is_signed: Bool) -> Quartet {
-  var quartet = Quartet { is_signed }, late = List<Delivery>()
+fn play(rounds: [Round], is_signed: Bool, resends: Bool = false) -> Quartet {
+  var quartet = Quartet { is_signed, resends }, late = List<Delivery>()
   var first = quartet.saved(quartet.fork(), Map(), [
     :reuse(:tempo, :up),
     :reuse(:bowing, :down),
@@ -356,4 +372,12 @@ test "a marking that was always there, once erased, stays erased or is a disagre
   rounds: Rounds,
 ) {
   check_erasures(rounds)
+}
+
+fn check_resends(rounds: [Round]) {
+  expect play(rounds, is_signed: false, resends: true).seen == play(rounds, is_signed: false).seen
+}
+
+test "copies that keep coming again change nothing, not even a later merge" (rounds: Rounds) {
+  check_resends(rounds)
 }
