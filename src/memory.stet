@@ -11,6 +11,8 @@ pub type Memory {
   receipts: List<Receipt> = [],
   pending: Pending? = none,
 }
+  // No save, settlement or merge makes it forget a copy.
+  claim every method { @keeps_receipts_of(old self) }
 
 Memory is Bytes { is_saved = true }
 
@@ -30,6 +32,23 @@ data Receipt { name: Text, version: VersionId, settled: Set<Slot>? = none }
 // fingerprint, so it doesn't matter which side of the write a crash comes.
 data Pending { receipt: Receipt, fingerprint: Text }
 
+// Whether this receipt is for a copy with these contents, whatever its name.
+spec fn Memory.covers(self, receipt: Receipt, print: Text, settled: Set<Slot>) -> Bool {
+  @history.versions.get(receipt.version) is some(version)
+    and version.fingerprint == print
+    and (receipt.settled is none or receipt.settled == settled)
+}
+
+pub spec fn Memory.has_receipt(self, name: Text, print: Text, settled: Set<Slot>) -> Bool {
+  any receipt in @receipts { receipt.name == name and @covers(receipt, print, settled) }
+}
+
+spec fn Memory.keeps_receipts_of(self, before: Memory) -> Bool {
+  every name: Text, print: Text, settled: Set<Slot> {
+    if before.has_receipt(name, print, settled) { @has_receipt(name, print, settled) }
+  }
+}
+
 pub fn Memory.new() -> Memory { Memory {} }
 
 pub fn Memory.encode(self) -> List<u8> { bytes.encode(self) }
@@ -47,6 +66,13 @@ pub fn Memory.decode(saved: [u8]) -> Memory? {
 
 // Records what the original holds now. Returns false if that's nothing new.
 pub fn Memory.see_original(edit self, seen: Marks) -> ignorable Bool {
+  // A copy gets its receipt when the original is seen with the merged markings, and only then.
+  claim if (old @pending) is some(made) and made.fingerprint == fingerprint(seen) {
+    @receipts.has(made.receipt)
+  } else {
+    identical(@receipts, old @receipts)
+  }
+
   print = fingerprint(seen)
   is_merge = @pending?.fingerprint == print
   if is_merge and @pending.take() is some(made) { @receipts.push_unique(made.receipt) }
@@ -87,6 +113,11 @@ fn Memory.receipts_like(self, theirs: ConflictCopy) -> List<Receipt> {
 
 // Returns true if this copy has been merged before, under this name or another.
 pub fn Memory.is_repeat(self, theirs: ConflictCopy) -> Bool {
+  claim if @has_receipt(theirs.name, fingerprint(theirs.marks), theirs.settled) { result }
+  claim if result {
+    any receipt in @receipts { @covers(receipt, fingerprint(theirs.marks), theirs.settled) }
+  }
+
   earlier = @receipts_like(theirs)
   if earlier.is_empty() { return false }
   if earlier.any(receipt => receipt.name == theirs.name) { return true }
@@ -109,6 +140,13 @@ pub fn Memory.is_ahead_of_original(self, theirs: Marks) -> Bool {
 pub fn Memory.begin_merge(edit self, ours: Marks, theirs: ConflictCopy) -> Marks {
   // A copy that has a receipt changes nothing.
   claim if (old self).is_repeat(theirs) { identical(result, ours) }
+
+  // The copy's receipt waits for these very markings.
+  claim identical(@receipts, old @receipts)
+  claim @pending is some(made)
+    and made.fingerprint == fingerprint(result)
+    and made.receipt.name == theirs.name
+    and @covers(made.receipt, fingerprint(theirs.marks), theirs.settled)
 
   (version, merged) = if @is_repeat(theirs) {
     // It mustn't vouch for a later version with the same markings, which may yet lose a conflict.

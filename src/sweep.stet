@@ -3,6 +3,7 @@
 import io
 import system
 import ./agenda
+import ./marks { fingerprint }
 import ./memory { ConflictCopy, Memory }
 import ./memory_store { MemoryStore }
 import ./score { Score }
@@ -140,6 +141,11 @@ fn Sweeper.write_merge(
 
   // A repeat doesn't touch the original.
   claim if (old remembered).is_repeat(arrived) { SharedFolder.replace never called }
+
+  // The memory that's recorded has this copy's receipt.
+  claim before Sweeper.record(_, _, recorded) {
+    recorded.has_receipt(arrived.name, fingerprint(arrived.marks), arrived.settled)
+  }
 
   claim if succeeds { Sweeper.record(original: original) returned _ }
   claim before SharedFolder.replace(_, _, _, _) { Sweeper.record never called }
