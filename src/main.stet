@@ -15,6 +15,9 @@ import ./watcher
 // merge_copy's claim says when a copy may be put away, and nothing else may do it.
 claim never uses SharedFolder.put_away except [Sweeper.merge_copy]
 
+// The same goes for write_merge's claims, and replacing an original.
+claim never uses SharedFolder.replace except [Sweeper.write_merge]
+
 // Merges a sync tool's conflict copies of score markings, bar by bar.
 type Command =
   | watch(folder: cli.File, Options)  // merge conflict copies as they arrive

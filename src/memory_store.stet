@@ -29,5 +29,7 @@ pub fn MemoryStore.load(self, original: Str) -> Memory {
 }
 
 pub fn MemoryStore.save(self, original: Str, remembered: Memory) {
+  claim if succeeds { io.save(durable: true) returned _ }
+
   io.save(@file_of(original), remembered.encode())
 }

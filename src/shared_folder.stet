@@ -62,6 +62,9 @@ pub fn SharedFolder.replace(self, path: Str, was: Str, now: Str) {
 // Makes sure that a file which someone else wrote would survive a power cut.
 pub fn SharedFolder.make_durable(self, path: Str) {
   claim if succeeds { io.Folder.sync(path: path) returned _ }
+  claim if succeeds {
+    any io.Folder.sync(_, synced) returned _ { synced == folder_of(path) }
+  }
 
   @files.sync(path)
   @files.sync(folder_of(path))

@@ -31,7 +31,8 @@ pub table Wait | reason: Str {
 }
 
 // A file's text, and what it says.
-data Reading { text: Text, score: Score }
+type Reading { text: Text, score: Score }
+  claim identical(@score, score.parse(@text))
 
 pub fn Sweeper.sweep(self) -> Leftovers {
   var left = Leftovers {}
@@ -83,6 +84,7 @@ fn Sweeper.memory_with(self, original: Str, ours: Reading) -> Memory {
 fn Sweeper.record(self, original: Str, remembered: Memory) {
   claim before MemoryStore.save(_, _, _) { SharedFolder.make_durable(path: original) returned _ }
   claim if succeeds { MemoryStore.save(original: original) returned _ }
+  claim before MemoryStore.save(_, _, saved) { identical(saved, remembered) }
 
   @folder.make_durable(original)
   @memories.save(original, remembered)
@@ -91,7 +93,20 @@ fn Sweeper.record(self, original: Str, remembered: Memory) {
 // Returns none once the copy is merged and put away.
 fn Sweeper.merge_copy(self, original: Str, conflict_copy: Str) -> Wait? {
   // The copy is put away only after the merge has been worked out, written and recorded.
-  claim before SharedFolder.put_away(_, _, _) { Sweeper.write_merge(original: original) returned _ }
+  // What's put away is that copy, with the text whose markings were merged.
+  claim before SharedFolder.put_away(_, path, was) {
+    path == conflict_copy
+      and any Sweeper.write_merge(_, into, _, _, sent, _) returned _ {
+        into == original and sent.name == path and identical(sent.marks, score.parse(was).marks())
+      }
+  }
+
+  // Nothing is merged until the original has been read in full.
+  claim before Sweeper.write_merge(_, _, found, _, _, _) {
+    any SharedFolder.read_finished(_, path) returned text {
+      path == original and text == found.text
+    }
+  }
 
   ours = @read(original) else return :no_original
   theirs = @read(conflict_copy) else {
@@ -138,6 +153,14 @@ fn Sweeper.write_merge(
           path == original and score.parse(text).marks() == merged
         })
   }
+
+  // It's these two files that are merged, and the original is only replaced if it's still as it
+  // was.
+  claim before Memory.begin_merge(_, mine, sent) {
+    identical(mine, score.parse(ours.text).marks()) and identical(sent, arrived)
+  }
+
+  claim before SharedFolder.replace(_, path, was, _) { path == original and was == ours.text }
 
   // A repeat doesn't touch the original.
   claim if (old remembered).is_repeat(arrived) { SharedFolder.replace never called }
