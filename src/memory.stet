@@ -1,7 +1,7 @@
 // All that's remembered about one original: its versions, and the copies merged into it.
 import bytes { Bytes }
 import ./history { History, VersionId }
-import ./marks { Marks, Slot, fingerprint }
+import ./marks { Marks, Slot, fingerprint, says }
 import ./merge
 import ./score { Score }
 
@@ -140,6 +140,15 @@ pub fn Memory.is_ahead_of_original(self, theirs: Marks) -> Bool {
 pub fn Memory.begin_merge(edit self, ours: Marks, theirs: ConflictCopy) -> Marks {
   // A copy that has a receipt changes nothing.
   claim if (old self).is_repeat(theirs) { identical(result, ours) }
+
+  // Any other copy is merged. Whichever start is picked, no tempo goes without a trace.
+  claim if not (old self).is_repeat(theirs) {
+    every slot: Slot, tempo: Text {
+      if slot.kind is :tempo and (says(ours, slot, tempo) or says(theirs.marks, slot, tempo)) {
+        merge.is_traced(result, slot, tempo)
+      }
+    }
+  }
 
   // The copy's receipt waits for these very markings.
   claim identical(@receipts, old @receipts)

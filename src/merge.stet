@@ -107,7 +107,7 @@ fn remark_on_slot(edit merged: Marks, slot: Slot, tempos: Values) {
   }
 }
 
-spec fn is_traced(merged: Marks, slot: Slot, tempo: Text) -> Bool {
+pub spec fn is_traced(merged: Marks, slot: Slot, tempo: Text) -> Bool {
   says(merged, slot, tempo) or says(merged, tempo_remark(slot, tempo), "")
 }
 
@@ -149,6 +149,33 @@ pub fn merge(start: Start, ours: Marks, theirs: Marks) -> Marks {
         and not agree(theirs, start.marks, slot)
         and (says(ours, slot, value) or says(theirs, slot, value)) {
       says(result, slot, value)
+    }
+  }
+
+  // Nobody wins a slot that's in doubt.
+  claim every slot: Slot, value: Text {
+    if start.doubtful.has(slot) and (says(ours, slot, value) or says(theirs, slot, value)) {
+      says(result, slot, value)
+    }
+  }
+
+  // An erasure that meets a change is kept beside it, so the two make a disagreement.
+  claim every slot: Slot {
+    if slot.kind is not :remark
+        and not agree(ours, theirs, slot)
+        and not agree(ours, start.marks, slot)
+        and not agree(theirs, start.marks, slot)
+        and (is_blank(ours, slot) or is_blank(theirs, slot)) {
+      says(result, slot, erased)
+    }
+  }
+
+  // No marking is made up, and there's no new disagreement where the two sides agree.
+  claim every slot: Slot, value: Text {
+    if slot.kind is not :remark and says(result, slot, value) {
+      says(ours, slot, value)
+        or says(theirs, slot, value)
+        or (value == erased and is_blank(ours, slot) != is_blank(theirs, slot))
     }
   }
 
