@@ -3,6 +3,18 @@
 import ./marks { Marks, Slot, says }
 import ./score
 
+spec fn has_tempo(all: Marks, bar: Text, tempo: Text) -> Bool {
+  any slot: Slot {
+    slot.kind is :tempo and slot.bar == bar and says(all, slot, tempo)
+  }
+}
+
+spec fn has_two_tempos(all: Marks, bar: Text) -> Bool {
+  any one: Text, other: Text {
+    one != other and has_tempo(all, bar, one) and has_tempo(all, bar, other)
+  }
+}
+
 // Returns the slots that have several values, and the tempos of each bar that has several tempos.
 pub fn disputed_slots(all: Marks) -> List<Slot> {
   claim every slot: Slot, one: Text, other: Text {
@@ -20,6 +32,12 @@ pub fn disputed_slots(all: Marks) -> List<Slot> {
     }
   }
 
+  // Nothing else is picked.
+  claim every slot in result {
+    all.has(slot)
+      and (all[slot].size > 1 or (slot.kind is :tempo and has_two_tempos(all, slot.bar)))
+  }
+
   var tempos = Map<Text, Set<Text>>()
   for slot, values in all {
     invariant every done: Slot, tempo: Text {
@@ -28,7 +46,21 @@ pub fn disputed_slots(all: Marks) -> List<Slot> {
       }
     }
 
+    invariant every bar: Text, tempo: Text {
+      if tempos.get(bar) is some(of_bar) and of_bar.has(tempo) { has_tempo(all, bar, tempo) }
+    }
+
     if slot.kind is :tempo { tempos.get_or_insert(slot.bar, Set()).add_all(values) }
+  }
+
+  prove every bar, of_bar in tempos {
+    if of_bar.size > 1 { has_two_tempos(all, bar) }
+  } by {
+    if of_bar.size > 1 {
+      prove of_bar.keys()[0] != of_bar.keys()[1]
+        and has_tempo(all, bar, of_bar.keys()[0])
+        and has_tempo(all, bar, of_bar.keys()[1])
+    }
   }
 
   all.keys().filter(slot => {
@@ -36,15 +68,25 @@ pub fn disputed_slots(all: Marks) -> List<Slot> {
   })
 }
 
+fn line_for(all: Marks, slot: Slot) -> Text {
+  place = if slot.bar.is_empty() { "at the top" } else { "bar {slot.bar}" }
+  "  {place}, {slot.name}: {all[slot].keys().sorted().join("  OR  ")}\n"
+}
+
 // Returns one file's part of the list, which is empty if there's nothing to discuss.
 pub fn describe(file: Str, all: Marks) -> Text {
+  claim result.is_empty() == disputed_slots(all).is_empty()
+  claim every slot in disputed_slots(all) { result.contains(line_for(all, slot)) }
+
   slots = disputed_slots(all).sorted_by(slot => score.bar_order(slot.bar))
   if slots.is_empty() { return "" }
 
   var text = "{file}\n"
-  for slot in slots {
-    place = if slot.bar.is_empty() { "at the top" } else { "bar {slot.bar}" }
-    text.add("  {place}, {slot.name}: {all[slot].keys().sorted().join("  OR  ")}\n")
+  for at, slot in slots {
+    invariant not text.is_empty()
+      and every done in slots[..at] { text.contains(line_for(all, done)) }
+
+    text.add(line_for(all, slot))
   }
 
   text

@@ -179,6 +179,80 @@ test "a disagreement is on the list until someone settles it" with scenarios {
   })
 }
 
+// Each of these is in the order of the list.
+table Piece | path: Str {
+  haydn     | "haydn.txt"
+  ravel     | "ravel/1.marks"
+}
+
+table Place | heading: Str   | listed_as: Str {
+  top       | ""             | "at the top"
+  nine      | "Bar 9:"       | "bar 9"
+  twelve    | "bar 12"       | "bar 12"
+  range     | "bars 12 – 15" | "bar 12-15"
+}
+
+table Label   | written: Str   | listed_as: Str | is_tempo: Bool {
+  tempo       | "tempo"        | "tempo"        | true
+  cello_tempo | "Cello Tempo"  | "cello tempo"  | true
+  change      | "tempo change" | "tempo change" | false
+  bowing      | "? bowing"     | "bowing"       | false
+  remark      | "# tempo"      | ""             | false
+}
+
+table Value | text: Str {
+  fast      | "104"
+  slow      | "80"
+  walking   | "96"
+}
+
+data Entry { piece: Piece, place: Place, label: Label, value: Value }
+
+fn file_with(entries: [Entry]) -> Text {
+  lines = entries.sorted_by(entry => entry.place is not :top).map(entry => {
+    "{entry.place.heading}\n  {entry.label.written}: {entry.value.text}\n"
+  })
+
+  lines.join("") + "bar 99\n"
+}
+
+// Returns the lines of the list for the entries of one bar.
+fn lines_to_discuss(entries: [Entry]) -> Text {
+  tempos = Set.of(entries.filter(entry => entry.label.is_tempo).map(entry => entry.value))
+  var text = ""
+  for label in Set.of(entries.map(entry => entry.label)) {
+    values =
+      Value.all.filter(value => entries.any(entry => entry.label == label and entry.value == value))
+    if label is :remark or not (values.size > 1 or (label.is_tempo and tempos.size > 1)) {
+      continue
+    }
+
+    text.add("  {entries[0].place.listed_as}, {label.listed_as}: ")
+    text.add("{values.map(value => value.text).join("  OR  ")}\n")
+  }
+
+  text
+}
+
+test "the list has every disagreement under its file and its bar, and nothing else" (
+  entries: List<Entry>,
+) with scenarios {
+  with_agreed_version(() => {
+    var parts = List<Text>()
+    for piece in Piece.all {
+      own = entries.filter(entry => entry.piece == piece)
+      write_file("q/{piece.path}", file_with(own))
+      lines =
+        Place.all.map(place => lines_to_discuss(own.filter(entry => entry.place == place))).join("")
+      if not lines.is_empty() { parts.push("{piece.path}\n{lines}") }
+    }
+
+    list = if parts.is_empty() { "None.\n" } else { parts.join("\n") }
+    expect listed() == list and merge() == CommandResult {}
+    expect (read_file(list_file) else "").starts_with("{list_heading}{list}\nTo settle one")
+  })
+}
+
 const opening = "bar 1\n  cello bowing: down\n"
 
 // Runs a scene just after two files that both started from `opening` have been merged.
