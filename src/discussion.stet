@@ -1,11 +1,12 @@
 // The list of bars to discuss. It's worked out from the markings each time, so a disagreement
 // leaves the list as soon as someone deletes the line that lost.
 import ./marks { Marks, Slot, says }
+import ./merge { erased }
 import ./score
 
 spec fn has_tempo(all: Marks, bar: Text, tempo: Text) -> Bool {
   any slot: Slot {
-    slot.kind is :tempo and slot.bar == bar and says(all, slot, tempo)
+    slot.kind is :tempo and slot.bar == bar and says(all, slot, tempo) and tempo != erased
   }
 }
 
@@ -16,6 +17,7 @@ spec fn has_two_tempos(all: Marks, bar: Text) -> Bool {
 }
 
 // Returns the slots that have several values, and the tempos of each bar that has several tempos.
+// `erased` stays in a file if that side wins, and isn't a tempo.
 pub fn disputed_slots(all: Marks) -> List<Slot> {
   claim every slot: Slot, one: Text, other: Text {
     if says(all, slot, one) and says(all, slot, other) and one != other { result.has(slot) }
@@ -27,7 +29,9 @@ pub fn disputed_slots(all: Marks) -> List<Slot> {
         and first.bar == second.bar
         and says(all, first, one)
         and says(all, second, other)
-        and one != other {
+        and one != other
+        and one != erased
+        and other != erased {
       result.has(first)
     }
   }
@@ -35,13 +39,17 @@ pub fn disputed_slots(all: Marks) -> List<Slot> {
   // Nothing else is picked.
   claim every slot in result {
     all.has(slot)
-      and (all[slot].size > 1 or (slot.kind is :tempo and has_two_tempos(all, slot.bar)))
+      and (all[slot].size > 1
+        or (slot.kind is :tempo and not says(all, slot, erased) and has_two_tempos(all, slot.bar)))
   }
 
   var tempos = Map<Text, Set<Text>>()
   for slot, values in all {
     invariant every done: Slot, tempo: Text {
-      if done.kind is :tempo and says(all, done, tempo) and not _rest.has(done) {
+      if done.kind is :tempo
+          and says(all, done, tempo)
+          and tempo != erased
+          and not _rest.has(done) {
         tempos.get(done.bar) is some(of_bar) and of_bar.has(tempo)
       }
     }
@@ -50,7 +58,11 @@ pub fn disputed_slots(all: Marks) -> List<Slot> {
       if tempos.get(bar) is some(of_bar) and of_bar.has(tempo) { has_tempo(all, bar, tempo) }
     }
 
-    if slot.kind is :tempo { tempos.get_or_insert(slot.bar, Set()).add_all(values) }
+    if slot.kind is :tempo {
+      edit of_bar = tempos.get_or_insert(slot.bar, Set())
+      of_bar.add_all(values)
+      _ = of_bar.swap_remove(erased)
+    }
   }
 
   prove every bar, of_bar in tempos {
@@ -64,7 +76,8 @@ pub fn disputed_slots(all: Marks) -> List<Slot> {
   }
 
   all.keys().filter(slot => {
-    if slot.kind is :tempo { tempos[slot.bar].size > 1 } else { all[slot].size > 1 }
+    is_tempo = slot.kind is :tempo and not all[slot].has(erased)
+    all[slot].size > 1 or (is_tempo and tempos[slot.bar].size > 1)
   })
 }
 

@@ -201,6 +201,7 @@ table Label   | written: Str   | listed_as: Str | is_tempo: Bool {
 }
 
 table Value | text: Str {
+  erased    | "(erased)"
   fast      | "104"
   slow      | "80"
   walking   | "96"
@@ -218,15 +219,17 @@ fn file_with(entries: [Entry]) -> Text {
 
 // Returns the lines of the list for the entries of one bar.
 fn lines_to_discuss(entries: [Entry]) -> Text {
-  tempos = Set.of(entries.filter(entry => entry.label.is_tempo).map(entry => entry.value))
+  tempos = Set.of(
+    entries
+      .filter(entry => entry.label.is_tempo and entry.value is not :erased)
+      .map(entry => entry.value)
+  )
   var text = ""
   for label in Set.of(entries.map(entry => entry.label)) {
     values =
       Value.all.filter(value => entries.any(entry => entry.label == label and entry.value == value))
-    if label is :remark or not (values.size > 1 or (label.is_tempo and tempos.size > 1)) {
-      continue
-    }
-
+    is_one_of_several = label.is_tempo and tempos.size > 1 and values != [Value.erased]
+    if label is :remark or not (values.size > 1 or is_one_of_several) { continue }
     text.add("  {entries[0].place.listed_as}, {label.listed_as}: ")
     text.add("{values.map(value => value.text).join("  OR  ")}\n")
   }
@@ -250,6 +253,13 @@ test "the list has every disagreement under its file and its bar, and nothing el
     list = if parts.is_empty() { "None.\n" } else { parts.join("\n") }
     expect listed() == list and merge() == CommandResult {}
     expect (read_file(list_file) else "").starts_with("{list_heading}{list}\nTo settle one")
+  })
+}
+
+test "a tempo that's settled as erased leaves the list, though its bar has another" with scenarios {
+  with_agreed_version(() => {
+    write_file(original, "bar 1\n  tempo: 80\n  ? cello tempo: (erased)\n")
+    expect listed() == "None.\n"
   })
 }
 
