@@ -15,7 +15,7 @@
 8. Two different tempos for one bar are listed under that bar, in any of README.md's spellings of its heading.
 
 ## Other rules
-- The starting point is a guess that leans to older versions, which can list a bar that needed no discussion. It can still overrule a player in these cases, where both files are in .pencil/put-away and a tempo gets its remark:
+- The starting point is a guess that leans to older versions, which can list a bar that needed no discussion, or reopen a settled one if the other file still has the disagreement. It can still overrule a player in these cases, where both files are in .pencil/put-away and a tempo gets its remark:
   - A player puts a marking back just as it was in an earlier version, or erases one that an earlier version lacked, most often one that was just added. That can look like never having seen the change, so the change comes back.
   - The real starting point was never seen, or both sides made some of the same changes, and one side then saved again. That side's earlier save can be taken for the starting point, and the other side's values win over it.
   - The original has had exactly the copy's markings since the copy was made. The copy is taken for that later version, so it can seem to have settled a disagreement that it never saw.

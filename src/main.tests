@@ -490,10 +490,10 @@ const file_operations = 400
 
 // Runs a merge, and does something just before one of its file operations. Returns false if the
 // merge was over by then.
-fn merge_interrupted_by(interruption: concurrent fn()) -> Bool {
-  operation = each(1..=file_operations)
+fn merge_interrupted_by(interruption: concurrent fn(), operations: Int = file_operations) -> Bool {
+  operation = each(1..=operations)
   (_, done) = sim.pause_at_file_operation(operation, 1m, merge, _ => interruption())
-  if operation == file_operations { expect done is none }
+  if operation == operations { expect done is none }
   done is not none
 }
 
@@ -527,4 +527,122 @@ test "two commands at once act as if one ran after the other" with scenarios {
   with_conflict(() => scenarios.check_concurrent("merge q", "merge q", reads: ["list q"], busy: [
     "another pencil",
   ]))
+}
+
+// This copy's name comes after Ben's, so it's merged second.
+const cats_copy = "q/haydn (Cat's conflicted copy).txt"
+const cats = "bar 1\n  tempo: 88\n  cello bowing: down\nbar 3\n  violin bowing: up\n"
+
+const merged_with_cats = """
+  bar 1
+    ? tempo: 88
+    ? tempo: 96
+    cello bowing: up
+  bar 2
+  bar 3
+    violin bowing: up
+
+  """
+
+const merged_with_both = """
+  bar 1
+    ? tempo: 104
+    ? tempo: 88
+    ? tempo: 96
+    cello bowing: up
+  bar 2
+    ? viola fingering: (erased)
+    ? viola fingering: 3
+  bar 3
+    violin bowing: up
+
+  """
+
+fn with_two_copies(scene: fn()) {
+  with_conflict(() => {
+    write_file(cats_copy, cats)
+    scene()
+  })
+}
+
+// Either copy may be merged first, since one that fails doesn't hold up the other.
+fn expect_neither_copy_lost() {
+  found = read_file(original) else ""
+  expect [anns, merged, merged_with_cats, merged_with_both].has(found)
+  expect read_file(bens_copy) == bens or found == merged or found == merged_with_both
+  expect read_file(cats_copy) == cats or found == merged_with_cats or found == merged_with_both
+}
+
+fn expect_both_merged_for_good() {
+  expect merge().exit_code == 0
+  scenarios.power_loss()
+  expect read_file(original) == merged_with_both and files_below("q/haydn").size == 1
+  expect is_put_away(anns) and is_put_away(bens) and is_put_away(cats)
+  expect files_below("q/.pencil/holding").is_empty()
+  expect (read_file(list_file) else "").contains("bar 1, tempo: 104  OR  88  OR  96\n")
+
+  // Each has its receipt, so neither reopens what's settled.
+  for (path, text) in [(original, anns), (bens_copy, bens), (cats_copy, cats)] {
+    write_file(path, text)
+  }
+
+  expect merge().exit_code == 0 and read_file(original) == anns and files_below("q/haydn").size == 1
+}
+
+test "whatever fails, each of two copies is put away only once it's merged" with scenarios {
+  set_time_limit(120s)
+  with_two_copies(() => {
+    simulate(() => { _ = merge() })
+    expect_neither_copy_lost()
+    scenarios.power_loss()
+    expect_neither_copy_lost()
+    expect_both_merged_for_good()
+  })
+}
+
+test "a second copy that comes after a killed run is merged, even if it goes first" with scenarios {
+  set_time_limit(120s)
+  with_agreed_version(() => {
+    write_file(original, anns)
+    write_file(cats_copy, cats)
+    _ = merge_interrupted_by(() => scenarios.kill())
+    write_file(bens_copy, bens)
+    expect_both_merged_for_good()
+  })
+}
+
+test "a save at any moment of two merges isn't lost" with scenarios {
+  set_time_limit(120s)
+  with_two_copies(() => {
+    added = "bar 4\n  violin bowing: down\n"
+    is_saved = merge_interrupted_by(
+      () => write_file(original, ((read_file(original) else "").bytes) + added),
+      operations: 2 * file_operations,
+    )
+
+    expect merge().exit_code == 0 and files_below("q/haydn").size == 1
+    expect read_file(original) == if is_saved { merged_with_both + added } else { merged_with_both }
+  })
+}
+
+test "whatever fails, a repeat doesn't touch a settlement, or hold up a new copy" with scenarios {
+  set_time_limit(120s)
+  with_conflict(() => {
+    _ = merge()
+    settled = merged.replace("  ? tempo: 104\n", "")
+    write_file(original, settled)
+    _ = merge()
+
+    (edited, finished) = (settled + "  # calm\n", settled + "  # calm\n  # breathe\n")
+    write_file(bens_copy, bens)
+    write_file(cats_copy, settled + "  # breathe\n")
+    write_file(original, edited)
+    simulate(() => { _ = merge() })
+    scenarios.power_loss()
+    expect read_file(original) == finished
+      or (read_file(original) == edited and read_file(cats_copy) is not none)
+
+    expect merge().exit_code == 0
+    expect read_file(original) == finished and files_below("q/haydn").size == 1
+  })
 }

@@ -47,6 +47,29 @@ test "a file that's empty or still being written isn't read" {
   expect folder.read_finished(each("a.txt", "empty.txt", "missing.txt")) is none
 }
 
+test "a file that's being written isn't replaced" {
+  folder = SharedFolder.open("q")
+  _writing = io.open_to_write("q/a.txt")
+  expect folder.replace("a.txt", "old", "new") fails io.Error { reason: :busy, .. }
+  folder.release_held()
+  expect contents() == Map.of_pairs([("q/a.txt", "old")])
+}
+
+test "a file that was opened just as it was moved is held until that save is over" {
+  folder = SharedFolder.open("q")
+  held = "{holding}/{digest("old")}-/a.txt"
+  folder.make_room_for(held)
+  folder.files.rename("a.txt", held)
+  {
+    editor = folder.files.open_to_write(held)
+    expect folder.release_held() fails io.Error { reason: :busy, .. }
+    editor.add(" and more")
+  }
+
+  folder.release_held()
+  expect contents() == Map.of_pairs([rescued_as("old and more")])
+}
+
 test "whenever the power fails, the file is the old one or the new one, and the old one is kept" {
   Disk.power_loss_after = each(0..60)
   SharedFolder.open("q").replace("a.txt", "old", "new") catch _ {}
