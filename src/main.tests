@@ -97,6 +97,27 @@ test "a copy waits for an original that's out of date" with scenarios {
   })
 }
 
+test "a copy doesn't wait once an original has arrived after it" with scenarios {
+  with_agreed_version(() => {
+    write_file(bens_copy, agreed + "  # breathe\n")
+    wait(1s)
+    write_file(original, agreed)
+    _ = merge()
+    expect read_file(original) == agreed + "  # breathe\n"
+  })
+}
+
+test "a copy that was merged into one file is still new to another" with scenarios {
+  with_conflict(() => {
+    _ = merge()
+    (folder, stem) = each(("q", "ravel"), ("q/old", "haydn"), ("trio", "haydn"))
+    write_file("{folder}/{stem}.txt", anns)
+    write_file("{folder}/{stem} (Ben's conflicted copy).txt", bens)
+    _ = run_command("merge {folder.cut('/').0} --patience 0s")
+    expect (read_file("{folder}/{stem}.txt") else "").contains("? tempo: 104")
+  })
+}
+
 test "once its patience is over, a copy is merged without overruling anything" with scenarios {
   with_agreed_version(() => {
     write_file(bens_copy, agreed.replace("down", "up"))
@@ -382,6 +403,29 @@ test "a file that can't be read is on the list" with scenarios {
   with_agreed_version(() => {
     main_host().run_function(() => file_details.chmod("q/haydn.txt", 0) catch e { panic("{e}") })
     expect run_command("list q").stdout == list_heading + "Can't read haydn.txt: access is denied\n"
+  })
+}
+
+test "a file with stray bytes still has its disagreements listed, safely" with scenarios {
+  with_agreed_version(() => {
+    write_file(original, concat(["bar 1\n  tempo: 80\n  tempo: 96\u{1b}\n  # caf", [0xe9]]))
+    expect listed().starts_with("haydn.txt\n  bar 1, tempo: 80  OR  96") and not listed().has(0x1b)
+  })
+}
+
+test "a list that hasn't changed isn't written, so the sync tool has nothing to send"
+    with scenarios {
+  with_agreed_version(() => {
+    before = list_modified()
+    wait(1m)
+    expect merge() == CommandResult {} and list_modified() == before
+  })
+}
+
+fn list_modified() -> Text {
+  main_host().run_function(() => {
+    found = io.stat("q/bars-to-discuss.txt") catch e { panic("{e}") }
+    "{(found else panic("there's a list")).modified.moment()}"
   })
 }
 

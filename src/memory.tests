@@ -101,6 +101,37 @@ test "an old version that displaces a player's saves, and is then edited, doesn'
     == bar("{saves[2]}; b: (erased); c: (erased); e: 1")
 }
 
+test "an old version that was edited and lost doesn't undo the saves that it displaced" {
+  saves = ["a: 1; b: 1", "a: 1; b: 1; c: 1"]
+  var memory = memory_of(["a: 1", saves[0], saves[1], "a: 1", "a: 1; e: 1", "{saves[1]}; d: 1"])
+  expect memory.receive("displaced", bar("a: 1; e: 1"))
+    == bar("{saves[1]}; b: (erased); c: (erased); d: 1; e: 1")
+}
+
+test "deleting both sides of a disagreement with an erasure is a settlement too" {
+  var memory = memory_of(["a: 1; b: 1", "b: 1; c: 1", "b: 1; c: 1; d: 1"])
+  expect memory.receive("first", bar("a: 2; b: 1")) == bar("a: 2; a: (erased); b: 1; c: 1; d: 1")
+  memory.see_original(bar("a: 2; b: 1; c: 1; d: 1; e: 1"))
+  expect memory.receive("second", bar("b: 1; c: 1; d: 1; f: 1"))
+    == bar("a: 2; a: (erased); b: 1; c: 1; d: 1; e: 1; f: 1")
+}
+
+test "a renamed copy is a repeat if its side won, and the players went on from there" {
+  var memory = memory_of(["a: 1", "a: 2"])
+  memory.receive("copy", bar("a: 3"))
+  for text in ["a: 3", "a: 3; b: 1", "a: 4; b: 1"] { memory.see_original(bar(text)) }
+  expect memory.receive("renamed", bar("a: 3")) == bar("a: 4; b: 1")
+}
+
+test "a merge that was edited before it was recorded isn't settled by the second try" {
+  var memory = memory_of(["a: 1; a: 2; b: 1", "a: 1; b: 1; c: 1"])
+  theirs = ConflictCopy { name: "copy", marks: bar("a: 2; b: 1; d: 1") }
+  expect memory.begin_merge(memory.original_marks(), theirs) == bar("a: 1; a: 2; b: 1; c: 1; d: 1")
+  edited = bar("a: 1; a: 2; b: 1; c: 1; d: 1; e: 1")
+  memory.see_original(edited)
+  expect memory.receive("copy", theirs.marks) == edited
+}
+
 test "a repeat doesn't stop a later version with its markings from being merged" {
   var memory = memory_of(["a: 1; b: 1", "a: 2; b: 1"])
   theirs = bar("a: 1; b: 2")
