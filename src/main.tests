@@ -5,6 +5,7 @@ import sim
 import server/scenarios {
   CommandResult, main_host, read_file, run_command, start_command, wait, write_file,
 }
+import ./score
 
 const original = "q/haydn.txt"
 const bens_copy = "q/haydn (Ben's conflicted copy).txt"
@@ -688,5 +689,124 @@ test "whatever fails, a repeat doesn't touch a settlement, or hold up a new copy
 
     expect merge().exit_code == 0
     expect read_file(original) == finished and files_below("q/haydn").size == 1
+  })
+}
+
+// The test below plays a season through the files themselves, so unlike the model in quartet.tests
+// it has the question marks that a merge writes and a settlement leaves.
+table Marking | bar: Int | label: Str {
+  tempo       | 1        | "tempo"
+  bowing      | 1        | "cello bowing"
+  fingering   | 2        | "viola fingering"
+}
+
+type Edit =
+  | write(Marking)  // a value that was never used before
+  | reuse(Marking)
+  | erase(Marking)
+  | settle(keeps_first: Bool)
+
+// The original is saved, and perhaps another player's save loses to it.
+data Turn { ours: Edit, theirs: Edit? }
+
+type Season = List<Turn> where 1 <= it.size <= 8
+
+fn Marking.is_on(self, line: Str) -> Bool {
+  line.trim_start().trim_prefix("? ").starts_with("{@label}:")
+}
+
+fn Marking.erased_from(self, text: Str) -> Text {
+  text.lines().filter(line => not @is_on(line)).map(line => "{line}\n").join("")
+}
+
+fn Marking.written_in(self, text: Str, value: Str) -> Text {
+  "{@erased_from(text)}bar {@bar}\n  {@label}: {value}\n"
+}
+
+fn with_losers_deleted(text: Str, keeps_first: Bool) -> Text {
+  var lines = text.lines()
+  for marking in Marking.all {
+    sides = text.lines().filter(line => marking.is_on(line))
+    winner = (if keeps_first { sides.first() } else { sides.last() }) else continue
+    lines.retain(line => line == winner or not marking.is_on(line))
+  }
+
+  lines.map(line => "{line}\n").join("")
+}
+
+fn Edit.made_in(self, text: Str, unused: Str) -> Text {
+  match self {
+    :write(marking) => marking.written_in(text, unused)
+    :reuse(marking) => marking.written_in(text, "104")
+    :erase(marking) => marking.erased_from(text)
+    :settle(keeps_first) => with_losers_deleted(text, keeps_first)
+  }
+}
+
+fn original_text() -> Text { read_file(original) else panic("the original is there") }
+
+fn Marking.has_value(self, value: Str) -> Bool {
+  original_text().lines().any(line => @is_on(line) and line.ends_with(": {value}"))
+}
+
+fn merge_everything() {
+  expect run_command("merge q --patience 0s").exit_code == 0 and files_below("q/haydn").size == 1
+}
+
+// Returns the text of the turn's conflict copy, once it's merged.
+fn Turn.play(self, number: Int, copy_path: Str, edit originals: List<Text>) -> Text? {
+  (start, our_word, their_word) = (original_text(), "ann {number}", "ben {number}")
+  theirs = @theirs.map(change => change.made_in(start, their_word))
+  if theirs is some(text) { write_file(copy_path, text) }
+  write_file(original, @ours.made_in(start, our_word))
+  originals.push(original_text())
+  merge_everything()
+  originals.push(original_text())
+
+  if @ours is :write(marking) { expect marking.has_value(our_word) }
+  if @theirs is some(:write(marking)) {
+    expect marking.has_value(their_word)
+    if @ours == :write(marking) {
+      expect listed().contains("bar {marking.bar}, {marking.label}: {our_word}  OR  {their_word}\n")
+    }
+  }
+
+  theirs
+}
+
+fn expect_no_change_from(path: Str, text: Str) {
+  before = (read_file(original), read_file(list_file))
+  write_file(path, text)
+  merge_everything()
+  expect (read_file(original), read_file(list_file)) == before and is_put_away(text)
+}
+
+test "after any saves, settlements and merges, no earlier copy changes the score or the list" (
+  season: Season,
+  reuses_name: Bool,
+) with scenarios {
+  with_conflict(() => {
+    merge_everything()
+    var copies: List<(Text, Text)> = [(bens_copy, bens)], originals = List<Text>()
+    for number, turn in season {
+      copy_path: Text = if reuses_name {
+        bens_copy
+      } else {
+        "q/haydn (conflicted copy {number}).txt"
+      }
+
+      if turn.play(number, copy_path, edit originals) is some(text) {
+        copies.push((copy_path, text))
+      }
+
+      for (path, text) in copies {
+        expect_no_change_from(path, text)
+
+        // Under a new name, it could be a later version of the original that has lost a conflict.
+        if originals.all(version => score.parse(version).marks() != score.parse(text).marks()) {
+          expect_no_change_from("q/haydn (conflicted copy again {number}).txt", text)
+        }
+      }
+    }
   })
 }
