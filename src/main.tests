@@ -108,6 +108,20 @@ test "a copy doesn't wait once an original has arrived after it" with scenarios 
   })
 }
 
+test "the original's saves are remembered while a copy is still arriving" with scenarios {
+  with_agreed_version(() => {
+    write_file(bens_copy, "")
+    start = agreed.replace("down", "up") + "  # calm\n"
+    write_file(original, start)
+    expect merge().stderr.contains("it hasn't arrived in full") and read_file(bens_copy) == ""
+
+    write_file(bens_copy, start + "  # breathe\n")
+    write_file(original, start.replace("up", "hooked"))
+    _ = merge()
+    expect read_file(original) == start.replace("up", "hooked") + "  # breathe\n"
+  })
+}
+
 test "a copy that was merged into one file is still new to another" with scenarios {
   with_conflict(() => {
     _ = merge()
@@ -160,6 +174,27 @@ test "damaged memory stops a merge, and the message says what to do" with scenar
     result = merge()
     expect result.exit_code == 1 and result.stderr.contains("remove home/.local/state/pencil/")
     expect read_file(original) == anns and read_file(bens_copy) == bens
+  })
+}
+
+test "damaged memory is reported before there's a conflict" with scenarios {
+  with_agreed_version(() => {
+    for path in files_below("home/").keys() { write_file(path, "damaged") }
+    result = merge()
+    expect result.exit_code == 1 and result.stderr.contains("can't remember haydn.txt")
+  })
+}
+
+test "an original that isn't UTF-8 is only reported once it has a copy, and both stay"
+    with scenarios {
+  with_agreed_version(() => {
+    latin = concat([anns, "  # caf", [0xe9]])
+    write_file(original, latin)
+    expect merge() == CommandResult {}
+
+    write_file(bens_copy, bens)
+    expect run_command("merge q --patience 0s").exit_code == 1
+    expect scenarios.read_file_bytes(original) == latin and read_file(bens_copy) == bens
   })
 }
 
@@ -404,6 +439,16 @@ test "a file that can't be read is on the list" with scenarios {
   with_agreed_version(() => {
     main_host().run_function(() => file_details.chmod("q/haydn.txt", 0) catch e { panic("{e}") })
     expect run_command("list q").stdout == list_heading + "Can't read haydn.txt: access is denied\n"
+  })
+}
+
+test "a folder that can't be read is on the list, and doesn't hold up a merge" with scenarios {
+  with_conflict(() => {
+    write_file("q/bach/1.txt", agreed)
+    main_host().run_function(() => file_details.chmod("q/bach", 0) catch e { panic("{e}") })
+    expect merge().exit_code == 1 and read_file(original) == merged
+    expect listed()
+      == "Can't read \"q/bach\": access is denied\n\nhaydn.txt\n  bar 1, tempo: 104  OR  96\n"
   })
 }
 
