@@ -82,8 +82,27 @@ pub fn disputed_slots(all: Marks) -> List<Slot> {
 }
 
 fn line_for(all: Marks, slot: Slot) -> Text {
+  claim result.contains(slot.bar) and result.contains(slot.name)
+  claim every value: Text {
+    if says(all, slot, value) { result.contains(value) }
+  }
+
   place = if slot.bar.is_empty() { "at the top" } else { "bar {slot.bar}" }
-  "  {place}, {slot.name}: {all[slot].keys().sorted().join("  OR  ")}\n"
+  "  {place}, {slot.name}: {choice_between(all[slot].keys().sorted())}\n"
+}
+
+fn choice_between(values: [Text]) -> Text {
+  claim every value in values { result.contains(value) }
+
+  var text = ""
+  for at, value in values {
+    invariant every done in values[..at] { text.contains(done) }
+
+    if at > 0 { text.add("  OR  ") }
+    text.add(value)
+  }
+
+  text
 }
 
 // Returns one file's part of the list, which is empty if there's nothing to discuss.
