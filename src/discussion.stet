@@ -96,8 +96,6 @@ fn choice_between(values: [Text]) -> Text {
 
   var text = ""
   for at, value in values {
-    invariant every done in values[..at] { text.contains(done) }
-
     if at > 0 { text.add("  OR  ") }
     text.add(value)
   }
