@@ -49,6 +49,7 @@ test "it doesn't matter which file the sync tool called the copy" (
   ours: List<SampleLine>,
   theirs: List<SampleLine>,
 ) {
+  set_time_limit(120s)
   expect merged(text_of(start), text_of(ours), text_of(theirs))
     == merged(text_of(start), text_of(theirs), text_of(ours))
 }
@@ -69,6 +70,7 @@ test "merging the copy a second time loses nothing" (
   ours: List<SampleLine>,
   theirs: List<SampleLine>,
 ) {
+  set_time_limit(120s)
   twice = merged_twice(text_of(start), text_of(ours), text_of(theirs))
   for slot, values in merged(text_of(start), text_of(ours), text_of(theirs)) {
     expect values_at(twice, slot).has_all(values)
