@@ -98,6 +98,20 @@ test "a copy waits for an original that's out of date" with scenarios {
   })
 }
 
+test "a copy of the version that's here waits for the original that displaces it" with scenarios {
+  with_agreed_version(() => {
+    write_file(original, bens)
+    _ = merge()
+    write_file(bens_copy, bens)
+    wait(each(1s, 24h))
+    _ = merge()
+
+    write_file(original, anns)
+    _ = merge()
+    expect read_file(original) == merged and read_file(bens_copy) is none
+  })
+}
+
 test "a copy doesn't wait once an original has arrived after it" with scenarios {
   with_agreed_version(() => {
     write_file(bens_copy, agreed + "  # breathe\n")
