@@ -869,3 +869,48 @@ test "after any saves, settlements and merges, no earlier copy changes the score
     }
   })
 }
+
+// Delivers the winner as a sync tool does, which only keeps the file that it replaces if that has
+// changed since its last delivery.
+fn deliver_winner(winner: Str, last_delivered: Str) {
+  if original_text() != last_delivered {
+    write_file("q/haydn (conflicted copy here).txt", original_text())
+  }
+
+  write_file(original, winner)
+}
+
+type Saves = List<Edit> where 1 <= it.size <= 3
+
+test "both players' new markings survive a copy that comes first, whichever saves came before it" (
+  bens_saves: Saves,
+  saves_delivered: u8,
+  anns_marking: Marking,
+  is_late: Bool,
+) with scenarios {
+  set_time_limit(120s)
+  with_agreed_version(() => {
+    var theirs: Text = agreed, delivered: Text = agreed
+    for number, save in bens_saves {
+      theirs = save.made_in(theirs, "ben {number}")
+      if number >= Int(saves_delivered) % 4 { continue }
+      delivered = theirs
+      write_file(original, delivered)
+      _ = merge()
+    }
+
+    // NOTES.md: once its patience is over, a copy that adds nothing only waits if it's the same
+    // text.
+    can_outwait = theirs == delivered or bens_saves.last() is some(:write(_))
+    write_file(bens_copy, theirs)
+    wait(if is_late and can_outwait { 24h } else { 1m })
+    expect merge().exit_code == 0
+
+    deliver_winner(anns_marking.written_in(agreed, "ann"), delivered)
+    merge_everything()
+    expect anns_marking.has_value("ann")
+    for line in theirs.lines() {
+      if line.contains(": ben ") { expect original_text().contains(line.trim()) }
+    }
+  })
+}
