@@ -20,6 +20,7 @@
   - The real starting point was never seen, or both sides made some of the same changes, and one side then saved again. That side's earlier save can be taken for the starting point, and the other side's values win over it.
   - The original has had exactly the copy's markings since the copy was made. The copy is taken for that later version, so it can seem to have settled a disagreement that it never saw.
 - A version that was one side of a conflict is never a starting point. So when a copy's patience runs out, it's merged from the version before the original.
+- An original looks out of date if it came before the copy, and the copy either seems to come from it or would add nothing to it. Once its patience is over, a copy that adds nothing is put away. If a newer original then replaces that one, the copy's markings are only in .pencil/put-away.
 - With no older version to start from, nothing is erased, and a marking that the two files give differently is a disagreement.
 - If one side lacks a change that the starting point itself brought in, that's a disagreement, since it may never have seen it. The first remembered version and pencil's own merges are exempt.
 - If one side went back to a whole version that's older than the starting point, whatever it undid is a disagreement too, unless it settled one.

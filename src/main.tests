@@ -112,6 +112,31 @@ test "a copy of the version that's here waits for the original that displaces it
   })
 }
 
+test "a copy that adds nothing waits, and is put away once its patience is over" with scenarios {
+  with_agreed_version(() => {
+    write_file(original, anns)
+    write_file(bens_copy, each(agreed.replace("80", "96"), anns + "\n"))
+    expect merge().stderr.contains("a newer original may be on its way")
+    wait(3m)
+    expect merge().exit_code == 0 and read_file(bens_copy) is none
+  })
+}
+
+test "a copy that's the same as its original only waits if its name is new" with scenarios {
+  with_conflict(() => {
+    _ = merge()
+    write_file(original, bens)
+    write_file(bens_copy, bens)
+    expect merge().stderr.contains("was merged before") and read_file(bens_copy) is none
+
+    write_file(cats_copy, bens)
+    expect merge().stderr.contains("it's the same as its original")
+    write_file(original, anns + "  # calm\n")
+    _ = merge()
+    expect read_file(original) == merged + "  # calm\n"
+  })
+}
+
 test "a copy doesn't wait once an original has arrived after it" with scenarios {
   with_agreed_version(() => {
     write_file(bens_copy, agreed + "  # breathe\n")
@@ -582,7 +607,7 @@ test "an original that already has the markings is synced before the copy goes" 
     main_host()
       .run_function(() => io.save("q/haydn.txt", bens, durable: false) catch e { panic("{e}") })
     write_file(bens_copy, bens)
-    expect merge().exit_code == 0
+    expect run_command("merge q --patience 0s").exit_code == 0
     seed = each(0..10)
     main_host().edit_disk(disk => disk.restart(seed))
     expect read_file(original) == bens and read_file(bens_copy) is none

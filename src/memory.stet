@@ -134,6 +134,19 @@ pub fn Memory.is_ahead_of_original(self, theirs: Marks) -> Bool {
   @history.find(fingerprint(theirs)) is none and @history.closest(theirs) == @original
 }
 
+// Returns true if the copy's markings would only be kept because the original has them already.
+// A sync tool replaces an original that we haven't changed without keeping a copy of it.
+pub fn Memory.relies_on_original(self, ours: Marks, theirs: ConflictCopy) -> Bool {
+  if @is_repeat(theirs) {
+    // Under a new name, it may be the original itself that has just lost a conflict.
+    return theirs.marks == ours
+      and @receipts_like(theirs).all(receipt => receipt.name != theirs.name)
+  }
+
+  var trial = copy self
+  trial.begin_merge(ours, theirs) == ours
+}
+
 // Returns what the original should hold with this copy merged into it. The merge is finished by
 // `see_original`. `ours` has to come from the file itself, so that a damaged memory can only spoil
 // the starting point.

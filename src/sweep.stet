@@ -26,6 +26,7 @@ pub data Leftovers {
 pub table Wait | reason: Str {
   no_original  | "its original hasn't arrived in full"
   old_original | "a newer original may be on its way"
+  same_text    | "it's the same as its original, so the newer one hasn't arrived"
   unfinished   | "it hasn't arrived in full"
   no_bars      | "it has no bars, so it's left alone"
 }
@@ -108,6 +109,12 @@ fn Sweeper.merge_copy(self, original: Str, conflict_copy: Str) -> Wait? {
     }
   }
 
+  // This comes first, so that an original which arrives later isn't taken for the one that was
+  // read.
+  our_arrival = @folder.arrival(original) catch io.Error { reason: :missing, .. } {
+    return :no_original
+  }
+
   ours = @read(original) else return :no_original
   theirs = @read(conflict_copy) else {
     @remember(original)
@@ -119,9 +126,17 @@ fn Sweeper.merge_copy(self, original: Str, conflict_copy: Str) -> Wait? {
   var remembered = @memory_with(original, ours)
   remembered.renew_receipt(conflict_copy, theirs.text)
   arrived = ConflictCopy.of(conflict_copy, theirs.score)
-  if @came_recently_after(conflict_copy, original)
-      and remembered.is_ahead_of_original(arrived.marks) {
-    return :old_original
+  their_arrival = @folder.arrival(conflict_copy)
+  if @patience > 0s and our_arrival <= their_arrival {
+    is_at_risk = remembered.relies_on_original(ours.score.marks(), arrived)
+
+    // A file doesn't conflict with itself, so there's a newer original however long it takes.
+    if is_at_risk and ours.text == theirs.text { return :same_text }
+
+    is_recent = (Clock.now() - their_arrival.moment()).abs() < @patience
+    if is_recent and (is_at_risk or remembered.is_ahead_of_original(arrived.marks)) {
+      return :old_original
+    }
   }
 
   is_repeat = remembered.is_repeat(arrived)
@@ -184,9 +199,4 @@ fn Sweeper.write_merge(
 
   remembered.see_original(merged)
   @record(original, remembered)
-}
-
-fn Sweeper.came_recently_after(self, conflict_copy: Str, original: Str) -> Bool {
-  arrival = @folder.arrival(conflict_copy)
-  @folder.arrival(original) <= arrival and (Clock.now() - arrival.moment()).abs() < @patience
 }
