@@ -414,6 +414,22 @@ test "a settlement isn't taken for a repeat of the copy that it agrees with" wit
   })
 }
 
+fn without_lines(text: Str, word: Str) -> Text {
+  text.lines().filter(line => not line.contains(word)).map(line => "{line}\n").join("")
+}
+
+test "opposite settlements of two instruments' tempos leave the bar on the list" with scenarios {
+  (our_remarks, their_remarks) = each(("", ""), ("  # a\n  # b\n", "  # c\n  # d\n"))
+  ours = "{opening}  viola tempo: 96\n{our_remarks}"
+  with_merge_of(ours, "{opening}  cello tempo: 90\n{their_remarks}", () => {
+    open = original_text()
+    write_file(cats_copy, without_lines(open, "viola tempo"))
+    write_file(original, without_lines(open, "cello tempo"))
+    merge_everything()
+    expect listed().contains("bar 1, cello tempo: ") and listed().contains("bar 1, viola tempo: ")
+  })
+}
+
 test "a coda's tempo doesn't disagree with the bar before it" with scenarios {
   with_agreed_version(() => {
     write_file(original, "bar 1\n  tempo: 80\nbar 40 (coda)\n  tempo: 60\n")
