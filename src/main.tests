@@ -955,3 +955,57 @@ test "both players' new markings survive a copy that comes first, whichever save
     }
   })
 }
+
+table TempoName | text: Str {
+  whole         | "tempo"
+  cello         | "cello tempo"
+  viola         | "viola tempo"
+}
+
+type RemarkCount = Int where 0 <= it <= 2
+
+// One player's side of a disagreement about a tempo. Other changes come with writing that tempo and
+// with settling on it, and they decide which versions look closest.
+data Side { name: TempoName, with_tempo: RemarkCount, with_settlement: RemarkCount }
+
+fn remarks(count: RemarkCount, about: Str) -> Text {
+  List.filled_by(count, number => "  # {about} {number}\n").join("")
+}
+
+test "if each player deletes the other's tempo, both tempos are on the list again" (
+  ann: Side,
+  ben: Side,
+  keeps_agreed_tempo: Bool,
+  ben_wins: Bool,
+  sees_loser: Bool,
+) with scenarios {
+  set_time_limit(120s)
+  with_agreed_version(() => {
+    // Ann either writes a tempo of her own, or stands by the agreed one while Ben adds his.
+    stands_by = keeps_agreed_tempo and ben.name is not :whole
+    (start, anns_tempo) = if stands_by {
+      (agreed, "80")
+    } else {
+      (without_lines(agreed, "80"), "96")
+    }
+
+    anns_line = if stands_by { "" } else { "bar 1\n  {ann.name.text}: 96\n" }
+    write_file(bens_copy, "{start}bar 1\n  {ben.name.text}: 104\n{remarks(ben.with_tempo, "b")}")
+    write_file(original, start + anns_line + remarks(ann.with_tempo, "a"))
+    merge_everything()
+
+    open = original_text()
+    anns_choice = without_lines(open, ": 104") + remarks(ann.with_settlement, "c")
+    bens_choice = without_lines(open, ": {anns_tempo}") + remarks(ben.with_settlement, "d")
+    (winner, loser) = if ben_wins { (bens_choice, anns_choice) } else { (anns_choice, bens_choice) }
+    if sees_loser {
+      write_file(original, loser)
+      merge_everything()
+    }
+
+    write_file(cats_copy, loser)
+    write_file(original, winner)
+    merge_everything()
+    expect listed().contains(" {anns_tempo}") and listed().contains(" 104")
+  })
+}
