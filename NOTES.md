@@ -25,9 +25,10 @@
 - If one side lacks a change that the starting point itself brought in, that's a disagreement, since it may never have seen it. The first remembered version and pencil's own merges are exempt.
 - If one side went back to a whole version that's older than the starting point, whatever it undid is a disagreement too, unless it settled one.
 - If the starting point's value has since been one side of a disagreement, a file that has it may have settled on it. So it's a disagreement again if the other file differs, even if the copy is only late. Where a whole older version has come back, that goes for earlier disagreements too.
+- The same goes for a bar's tempos under different names. If they've disagreed, and the two files are each down to one tempo but not the same one, both are kept. A name that one file lacks may then show as `(erased)`.
 - A copy with the same markings as one that was merged is a repeat, whatever its name or layout, unless it's a later version of the original that has lost a conflict of its own. It's also new if the two differ in which markings have a lone `?` line, since that's what a settlement leaves. If it was merged before pencil knew its headings, it needs the same name too.
 - `(erased)` stays in the file if that side of a disagreement wins. It isn't a tempo, so it doesn't disagree with the bar's other tempos.
-- A merge changes only the lines whose markings change, and doesn't write a file that already has them all.
+- A merge changes only the lines whose markings change or become a disagreement, and doesn't write a file that already has them all.
 - A save that lands just as a file is replaced or put away comes back as a new conflict copy, for the next sweep to merge. On a disk that can't swap two files, such as NFS, such a save of the original can be lost, and the replaced original isn't kept.
 - A file that's empty or open for writing hasn't arrived yet. Linux only says who's writing for the user's own files on a local disk.
 - Hidden names and symbolic links are ignored. A copy is left alone if neither it nor its original has a bar, or if either isn't UTF-8.

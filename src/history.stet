@@ -126,9 +126,10 @@ pub fn History.start_conflict(edit self, ours: VersionId, theirs: VersionId) -> 
   @versions[theirs].was_in_conflict = true
 
   base = @common_ancestor(ours, theirs)
+  (our_marks, their_marks) = (@marks_of(ours), @marks_of(theirs))
   var start = Start {
     marks: @marks_of(base),
-    doubtful: @doubtful_slots(base, @marks_of(ours), @marks_of(theirs)),
+    doubtful: @doubtful_slots(base, our_marks, their_marks),
   }
 
   revived = @revived_versions(base, ours, theirs)
@@ -137,6 +138,7 @@ pub fn History.start_conflict(edit self, ours: VersionId, theirs: VersionId) -> 
   // Once old markings have come back, even an earlier disagreement may be the one that's settled.
   since = if revived.is_empty() { base } else { blank }
   start.doubtful.add_all(@slots_disputed_since(since, start.marks))
+  start.doubtful.extend(@rival_tempos(since, start.marks, our_marks, their_marks))
   if was_tried { start.doubt_disagreements() }
   start
 }
@@ -219,6 +221,54 @@ fn History.slots_disputed_since(self, id: VersionId, start: Marks) -> Set<Slot> 
   }
 
   slots
+}
+
+// A bar's tempos can disagree under different names, so opposite settlements can look like changes
+// to different slots. Returns `start`'s tempos in the bars where each side has one tempo of its
+// own, if one of `start`'s was in a disagreement there, or has been after this version.
+fn History.rival_tempos(
+  self,
+  id: VersionId,
+  start: Marks,
+  ours: Marks,
+  theirs: Marks,
+) -> List<Slot> {
+  (our_tempos, their_tempos) = (tempos_by_bar(ours), tempos_by_bar(theirs))
+  at_stake = tempos_by_bar(start).filter((bar, _) => {
+    our_tempos.get(bar) is some(one)
+      and their_tempos.get(bar) is some(other)
+      and one.size == 1
+      and other.size == 1
+      and one != other
+  })
+
+  var disputed = Set.of(at_stake.filter((_, tempos) => tempos.size > 1).keys())
+  for later in id + 1..@versions.size {
+    changes = @versions[later].changes
+    if not changes.any(change => change.slot.kind is :tempo and at_stake.has(change.slot.bar)) {
+      continue
+    }
+
+    for bar, tempos in tempos_by_bar(@marks_of(later)) {
+      if tempos.size > 1 and at_stake.get(bar) is some(agreed) and tempos.has_any(agreed) {
+        disputed.add(bar)
+      }
+    }
+  }
+
+  start.keys().filter(slot => slot.kind is :tempo and disputed.has(slot.bar))
+}
+
+fn tempos_by_bar(all: Marks) -> Map<Text, Values> {
+  var tempos = Map<Text, Values>()
+  for slot, values in all {
+    if slot.kind is not :tempo { continue }
+    for tempo in values {
+      if tempo != erased { tempos.get_or_insert(slot.bar, Set()).add(tempo) }
+    }
+  }
+
+  tempos
 }
 
 // Returns what's in doubt if headings were misread in the legacy versions. `base` is one of those,

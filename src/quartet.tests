@@ -222,11 +222,30 @@ fn Quartet.may_be_unseen(self, meeting: Meeting, slot: Slot) -> Bool {
 // NOTES.md: "If the starting point's value has since been one side of a disagreement", it may be
 // one again.
 fn Quartet.was_disputed_since(self, meeting: Meeting, slot: Slot) -> Bool {
+  start = meeting.start.marks.get(slot) else only("(erased)")
+  @versions_since(meeting).any(version => settles(start, values_at(version, slot)))
+}
+
+fn Quartet.versions_since(self, meeting: Meeting) -> List<Marks> {
   (from, to) = (meeting.start.earlier.size, meeting.versions_seen)
   copies = @meetings.filter(other => from <= other.versions_seen <= to).map(other => other.theirs)
-  start = meeting.start.marks.get(slot) else only("(erased)")
-  @seen[from..to].any(version => settles(start, values_at(version, slot)))
-    or copies.any(version => settles(start, values_at(version, slot)))
+  @seen[from..to] + copies
+}
+
+fn tempos_in(sheet: Marks, bar: Str) -> Values {
+  places = Place.all.filter(place => place.kind is :tempo and place.bar == bar)
+  Set.of(places.flat_map(place => values_at(sheet, place.slot()).keys()))
+    .difference(only("(erased)"))
+}
+
+// NOTES.md: "The same goes for a bar's tempos under different names."
+fn Quartet.may_be_settled_apart(self, meeting: Meeting, slot: Slot) -> Bool {
+  (ours, theirs) = (tempos_in(meeting.ours, slot.bar), tempos_in(meeting.theirs, slot.bar))
+  if slot.kind is not :tempo or not meeting.start.marks.has(slot) { return false }
+  if ours.size != 1 or theirs.size != 1 or ours == theirs { return false }
+  start = tempos_in(meeting.start.marks, slot.bar)
+  start.size > 1
+    or @versions_since(meeting).any(version => settles(start, tempos_in(version, slot.bar)))
 }
 
 test "where each save's origin is plain, a merge is the one that the players would make" (
@@ -243,6 +262,7 @@ test "where each save's origin is plain, a merge is the one that the players wou
 
       kept = values_at(meeting.merged, slot)
       if kept == both and quartet.was_disputed_since(meeting, slot) { continue }
+      if kept == both and quartet.may_be_settled_apart(meeting, slot) { continue }
 
       is_dispute = (ours != start and theirs != start) or quartet.may_be_unseen(meeting, slot)
       expect kept == if is_dispute { both } else if ours == start { theirs } else { ours }

@@ -10,21 +10,34 @@ Unwritable is Shown {
   }
 }
 
-// Returns this file's text with `wanted` as its markings. Only the slots that differ are rewritten,
-// so the players' own layout stays. New names and headings are spelled as they are in `other`,
-// which has to have each bar that's new.
+// How new lines are written. Those of a disputed slot get a sign, even if its rival has another
+// name, since the sign is all that tells a settlement from a repeat.
+type Wording { labels: Map<Slot, Text>, disputed: Set<Slot> }
+
+// Returns this file's text with `wanted` as its markings. Only the slots that differ or have
+// become a disagreement are rewritten, so the players' own layout stays. New names and headings are
+// spelled as they are in `other`, which has to have each bar that's new.
 pub fn Score.rewritten(self, wanted: Marks, other: Score) -> Text {
   claim if succeeds { parse(result).marks() == wanted }
 
   current = @marks()
-  labels = labels_in(@sections + other.sections)
+  wording = Wording {
+    labels: labels_in(@sections + other.sections),
+    disputed: Set.of(discussion.disputed_slots(wanted)),
+  }
+
+  var changed = wording.disputed.difference(Set.of(discussion.disputed_slots(current)))
+  for slot, values in current {
+    if values_at(wanted, slot) != values { changed.add(slot) }
+  }
+
   var score = copy self
-  score.replace_changed(current, wanted, labels)
+  score.replace_changed(changed, wanted, wording)
 
   var additions = Map<Text, List<Line>>()
   for slot, _ in wanted {
     if current.has(slot) { continue }
-    additions.get_or_insert(slot.bar, []).append(lines_of(slot, wanted, labels))
+    additions.get_or_insert(slot.bar, []).append(lines_of(slot, wanted, wording))
   }
 
   score.add(additions, wanted, other)
@@ -46,10 +59,10 @@ fn labels_in(sections: [Section]) -> Map<Slot, Text> {
 }
 
 // The values are sorted, so that two machines that make the same merge write the same lines.
-fn lines_of(slot: Slot, wanted: Marks, labels: Map<Slot, Text>) -> List<Line> {
+fn lines_of(slot: Slot, wanted: Marks, wording: Wording) -> List<Line> {
   values = values_at(wanted, slot).keys().sorted()
-  label = labels.get(slot) else slot.name
-  sign = if values.size > 1 { dispute_sign } else { "" }
+  label = wording.labels.get(slot) else slot.name
+  sign = if wording.disputed.has(slot) { dispute_sign } else { "" }
   values.map(value => Line {
     text: placed_in(slot.bar, if slot.kind is :remark { label } else { "{sign}{label}: {value}" }),
     mark: Mark { slot, label, value },
@@ -66,18 +79,18 @@ fn placed_in(bar: Str, words: Str) -> Text {
 }
 
 // A changed slot's new lines go where its first line was, or just below if that was a heading.
-fn Score.replace_changed(edit self, current: Marks, wanted: Marks, labels: Map<Slot, Text>) {
+fn Score.replace_changed(edit self, changed: Set<Slot>, wanted: Marks, wording: Wording) {
   var replaced = Set<Slot>()
   for edit section in @sections {
     var first_lines = List<Line>()
-    if section.heading?.mark is some(mark) and values_at(wanted, mark.slot) != current[mark.slot] {
-      if replaced.add(mark.slot) { first_lines = lines_of(mark.slot, wanted, labels) }
+    if section.heading?.mark is some(mark) and changed.has(mark.slot) {
+      if replaced.add(mark.slot) { first_lines = lines_of(mark.slot, wanted, wording) }
       section.shorten_heading()
     }
 
     for line in replace(edit section.lines, first_lines) {
-      if line.mark is some(mark) and values_at(wanted, mark.slot) != current[mark.slot] {
-        if replaced.add(mark.slot) { section.lines.append(lines_of(mark.slot, wanted, labels)) }
+      if line.mark is some(mark) and changed.has(mark.slot) {
+        if replaced.add(mark.slot) { section.lines.append(lines_of(mark.slot, wanted, wording)) }
       } else {
         section.lines.push(line)
       }

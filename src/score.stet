@@ -3,6 +3,7 @@
 part legacy, rewrite
 
 import unicode
+import ./discussion
 import ./heading
 import ./marks { Kind, Marks, Slot, values_at }
 

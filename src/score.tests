@@ -89,6 +89,13 @@ test "each side of a disagreement has a question mark" {
     == "bar 1\n  ? tempo: 80\n  ? tempo: 96\n"
 }
 
+test "so has each of a bar's tempos, once they disagree under different names" {
+  expect rewrite(
+    "bar 1: Tempo 96\nbar 2\n  tempo 80\n",
+    "bar 1; tempo: 96; cello tempo: 80; bar 2; tempo: 80; cello tempo: 80",
+  ) == "bar 1\n  ? Tempo: 96\n  ? cello tempo: 80\nbar 2\n  tempo 80\n  cello tempo: 80\n"
+}
+
 test "a heading gives up its marking only if that changes" {
   text = "Bar 1: tempo 80\n  # a\nBar 2 (coda)\n  # b\n"
   expect rewrite(text, "bar 1; tempo: 96; # a; bar 2; (coda)")
