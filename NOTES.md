@@ -17,7 +17,7 @@
 ## Other rules
 - The starting point is a guess that leans to older versions, which can list a bar that needed no discussion, or reopen a settled one if the other file still has the disagreement. It can still overrule a player in these cases, where both files are in .pencil/put-away and a tempo gets its remark:
   - A player puts a marking back just as it was in an earlier version, or erases one that an earlier version lacked, most often one that was just added. That can look like never having seen the change, so the change comes back.
-  - The real starting point was never seen, or both sides made some of the same changes, and one side then saved again. That side's earlier save can be taken for the starting point, and the other side's values win over it.
+  - The real starting point was never seen, or both sides made some of the same changes, and one side then saved again. That side's earlier save can be taken for the starting point, and then either side's different values win over the ones in that save.
   - The original has had exactly the copy's markings since the copy was made. The copy is taken for that later version, so it can seem to have settled a disagreement that it never saw.
 - A version that was one side of a conflict is never a starting point. So when a copy's patience runs out, it's merged from the version before the original.
 - An original looks out of date if it came before the copy, and the copy either seems to come from it or would add nothing to it. Once its patience is over, a copy that adds nothing is put away. If a newer original then replaces that one, the copy's markings are only in .pencil/put-away.

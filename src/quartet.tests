@@ -320,9 +320,12 @@ fn Meeting.has_same_changes(self) -> Bool {
 }
 
 fn Quartet.was_saved_earlier(self, meeting: Meeting, slot: Slot, value: Str) -> Bool {
-  @seen[..meeting.versions_seen].any(version => {
-    version != meeting.ours and version != meeting.theirs and values_at(version, slot).has(value)
-  })
+  // An earlier save may have just the original's markings, if another version came between them.
+  before_ours = @seen[..meeting.versions_seen].find_last_where(version => version != meeting.ours)
+    else return false
+  @seen[..before_ours + 1].any(
+    version => version != meeting.theirs and values_at(version, slot).has(value)
+  )
 }
 
 fn check_new_values(rounds: [Round]) {
@@ -344,6 +347,18 @@ fn check_new_values(rounds: [Round]) {
 
 test "a player's new value is only overruled as NOTES.md allows" (rounds: Rounds) {
   check_new_values(rounds)
+}
+
+test "the winner may be just like a save that the loser has since changed" {
+  same: Save = [:reuse(:cello_tempo, :up), :erase(:bowing)]
+  loser = Branch { saves: [same, [:write(:cello_tempo)]], is_watched: true }
+  check_new_values([
+    Round {
+      shared: [],
+      winner: Branch { saves: [same], is_watched: false },
+      losers: [Loser { branch: loser, is_late: false }],
+    },
+  ])
 }
 
 // Returns the rounds with a first one that leaves disagreements, which each player then settles.
