@@ -161,6 +161,20 @@ test "the original's saves are remembered while a copy is still arriving" with s
   })
 }
 
+test "the original's saves are remembered while a copy that can't be read is left" with scenarios {
+  with_agreed_version(() => {
+    write_file(cats_copy, [0xe9])
+    start = agreed.replace("down", "up") + "  # calm\n"
+    write_file(original, start)
+    expect merge().exit_code == 1
+
+    write_file(bens_copy, start + "  # breathe\n")
+    write_file(original, start.replace("up", "hooked"))
+    _ = run_command("merge q --patience 0s")
+    expect read_file(original) == start.replace("up", "hooked") + "  # breathe\n"
+  })
+}
+
 test "a copy that was merged into one file is still new to another" with scenarios {
   with_conflict(() => {
     _ = merge()
