@@ -1023,3 +1023,40 @@ test "if each player deletes the other's tempo, both tempos are on the list agai
     expect listed().contains(" {anns_tempo}") and listed().contains(" 104")
   })
 }
+
+type StuckCopy = empty | not_utf8 | forbidden
+
+test "a copy that's stuck makes no difference to how the others are merged" (
+  stuck: StuckCopy,
+  season: Season,
+) with scenarios {
+  set_time_limit(120s)
+  with_agreed_version(() => {
+    write_file("q/ravel.txt", agreed)
+    _ = merge()
+    match stuck {
+      :empty => write_file(cats_copy, "")
+      :not_utf8 => write_file(cats_copy, [0xe9])
+      :forbidden => {
+        write_file(cats_copy, cats)
+        main_host().run_function(() => {
+          file_details.chmod("q/haydn (Cat's conflicted copy).txt", 0) catch e { panic("{e}") }
+        })
+      }
+    }
+
+    for number, turn in season {
+      start = original_text()
+      for piece in ["haydn", "ravel"] {
+        if turn.theirs is some(change) {
+          write_file("q/{piece} (conflicted copy).txt", change.made_in(start, "ben {number}"))
+        }
+
+        write_file("q/{piece}.txt", turn.ours.made_in(start, "ann {number}"))
+      }
+
+      _ = run_command("merge q --patience 0s")
+      expect read_file(original) == read_file("q/ravel.txt")
+    }
+  })
+}
