@@ -40,10 +40,7 @@ pub fn Sweeper.sweep(self) -> Leftovers {
   @folder.release_held() catch e { left.failures.push("{e}") }
   originals = shared_folder.find_originals(@folder.files, e => left.failures.push("{e}"))
   for original, copies in originals {
-    if copies.is_empty() {
-      @remember(original) catch e { left.failures.push("can't remember {original}: {e}") }
-    }
-
+    @remember(original) catch e { left.failures.push("can't remember {original}: {e}") }
     for conflict_copy in copies {
       wait = @merge_copy(original, conflict_copy) catch e {
         left.failures.push("can't merge {conflict_copy}: {e}")
@@ -116,11 +113,7 @@ fn Sweeper.merge_copy(self, original: Str, conflict_copy: Str) -> Wait? {
   }
 
   ours = @read(original) else return :no_original
-  theirs = @read(conflict_copy) else {
-    @remember(original)
-    return :unfinished
-  }
-
+  theirs = @read(conflict_copy) else return :unfinished
   if not ours.score.has_bars() and not theirs.score.has_bars() { return :no_bars }
 
   var remembered = @memory_with(original, ours)
