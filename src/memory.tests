@@ -142,6 +142,14 @@ test "a repeat doesn't stop a later version with its markings from being merged"
   expect memory.receive("displaced", theirs) == bar("a: 2; b: 2; b: 3")
 }
 
+test "erasing most of a file isn't undone without a word" {
+  (cleared, edited) = ("a: 1", "a: 1; b: 1; c: 1; d: 1")
+  (ours, theirs) = each((cleared, edited), (edited, cleared))
+  var memory = memory_of(["a: 1; b: 1; c: 1", ours])
+  expect memory.receive("copy", bar(theirs))
+    == bar("a: 1; b: 1; b: (erased); c: 1; c: (erased); d: 1")
+}
+
 test "a merge that was never written doesn't count" {
   var memory = memory_of(["a: 1", "a: 1; b: 1"])
   _ = memory.begin_merge(memory.original_marks(), ConflictCopy {
