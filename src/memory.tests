@@ -281,3 +281,37 @@ test "no new marking is lost, on whichever machine the watcher runs" (
     }
   }
 }
+
+type Choices = List<Bool> where 1 <= it.size <= 12
+
+test "however many of the first markings one player erases, none comes back without a word" (
+  erases: Choices,
+  others_saves: Saves,
+  is_in_copy: Bool,
+  sees_loser: Bool,
+) {
+  var first: Sheet = Map.of_pairs([(erases.size, 0)]), cleared = copy first
+  for place, is_erased in erases {
+    first[place] = 0
+    if not is_erased { cleared[place] = 0 }
+  }
+
+  var number = 0, memory = Memory.new()
+  (edited, erasing) = (play(first, others_saves, edit number), [cleared])
+  (winning, losing) = if is_in_copy {
+    (edited, copy erasing[..])
+  } else {
+    (copy erasing[..], edited)
+  }
+
+  memory.see_original(marks_of_sheet(first))
+  for sheet in if sees_loser { losing + winning } else { winning } {
+    memory.see_original(marks_of_sheet(sheet))
+  }
+
+  merged = memory.receive("copy", marks_of_sheet(losing[losing.size - 1]))
+  for place, is_erased in erases {
+    kept = values_at(merged, marks.Slot { bar: "{place}", kind: :marking, name: "bowing" })
+    if is_erased { expect kept.is_empty() or kept.has("(erased)") }
+  }
+}
