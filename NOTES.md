@@ -22,6 +22,7 @@
 - A version that was one side of a conflict is never a starting point. So when a copy's patience runs out, it's merged from the version before the original.
 - An original looks out of date if it came before the copy, and the copy either seems to come from it or would add nothing to it. Once its patience is over, a copy that adds nothing is put away. If a newer original then replaces that one, the copy's markings are only in .pencil/put-away.
 - With no older version to start from, nothing is erased, and a marking that the two files give differently is a disagreement.
+- A file that has erased more markings than it kept has no starting point either, since it may have been cut short. What it lacks of the first version is a disagreement with `(erased)`, unless it has no markings at all, or mostly new ones.
 - If one side lacks a change that the starting point itself brought in, that's a disagreement, since it may never have seen it. The first remembered version and pencil's own merges are exempt.
 - If one side went back to a whole version that's older than the starting point, whatever it undid is a disagreement too, unless it settled one.
 - If the starting point's value has since been one side of a disagreement, a file that has it may have settled on it. So it's a disagreement again if the other file differs, even if the copy is only late. Where a whole older version has come back, that goes for earlier disagreements too.

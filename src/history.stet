@@ -132,6 +132,8 @@ pub fn History.start_conflict(edit self, ours: VersionId, theirs: VersionId) -> 
     doubtful: @doubtful_slots(base, our_marks, their_marks),
   }
 
+  start.doubtful.extend(@cleared_slots(ours, theirs) + @cleared_slots(theirs, ours))
+
   revived = @revived_versions(base, ours, theirs)
   for id in revived { start.doubtful.extend(undone_by(start.marks, @marks_of(id))) }
 
@@ -175,6 +177,19 @@ fn Version.undone_slots(self, ours: Marks, theirs: Marks) -> Set<Slot> {
       or values_at(theirs, change.slot) == change.before
     if is_undone { change.slot } else { none }
   }))
+}
+
+// A file that lacks most of a version's markings is closer to the blank one, so its line begins
+// afresh. Returns what it lacks of the oldest version on the other side's line, unless most of its
+// own slots are new. A player may have cleared them out, or the file may have been cut short.
+fn History.cleared_slots(self, side: VersionId, other: VersionId) -> List<Slot> {
+  root = @line_of(side).last_where(id => id != blank) else return []
+  fuller = @line_of(other).last_where(id => blank < id < root and not @versions[id].was_in_conflict)
+    else return []
+
+  (left, before) = (@marks_of(root), @marks_of(fuller))
+  if 2 * left.count((slot, _) => before.has(slot)) < left.size { return [] }
+  before.keys().filter(slot => not left.has(slot))
 }
 
 // Returns the versions before `base` whose markings came back in it, or on the way from it to

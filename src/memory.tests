@@ -150,6 +150,12 @@ test "erasing most of a file isn't undone without a word" {
     == bar("a: 1; b: 1; b: (erased); c: 1; c: (erased); d: 1")
 }
 
+test "two files that were begun separately don't erase each other's markings" {
+  var memory = memory_of(["# Haydn; a: 1; b: 1; c: 1", "# Haydn; a: 1; b: 1; c: 1; d: 1"])
+  expect memory.receive("copy", bar("# Haydn; e: 1; f: 1"))
+    == bar("# Haydn; a: 1; b: 1; c: 1; d: 1; e: 1; f: 1")
+}
+
 test "a merge that was never written doesn't count" {
   var memory = memory_of(["a: 1", "a: 1; b: 1"])
   _ = memory.begin_merge(memory.original_marks(), ConflictCopy {
