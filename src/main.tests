@@ -251,6 +251,15 @@ test "an original that isn't UTF-8 is only reported once it has a copy, and both
   })
 }
 
+test "a copy whose end is zeros, as after a power cut, is left alone" with scenarios {
+  with_conflict(() => {
+    torn = bens.replace("bar 2\n  viola fingering: 3\n", "\u{0}".repeat(27))
+    write_file(bens_copy, torn)
+    expect run_command("merge q --patience 0s").exit_code == 1
+    expect read_file(original) == anns and read_file(bens_copy) == torn
+  })
+}
+
 test "damage that the memory doesn't notice isn't written into the score" with scenarios {
   with_agreed_version(() => {
     write_file(original, anns)
