@@ -260,6 +260,25 @@ test "a copy whose end is zeros, as after a power cut, is left alone" with scena
   })
 }
 
+test "wherever either file has zeros, both are left alone, and merged once it's whole" (
+  is_copy: Bool,
+  from: u8,
+  more: u8,
+) with scenarios {
+  with_conflict(() => {
+    (path, whole) = if is_copy { (bens_copy, bens) } else { (original, anns) }
+    start = Int(from) % whole.size
+    end = min(start + 1 + Int(more), whole.size)
+    write_file(path, concat([whole[..start], "\u{0}".repeat(end - start), whole[end..]]))
+    before = files_below("q/haydn")
+    expect run_command("merge q --patience 0s").exit_code == 1 and files_below("q/haydn") == before
+
+    write_file(path, whole)
+    merge_everything()
+    expect read_file(original) == merged
+  })
+}
+
 test "damage that the memory doesn't notice isn't written into the score" with scenarios {
   with_agreed_version(() => {
     write_file(original, anns)
