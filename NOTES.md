@@ -32,7 +32,7 @@
 - A merge changes only the lines whose markings change or become a disagreement, and doesn't write a file that already has them all.
 - A save that lands just as a file is replaced or put away comes back as a new conflict copy, for the next sweep to merge. On a disk that can't swap two files, such as NFS, such a save of the original can be lost, and the replaced original isn't kept.
 - A file that's empty or open for writing hasn't arrived yet. Linux only says who's writing for the user's own files on a local disk.
-- Hidden names and symbolic links are ignored. A copy is left alone if neither it nor its original has a bar, or if either isn't UTF-8.
+- Hidden names and symbolic links are ignored. A copy is left alone if neither it nor its original has a bar, or if either isn't UTF-8 or has a zero byte.
 - Bars are matched by their headings, so `bars 12-15` and `bar 12` are different bars.
 - If the original erased a bar that the copy added to, the copy's heading comes back without the words that were erased.
 - A heading's remark that's itself a heading, as in `bar 12, bar 13`, can't have a line of its own. A merge writes it in a second heading for its bar.

@@ -39,7 +39,11 @@ fn SharedFolder.make_room_for(self, path: Str) {
 pub fn SharedFolder.read_finished(self, path: Str) -> Text? {
   if @files.is_open_for_writing(path) == true { return none }
   text = @files.read_text(path) catch io.Error { reason: :missing, .. } { return none }
-  if text.is_empty() or @files.is_open_for_writing(path) == true { none } else { text }
+  if text.is_empty() or @files.is_open_for_writing(path) == true { return none }
+
+  // Zeros are valid UTF-8, but it takes UTF-16 or a power cut to put them in a file of text.
+  if text.has(0) { fail @files.error(path, :not_utf8) }
+  text
 }
 
 // Makes the file durable and puts its old contents away. Fails with :changed or :busy, and leaves
