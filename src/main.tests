@@ -623,6 +623,15 @@ test "the watcher says once that a copy is waiting, and merges it when its patie
   })
 }
 
+test "the watcher keeps to a patience that's shorter than a minute" with scenarios {
+  with_agreed_version(() => {
+    _ = start_command("watch q --patience 10s")
+    write_file(bens_copy, agreed + "  # breathe\n")
+    wait(15s)
+    expect read_file(original) == agreed + "  # breathe\n"
+  })
+}
+
 test "a second pencil refuses to work in the same folder" with scenarios {
   with_agreed_version(() => {
     _ = start_command("watch q")
