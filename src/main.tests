@@ -632,6 +632,24 @@ test "the watcher keeps to a patience that's shorter than a minute" with scenari
   })
 }
 
+test "the watcher merges a copy when its patience ends, whatever else happens meanwhile" (
+  seconds: u8,
+  other_save_at: u8,
+) with scenarios {
+  with_agreed_version(() => {
+    patience = Int(seconds) + 5
+    _ = start_command("watch q --patience {patience}s")
+    write_file(bens_copy, agreed + "  # breathe\n")
+    pause = Int(other_save_at) % (patience - 2)
+    wait(1s * pause)
+    write_file("q/ravel.txt", agreed)
+    wait(1s * (patience - 2 - pause))
+    expect read_file(original) == agreed
+    wait(5s)
+    expect read_file(original) == agreed + "  # breathe\n"
+  })
+}
+
 test "a second pencil refuses to work in the same folder" with scenarios {
   with_agreed_version(() => {
     _ = start_command("watch q")
