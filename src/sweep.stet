@@ -23,12 +23,16 @@ pub data Leftovers {
   sweep_again_after: Duration = 1m,
 }
 
-pub table Wait | reason: Str {
-  no_original  | "its original hasn't arrived in full"
-  old_original | "a newer original may be on its way"
-  same_text    | "it's the same as its original, so the newer one hasn't arrived"
-  unfinished   | "it hasn't arrived in full"
-  no_bars      | "it has no bars, so it's left alone"
+type Wait = no_original | old_original(time_left: Duration) | same_text | unfinished | no_bars
+
+fn Wait.reason(self) -> Str {
+  match self {
+    :no_original => "its original hasn't arrived in full"
+    :old_original(_) => "a newer original may be on its way"
+    :same_text => "it's the same as its original, so the newer one hasn't arrived"
+    :unfinished => "it hasn't arrived in full"
+    :no_bars => "it has no bars, so it's left alone"
+  }
 }
 
 // A file's text, and what it says.
@@ -48,7 +52,10 @@ pub fn Sweeper.sweep(self) -> Leftovers {
       }
 
       if wait is some(why) {
-        left.waiting.push("{conflict_copy} is waiting: {why.reason}")
+        left.waiting.push("{conflict_copy} is waiting: {why.reason()}")
+        if why is :old_original(time_left) {
+          left.sweep_again_after = min(left.sweep_again_after, time_left)
+        }
       }
     }
   }
@@ -106,8 +113,7 @@ fn Sweeper.merge_copy(self, original: Str, conflict_copy: Str) -> Wait? {
     }
   }
 
-  // This comes first, so that an original which arrives later isn't taken for the one that was
-  // read.
+  // This comes first, so that a later original isn't taken for the one that was read.
   our_arrival = @folder.arrival(original) catch io.Error { reason: :missing, .. } {
     return :no_original
   }
@@ -126,9 +132,9 @@ fn Sweeper.merge_copy(self, original: Str, conflict_copy: Str) -> Wait? {
     // A file doesn't conflict with itself, so there's a newer original however long it takes.
     if is_at_risk and ours.text == theirs.text { return :same_text }
 
-    is_recent = (Clock.now() - their_arrival.moment()).abs() < @patience
-    if is_recent and (is_at_risk or remembered.is_ahead_of_original(arrived.marks)) {
-      return :old_original
+    time_left = @patience - (Clock.now() - their_arrival.moment()).abs()
+    if time_left > 0s and (is_at_risk or remembered.is_ahead_of_original(arrived.marks)) {
+      return :old_original(time_left)
     }
   }
 
