@@ -1,8 +1,13 @@
 # Notes
 
 ## Open questions
-- **Where does a bar's number end?** The rule for headings doesn't say. Letters or a decimal part that touch the number belong to it, so `bar 12a`, `bar 12bis` and `bar 12.3` aren't bar 12. An ordinal doesn't end a range, so `bar 12 - 2nd time` is bar 12.
+- **Where does a bar's number end?** The rule for headings doesn't say. Letters or a decimal part that touch the number belong to it, so `bar 12a`, `bar 12bis` and `bar 12.3` aren't bar 12. An ordinal doesn't end a range, so `bar 12 - 2nd time` is bar 12. But `bar 12 - 3 times` is the range 12-3, since `bars 112-15` is a range too.
 - **Is a new copy with an old copy's markings a repeat?** Rules 3 and 5 disagree here. If two players settle a tempo in opposite ways, the loser's file can have just the markings of the copy that began the disagreement. pencil tells them apart by the `?` that's left on the line. If the player removed that too, or typed the old markings again, rule 5 wins: the copy goes to .pencil/put-away, and its tempo is neither listed nor remarked on.
+- **Should a doubtful guess be listed?** The first two wrong guesses under "Other rules" overrule a player with nothing on the list. Put a bowing back as it was while someone else edits, and the newer bowing returns. If two players add the same fingering and different tempos, and one saves again, a tempo ends up only in a remark. Listing these would also list bars for every copy that's merely late, or every time that someone changes a new marking.
+- **Is a file that lacks its end damaged or edited?** It counts as edited. So a copy that's cut short, but keeps at least half of its markings, erases the rest and can leave half a value, with nothing listed. The whole copy doesn't bring them back if it comes later, and they're only in .pencil/put-away. The alternative is to list every erasure at the end of a file.
+- **Which tempos are for the same bar?** These pairs are both kept, but aren't listed: tempos under `bars 12-15` and `bar 12`, and ones that count as remarks, such as `cello tempo 96` or `bar 40 (coda) tempo 60`. The other way round, `bar 12 (1st time)` and `bar 12 (2nd time)` are one bar, and a merge adds new lines under the first.
+- **How long should a copy that adds nothing wait?** With the very same text as its original, it waits for the next save, and is then merged as a conflict, which can list a bar needlessly. Any other only waits out its patience, so an original that's later still can replace its markings. Waiting longer would hold up the copies of two players who really made the same change.
+- **Are there other names for copies?** One with something after its tag, as in `haydn (conflicted copy) (1).txt`, or with the tag in another language, counts as a score of its own. It's neither merged nor listed as waiting.
 
 ## Rules that must always hold
 1. If we changed different instruments or different bars, both changes are in the merged file, each under the bar where it was written.
