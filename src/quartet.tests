@@ -307,6 +307,16 @@ fn Meeting.is_put_back(self, slot: Slot, values: Values) -> Bool {
   earlier[since..].has(values)
 }
 
+// While a copy is late, the original may also put back a disagreement that had been settled.
+fn Quartet.was_reopened(self, meeting: Meeting, slot: Slot) -> Bool {
+  open = values_at(meeting.ours, slot)
+  since = @seen[meeting.start.earlier.size..meeting.versions_seen].map(
+    version => values_at(version, slot)
+  )
+  first = since.find(open) else return false
+  since[first..].any(values => settles(values, open))
+}
+
 fn settles(chosen: Values, open: Values) -> Bool {
   chosen.size == 1 and open.size > 1 and open.has_all(chosen)
 }
@@ -336,6 +346,7 @@ fn check_new_values(rounds: [Round]) {
       slot = place.slot()
       for side in [meeting.ours, meeting.theirs] {
         if meeting.is_put_back(slot, values_at(side, slot)) { continue }
+        if side == meeting.ours and quartet.was_reopened(meeting, slot) { continue }
         for value in values_at(side, slot) {
           expect values_at(meeting.merged, slot).has(value)
             or (meeting.has_same_changes() and quartet.was_saved_earlier(meeting, slot, value))
@@ -382,6 +393,28 @@ test "one player's settlement isn't overruled by another's" (
   keeps_first: Bool,
 ) {
   check_new_values(with_settlements(first, second, keeps_first))
+}
+
+fn unwatched(take save: Save) -> Branch { Branch { saves: [save], is_watched: false } }
+
+test "a late copy may meet a disagreement that was settled and then put back" {
+  first = Round {
+    shared: [[:reuse(:fingering, :down)]],
+    winner: unwatched([:write(:tempo), :write(:bowing)]),
+    losers: [
+      Loser { branch: unwatched([:write(:tempo), :write(:bowing)]), is_late: false },
+      Loser { branch: unwatched([:write(:cello_tempo)]), is_late: true },
+      Loser { branch: unwatched([:restore(1)]), is_late: false },
+    ],
+  }
+
+  second = Round {
+    shared: [[:settle(false)], [:restore(1), :reuse(:tempo, :up)]],
+    winner: unwatched([:settle(false)]),
+    losers: [Loser { branch: unwatched([:settle(true)]), is_late: false }],
+  }
+
+  check_new_values([first, second])
 }
 
 fn check_erasures(rounds: [Round]) {
