@@ -1115,3 +1115,59 @@ test "a copy that's stuck makes no difference to how the others are merged" (
     }
   })
 }
+
+// " / " separates lines, and ">" is an indent.
+fn file_of(lines: Str) -> Text { lines.replace(" / ", "\n").replace(">", "  ") + "\n" }
+
+fn with_remembered(lines: Str, scene: fn()) {
+  text = file_of(lines)
+  scenarios.run(main, autostart: false, settings: ["HOME=home"], files: [(original, text)], () => {
+    merge_everything()
+    scene()
+  })
+}
+
+fn save_and_merge(path: Str, lines: Str) {
+  write_file(path, file_of(lines))
+  merge_everything()
+}
+
+fn list_of(lines: [Str]) -> Text { "haydn.txt\n" + lines.map(line => "  {line}\n").join("") }
+
+test "a tempo that a wrong guess overrules is listed until its remark is deleted" with scenarios {
+  start = "bar 1 / >cello bowing: down"
+  with_remembered(start, () => {
+    typed = "{start} / bar 2 / >viola fingering: 3"
+    save_and_merge(original, "{typed} / >tempo: 96")
+    save_and_merge(original, "{typed} / >tempo: 96 / >viola bowing: up")
+    save_and_merge(bens_copy, "{typed} / >tempo: 104")
+    guess = "{typed} / >tempo: 104 / >viola bowing: up"
+    expect original_text() == file_of("{guess} / ># a merge dropped tempo: 96")
+    expect listed() == list_of(["bar 2, a merge dropped tempo: 96"])
+    expect (read_file(list_file) else "").contains("delete its \"# a merge dropped\" line")
+
+    save_and_merge(original, guess)
+    expect listed() == "None.\n"
+    expect_no_change_from(bens_copy, file_of("{typed} / >tempo: 104"))
+  })
+}
+
+test "old remarks on dropped tempos are listed, after their bar's disagreements" with scenarios {
+  second = "bar 2 / ># a merge dropped tempo: 80 / ># watch the tempo: it drags"
+  bowings = ">viola bowing: up / >viola bowing: down"
+  with_remembered("{second} / {bowings} / bar 10 / ># a merge dropped cello tempo: 60", () => {
+    expect listed() == list_of([
+      "bar 2, viola bowing: down  OR  up",
+      "bar 2, a merge dropped tempo: 80",
+      "bar 10, a merge dropped cello tempo: 60",
+    ])
+  })
+}
+
+test "a dropped tempo is listed even if the merged file has no bar left" with scenarios {
+  with_remembered("Haydn / tempo: 80 / bar 1", () => {
+    write_file(original, file_of("Haydn / tempo: 96"))
+    save_and_merge(bens_copy, "Haydn / tempo: 80 / # calm / bar 1")
+    expect listed() == list_of(["at the top, a merge dropped tempo: 80"])
+  })
+}
