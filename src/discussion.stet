@@ -1,7 +1,7 @@
 // The list of bars to discuss. It's worked out from the markings each time, so a disagreement
 // leaves the list as soon as someone deletes the line that lost.
 import ./marks { Marks, Slot, says }
-import ./merge { erased }
+import ./merge { erased, tempo_remark }
 import ./score
 
 spec fn has_tempo(all: Marks, bar: Text, tempo: Text) -> Bool {
@@ -81,14 +81,17 @@ pub fn disputed_slots(all: Marks) -> List<Slot> {
   })
 }
 
+fn place_of(slot: Slot) -> Text {
+  if slot.bar.is_empty() { "at the top" } else { "bar {slot.bar}" }
+}
+
 fn line_for(all: Marks, slot: Slot) -> Text {
   claim result.contains(slot.bar) and result.contains(slot.name)
   claim every value: Text {
     if says(all, slot, value) { result.contains(value) }
   }
 
-  place = if slot.bar.is_empty() { "at the top" } else { "bar {slot.bar}" }
-  "  {place}, {slot.name}: {choice_between(all[slot].keys().sorted())}\n"
+  "  {place_of(slot)}, {slot.name}: {choice_between(all[slot].keys().sorted())}\n"
 }
 
 fn choice_between(values: [Text]) -> Text {
@@ -107,6 +110,13 @@ fn choice_between(values: [Text]) -> Text {
 pub fn describe(file: Str, all: Marks) -> Text {
   claim result.is_empty() == disputed_slots(all).is_empty()
   claim every slot in disputed_slots(all) { result.contains(line_for(all, slot)) }
+
+  // A tempo that a merge has only kept in a remark is listed under its bar.
+  claim every slot: Slot, tempo: Text {
+    if all.has(tempo_remark(slot, tempo)) {
+      result.contains("  {place_of(slot)}, a merge dropped {slot.name}: {tempo}\n")
+    }
+  }
 
   slots = disputed_slots(all).sorted_by(slot => score.bar_order(slot.bar))
   if slots.is_empty() { return "" }

@@ -5,6 +5,8 @@ import sim
 import server/scenarios {
   CommandResult, main_host, read_file, run_command, start_command, wait, write_file,
 }
+import ./marks { values_at }
+import ./samples { SampleLine, text_of }
 import ./score
 
 const original = "q/haydn.txt"
@@ -330,12 +332,13 @@ table Place | heading: Str   | listed_as: Str {
   range     | "bars 12 – 15" | "bar 12-15"
 }
 
-table Label   | written: Str   | listed_as: Str | is_tempo: Bool {
-  tempo       | "tempo"        | "tempo"        | true
-  cello_tempo | "Cello Tempo"  | "cello tempo"  | true
-  change      | "tempo change" | "tempo change" | false
-  bowing      | "? bowing"     | "bowing"       | false
-  remark      | "# tempo"      | ""             | false
+table Label   | written: Str              | listed_as: Str          | is_tempo: Bool {
+  tempo       | "tempo"                   | "tempo"                 | true
+  cello_tempo | "Cello Tempo"             | "cello tempo"           | true
+  change      | "tempo change"            | "tempo change"          | false
+  bowing      | "? bowing"                | "bowing"                | false
+  remark      | "# tempo"                 | ""                      | false
+  dropped     | "# a merge dropped tempo" | "a merge dropped tempo" | false
 }
 
 table Value | text: Str {
@@ -367,15 +370,19 @@ fn lines_to_discuss(entries: [Entry]) -> Text {
     values =
       Value.all.filter(value => entries.any(entry => entry.label == label and entry.value == value))
     is_one_of_several = label.is_tempo and tempos.size > 1 and values != [Value.erased]
-    if label is :remark or not (values.size > 1 or is_one_of_several) { continue }
+    if label is :remark | :dropped or not (values.size > 1 or is_one_of_several) { continue }
     text.add("  {entries[0].place.listed_as}, {label.listed_as}: ")
     text.add("{values.map(value => value.text).join("  OR  ")}\n")
+  }
+
+  for entry in Set.of(entries.filter(entry => entry.label is :dropped)) {
+    text.add("  {entry.place.listed_as}, {entry.label.listed_as}: {entry.value.text}\n")
   }
 
   text
 }
 
-test "the list has every disagreement under its file and its bar, and nothing else" (
+test "the list has every disagreement and dropped tempo under its file and bar, and nothing else" (
   entries: List<Entry>,
 ) with scenarios {
   with_agreed_version(() => {
@@ -1169,5 +1176,42 @@ test "a dropped tempo is listed even if the merged file has no bar left" with sc
     write_file(original, file_of("Haydn / tempo: 96"))
     save_and_merge(bens_copy, "Haydn / tempo: 80 / # calm / bar 1")
     expect listed() == list_of(["at the top, a merge dropped tempo: 80"])
+  })
+}
+
+// Merges a copy that hasn't come under this name before.
+fn expect_tempos_kept_or_listed(copy_path: Str, theirs: Str) {
+  ours = original_text()
+  write_file(copy_path, theirs)
+  merge_everything()
+
+  (kept, list) = (score.parse(original_text()).marks(), listed())
+  for side in [ours[..], theirs] {
+    for slot, values in score.parse(side).marks() {
+      if slot.kind is not :tempo { continue }
+      place = if slot.bar.is_empty() { "at the top" } else { "bar {slot.bar}" }
+      for tempo in values.difference(values_at(kept, slot)) {
+        expect list.contains("  {place}, a merge dropped {slot.name}: {tempo}\n")
+      }
+    }
+  }
+}
+
+test "whatever was saved along the way, each file's tempos are in the merge or on the list" (
+  typed_by_both: List<SampleLine>,
+  anns_saves: Saves,
+  bens_saves: Saves,
+) with scenarios {
+  set_time_limit(120s)
+  with_agreed_version(() => {
+    var ours = "{agreed}{text_of(typed_by_both)}\n", theirs = copy ours
+    for number, save in anns_saves {
+      ours = save.made_in(ours, "ann {number}")
+      write_file(original, ours)
+      merge_everything()
+    }
+
+    for number, save in bens_saves { theirs = save.made_in(theirs, "ben {number}") }
+    expect_tempos_kept_or_listed(bens_copy, theirs)
   })
 }
