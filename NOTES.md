@@ -3,7 +3,6 @@
 ## Open questions
 - **Where does a bar's number end?** The rule for headings doesn't say. Letters or a decimal part that touch the number belong to it, so `bar 12a`, `bar 12bis` and `bar 12.3` aren't bar 12. An ordinal doesn't end a range, so `bar 12 - 2nd time` is bar 12. But `bar 12 - 3 times` is the range 12-3, since `bars 112-15` is a range too.
 - **Is a new copy with an old copy's markings a repeat?** Rules 3 and 5 disagree here. If two players settle a tempo in opposite ways, the loser's file can have just the markings of the copy that began the disagreement. pencil tells them apart by the `?` that's left on the line. If the player removed that too, or typed the old markings again, rule 5 wins: the copy goes to .pencil/put-away, and its tempo is neither listed nor remarked on.
-- **Should a doubtful guess be listed?** The first two wrong guesses under "Other rules" overrule a player with nothing on the list. Put a bowing back as it was while someone else edits, and the newer bowing returns. If two players add the same fingering and different tempos, and one saves again, a tempo ends up only in a remark. Listing these would also list bars for every copy that's merely late, or every time that someone changes a new marking.
 - **Is a file that lacks its end damaged or edited?** It counts as edited. So a copy that's cut short, but keeps at least half of its markings, erases the rest and can leave half a value, with nothing listed. The whole copy doesn't bring them back if it comes later, and they're only in .pencil/put-away. The alternative is to list every erasure at the end of a file.
 - **Which tempos are for the same bar?** These pairs are both kept, but aren't listed: tempos under `bars 12-15` and `bar 12`, and ones that count as remarks, such as `cello tempo 96` or `bar 40 (coda) tempo 60`. The other way round, `bar 12 (1st time)` and `bar 12 (2nd time)` are one bar, and a merge adds new lines under the first.
 - **How long should a copy that adds nothing wait?** With the very same text as its original, it waits for the next save, and is then merged as a conflict, which can list a bar needlessly. Any other only waits out its patience, so an original that's later still can replace its markings. Waiting longer would hold up the copies of two players who really made the same change.
@@ -12,7 +11,7 @@
 ## Rules that must always hold
 1. If we changed different instruments or different bars, both changes are in the merged file, each under the bar where it was written.
 2. If we changed the same marking differently, both versions stay in the file, and the bar is on the list to discuss until one of us settles it.
-3. Two different tempos for one bar are never settled silently, even if the starting point was guessed wrongly.
+3. Two different tempos for one bar are never settled silently, even if the starting point was guessed wrongly. A tempo that either file had and the merge lacks is listed under its bar.
 4. A conflict copy is put away only after its markings are safely on the disk, whenever the power fails.
 5. Receiving the same copy again changes nothing, even after we've settled its disagreements.
 6. A copy that comes before its original waits for it.
@@ -20,7 +19,7 @@
 8. Two different tempos for one bar are listed under that bar, in any of README.md's spellings of its heading.
 
 ## Other rules
-- The starting point is a guess that leans to older versions, which can list a bar that needed no discussion, or reopen a settled one if the other file still has the disagreement. It can still overrule a player in these cases, where both files are in .pencil/put-away and a tempo gets its remark:
+- The starting point is a guess that leans to older versions, which can list a bar that needed no discussion, or reopen a settled one if the other file still has the disagreement. It can still overrule a player in these cases, where both files are in .pencil/put-away and a tempo is listed as dropped:
   - A player puts a marking back just as it was in an earlier version, or erases one that an earlier version lacked, most often one that was just added. That can look like never having seen the change, so the change comes back.
   - The real starting point was never seen, or both sides made some of the same changes, and one side then saved again. That side's earlier save can be taken for the starting point, and then either side's different values win over the ones in that save.
   - The original has had exactly the copy's markings since the copy was made. The copy is taken for that later version, so it can seem to have settled a disagreement that it never saw.
@@ -41,6 +40,7 @@
 - Bars are matched by their headings, so `bars 12-15` and `bar 12` are different bars.
 - If the original erased a bar that the copy added to, the copy's heading comes back without the words that were erased.
 - A heading's remark that's itself a heading, as in `bar 12, bar 13`, can't have a line of its own. A merge writes it in a second heading for its bar.
+- A file with no bars may not be a score, so only its `# a merge dropped` remarks are listed.
 - bars-to-discuss.txt also names the copies that aren't merged yet and the files that can't be read. A player's own file of that name isn't overwritten, and conflict copies of the list are ignored.
 - Memory belongs to a file's full path, and keeps every version. A file or a folder that's moved starts afresh. If a file's memory is damaged, its copies aren't merged until that's removed.
 - A file may have versions that were remembered before pencil knew its headings. A conflict that starts from one of those, or from the next version, lists what it can't be sure of as a disagreement, and can bring back what was erased under such a heading.

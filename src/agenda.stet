@@ -2,6 +2,7 @@
 import io
 import printf
 import ./discussion
+import ./merge { is_tempo_remark }
 import ./names
 import ./score
 import ./shared_folder
@@ -10,6 +11,7 @@ const heading = "Bars to discuss at the next rehearsal\n"
 
 const instructions = """
   To settle one, delete the line that lost from the file of markings.
+  To clear a dropped tempo, delete its "# a merge dropped" remark from that file.
   pencil rewrites this list, so don't edit it.
   """
 
@@ -30,7 +32,11 @@ pub fn of_folder(files: io.Folder) -> Text {
 fn part_for(files: io.Folder, original: Str) -> Text {
   contents = files.read(original) catch io.Error { reason: :missing, .. } { return "" }
   found = score.parse(contents.utf8_lossy())
-  if found.has_bars() { discussion.describe(original, found.marks()) } else { "" }
+  var all = found.marks()
+
+  // A file with no bars may not be a score, so only what a merge wrote there counts.
+  if not found.has_bars() { all.retain((slot, _) => is_tempo_remark(slot)) }
+  discussion.describe(original, all)
 }
 
 // Saves the list in the folder, unless it's there already. Fails with :exists if a file that we

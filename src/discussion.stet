@@ -1,7 +1,8 @@
 // The list of bars to discuss. It's worked out from the markings each time, so a disagreement
-// leaves the list as soon as someone deletes the line that lost.
+// leaves the list as soon as someone deletes the line that lost, and a dropped tempo as soon as
+// someone deletes its remark.
 import ./marks { Marks, Slot, says }
-import ./merge { erased, tempo_remark }
+import ./merge { erased, is_tempo_remark, tempo_remark }
 import ./score
 
 spec fn has_tempo(all: Marks, bar: Text, tempo: Text) -> Bool {
@@ -106,9 +107,16 @@ fn choice_between(values: [Text]) -> Text {
   text
 }
 
+fn line_for_remark(remark: Slot) -> Text {
+  "  {place_of(remark)}, {remark.name.trim_prefix("# ")}\n"
+}
+
+data Item { bar: Text, line: Text }
+
 // Returns one file's part of the list, which is empty if there's nothing to discuss.
 pub fn describe(file: Str, all: Marks) -> Text {
-  claim result.is_empty() == disputed_slots(all).is_empty()
+  claim result.is_empty()
+    == (disputed_slots(all).is_empty() and not all.keys().any(is_tempo_remark))
   claim every slot in disputed_slots(all) { result.contains(line_for(all, slot)) }
 
   // A tempo that a merge has only kept in a remark is listed under its bar.
@@ -118,15 +126,20 @@ pub fn describe(file: Str, all: Marks) -> Text {
     }
   }
 
-  slots = disputed_slots(all).sorted_by(slot => score.bar_order(slot.bar))
-  if slots.is_empty() { return "" }
+  disputes = disputed_slots(all).map(slot => Item { bar: slot.bar, line: line_for(all, slot) })
+  dropped = all.keys()
+    .filter(is_tempo_remark)
+    .map(slot => Item { bar: slot.bar, line: line_for_remark(slot) })
+
+  // The sort is stable, so each bar's disagreements stay first.
+  items = (disputes + dropped).sorted_by(item => score.bar_order(item.bar))
+  if items.is_empty() { return "" }
 
   var text = "{file}\n"
-  for at, slot in slots {
-    invariant not text.is_empty()
-      and every done in slots[..at] { text.contains(line_for(all, done)) }
+  for at, item in items {
+    invariant not text.is_empty() and every done in items[..at] { text.contains(done.line) }
 
-    text.add(line_for(all, slot))
+    text.add(item.line)
   }
 
   text

@@ -1151,7 +1151,7 @@ test "a tempo that a wrong guess overrules is listed until its remark is deleted
     guess = "{typed} / >tempo: 104 / >viola bowing: up"
     expect original_text() == file_of("{guess} / ># a merge dropped tempo: 96")
     expect listed() == list_of(["bar 2, a merge dropped tempo: 96"])
-    expect (read_file(list_file) else "").contains("delete its \"# a merge dropped\" line")
+    expect (read_file(list_file) else "").contains("delete its \"# a merge dropped\" remark")
 
     save_and_merge(original, guess)
     expect listed() == "None.\n"

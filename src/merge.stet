@@ -76,9 +76,15 @@ fn merge_slots(start: Start, ours: Marks, theirs: Marks) -> Marks {
   merged
 }
 
+const dropped = "# a merge dropped "
+
 // The remark that a merge leaves in place of a tempo.
 pub fn tempo_remark(slot: Slot, tempo: Str) -> Slot {
-  Slot { bar: slot.bar, kind: :remark, name: "# a merge dropped {slot.name}: {tempo}" }
+  Slot { bar: slot.bar, kind: :remark, name: "{dropped}{slot.name}: {tempo}" }
+}
+
+pub fn is_tempo_remark(slot: Slot) -> Bool {
+  slot.kind is :remark and slot.name.starts_with(dropped)
 }
 
 // The starting point is only a guess, so no tempo is dropped on its word without a trace.
