@@ -1215,3 +1215,37 @@ test "whatever was saved along the way, each file's tempos are in the merge or o
     expect_tempos_kept_or_listed(bens_copy, theirs)
   })
 }
+
+const slow_and_down = "bar 1 / >tempo: 80 / >cello bowing: down"
+const walking_and_up = "bar 1 / >tempo: 96 / >cello bowing: up"
+const fast_and_hooked = "bar 1 / >tempo: 104 / >cello bowing: hooked"
+
+fn with_two_disagreements(scene: fn()) {
+  with_remembered(slow_and_down, () => {
+    write_file(original, file_of(walking_and_up))
+    save_and_merge(bens_copy, fast_and_hooked)
+    scene()
+  })
+}
+
+test "a settlement that looks like a repeat has its tempo listed, once" with scenarios {
+  with_two_disagreements(() => {
+    save_and_merge(original, walking_and_up)
+    save_and_merge(cats_copy, fast_and_hooked)
+    expect original_text() == file_of("{walking_and_up} / ># a merge dropped tempo: 104")
+    expect listed() == list_of(["bar 1, a merge dropped tempo: 104"])
+
+    save_and_merge(original, walking_and_up)
+    for path in [bens_copy, cats_copy] { expect_no_change_from(path, file_of(fast_and_hooked)) }
+  })
+}
+
+test "a repeat under a new name changes nothing while the original has its tempos" with scenarios {
+  with_two_disagreements(() => {
+    if each(false, true) {
+      save_and_merge(original, "bar 1 / >tempo: 104 / >cello bowing: up")
+    }
+
+    expect_no_change_from(cats_copy, file_of(fast_and_hooked))
+  })
+}
