@@ -1249,3 +1249,20 @@ test "a repeat under a new name changes nothing while the original has its tempo
     expect_no_change_from(cats_copy, file_of(fast_and_hooked))
   })
 }
+
+test "whichever earlier file comes under a new name, its tempos are in the merge or on the list" (
+  season: Season,
+  choice: Size,
+) with scenarios {
+  set_time_limit(120s)
+  with_conflict(() => {
+    merge_everything()
+    var earlier: List<Text> = [bens, anns, agreed]
+    for number, turn in season {
+      if turn.play(number, bens_copy, edit earlier) is some(text) { earlier.push(text) }
+    }
+
+    save_and_merge(original, without_lines(original_text(), "a merge dropped"))
+    expect_tempos_kept_or_listed(cats_copy, earlier[choice % earlier.size])
+  })
+}

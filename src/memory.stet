@@ -43,6 +43,15 @@ pub spec fn Memory.has_receipt(self, name: Text, print: Text, settled: Set<Slot>
   any receipt in @receipts { receipt.name == name and @covers(receipt, print, settled) }
 }
 
+// Whether a copy with these markings has been merged under this name.
+spec fn Memory.has_had(self, name: Text, print: Text) -> Bool {
+  any receipt in @receipts {
+    receipt.name == name
+      and @history.versions.get(receipt.version) is some(version)
+      and version.fingerprint == print
+  }
+}
+
 spec fn Memory.keeps_receipts_of(self, before: Memory) -> Bool {
   every name: Text, print: Text, settled: Set<Slot> {
     if before.has_receipt(name, print, settled) { @has_receipt(name, print, settled) }
@@ -158,6 +167,17 @@ pub fn Memory.begin_merge(edit self, ours: Marks, theirs: ConflictCopy) -> Marks
   claim if not (old self).is_repeat(theirs) {
     every slot: Slot, tempo: Text {
       if slot.kind is :tempo and (says(ours, slot, tempo) or says(theirs.marks, slot, tempo)) {
+        merge.is_traced(result, slot, tempo)
+      }
+    }
+  }
+
+  // Being taken for a repeat only excuses markings that have come under this name before.
+  claim if not (old self).has_had(theirs.name, fingerprint(theirs.marks)) {
+    every slot: Slot, tempo: Text {
+      if slot.kind is :tempo
+          and tempo != merge.erased
+          and (says(ours, slot, tempo) or says(theirs.marks, slot, tempo)) {
         merge.is_traced(result, slot, tempo)
       }
     }
