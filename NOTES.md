@@ -2,7 +2,6 @@
 
 ## Open questions
 - **Where does a bar's number end?** The rule for headings doesn't say. Letters or a decimal part that touch the number belong to it, so `bar 12a`, `bar 12bis` and `bar 12.3` aren't bar 12. An ordinal doesn't end a range, so `bar 12 - 2nd time` is bar 12. But `bar 12 - 3 times` is the range 12-3, since `bars 112-15` is a range too.
-- **Is a new copy with an old copy's markings a repeat?** Rules 3 and 5 disagree here. If two players settle a tempo in opposite ways, the loser's file can have just the markings of the copy that began the disagreement. pencil tells them apart by the `?` that's left on the line. If the player removed that too, or typed the old markings again, rule 5 wins: the copy goes to .pencil/put-away, and its tempo is neither listed nor remarked on.
 - **Is a file that lacks its end damaged or edited?** It counts as edited. So a copy that's cut short, but keeps at least half of its markings, erases the rest and can leave half a value, with nothing listed. The whole copy doesn't bring them back if it comes later, and they're only in .pencil/put-away. The alternative is to list every erasure at the end of a file.
 - **Which tempos are for the same bar?** These pairs are both kept, but aren't listed: tempos under `bars 12-15` and `bar 12`, and ones that count as remarks, such as `cello tempo 96` or `bar 40 (coda) tempo 60`. The other way round, `bar 12 (1st time)` and `bar 12 (2nd time)` are one bar, and a merge adds new lines under the first.
 - **How long should a copy that adds nothing wait?** With the very same text as its original, it waits for the next save, and is then merged as a conflict, which can list a bar needlessly. Any other only waits out its patience, so an original that's later still can replace its markings. Waiting longer would hold up the copies of two players who really made the same change.
@@ -11,9 +10,9 @@
 ## Rules that must always hold
 1. If we changed different instruments or different bars, both changes are in the merged file, each under the bar where it was written.
 2. If we changed the same marking differently, both versions stay in the file, and the bar is on the list to discuss until one of us settles it.
-3. Two different tempos for one bar are never settled silently, even if the starting point was guessed wrongly. A tempo that either file had and the merge lacks is listed under its bar.
+3. Two different tempos for one bar are never settled silently, even if the starting point was guessed wrongly. A tempo that either file had and the merge lacks is listed under its bar, for any copy but rule 5's.
 4. A conflict copy is put away only after its markings are safely on the disk, whenever the power fails.
-5. Receiving the same copy again changes nothing, even after we've settled its disagreements.
+5. The same copy under the same name changes nothing, even after we've settled its disagreements and deleted its remarks.
 6. A copy that comes before its original waits for it.
 7. What I save while a merge is going on isn't overwritten.
 8. Two different tempos for one bar are listed under that bar, in any of README.md's spellings of its heading.
@@ -32,6 +31,7 @@
 - If the starting point's value has since been one side of a disagreement, a file that has it may have settled on it. So it's a disagreement again if the other file differs, even if the copy is only late. Where a whole older version has come back, that goes for earlier disagreements too.
 - The same goes for a bar's tempos under different names. If they've disagreed, and the two files are each down to one tempo but not the same one, both are kept. A name that one file lacks may then show as `(erased)`.
 - A copy with the same markings as one that was merged is a repeat, whatever its name or layout, unless it's a later version of the original that has lost a conflict of its own. It's also new if the two differ in which markings have a lone `?` line, since that's what a settlement leaves. If it was merged before pencil knew its headings, it needs the same name too.
+- A repeat's name is old if its markings have come under it, with or without their `?` lines. Under a new name, its tempos are compared with the original's name by name, and `(erased)` gets no remark.
 - `(erased)` stays in the file if that side of a disagreement wins. It isn't a tempo, so it doesn't disagree with the bar's other tempos.
 - A merge changes only the lines whose markings change or become a disagreement, and doesn't write a file that already has them all.
 - A save that lands just as a file is replaced or put away comes back as a new conflict copy, for the next sweep to merge. On a disk that can't swap two files, such as NFS, such a save of the original can be lost, and the replaced original isn't kept.

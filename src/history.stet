@@ -125,6 +125,13 @@ pub fn History.start_conflict(edit self, ours: VersionId, theirs: VersionId) -> 
   @versions[ours].was_in_conflict = true
   @versions[theirs].was_in_conflict = true
 
+  // A player's save is still in this conflict if repeats have since added remarks to it.
+  var saved = ours
+  while saved != blank and @versions[saved].is_merge {
+    saved = @versions[saved].parent
+    @versions[saved].was_in_conflict = true
+  }
+
   base = @common_ancestor(ours, theirs)
   (our_marks, their_marks) = (@marks_of(ours), @marks_of(theirs))
   var start = Start {

@@ -6,7 +6,7 @@ import server/scenarios {
   CommandResult, main_host, read_file, run_command, start_command, wait, write_file,
 }
 import ./marks { values_at }
-import ./samples { SampleLine, text_of }
+import ./samples { SampleLine, text_of, with_remarks_on }
 import ./score
 
 const original = "q/haydn.txt"
@@ -539,6 +539,21 @@ test "a copy that was merged before its headings were known is still a repeat" w
   })
 }
 
+test "such a copy changes nothing even if it has since come under another name" with scenarios {
+  with_agreed_version(() => {
+    ending = "  # a\n  # b\n  # c\nbar 40 (coda)\n  viola bowing: up\n"
+    theirs = "bar 1\n  cello bowing: down\n  tempo: 104\n{ending}"
+    for path in files_below("home/").keys() { write_file(path, legacy_settled) }
+    write_file(cats_copy, theirs)
+    for _ in 0..2 {
+      write_file(original, "bar 1\n  cello bowing: up\n  tempo: 96\n{ending}")
+      merge_everything()
+    }
+
+    expect_no_change_from(bens_copy, theirs)
+  })
+}
+
 test "a file that can't be read is on the list" with scenarios {
   with_agreed_version(() => {
     main_host().run_function(() => file_details.chmod("q/haydn.txt", 0) catch e { panic("{e}") })
@@ -957,7 +972,19 @@ fn expect_no_change_from(path: Str, text: Str) {
   expect (read_file(original), read_file(list_file)) == before and is_put_away(text)
 }
 
-test "after any saves, settlements and merges, no earlier copy changes the score or the list" (
+fn expect_only_remarks_from(new_path: Str, text: Str) {
+  before = score.parse(original_text()).marks()
+  remarked = with_remarks_on(score.parse(text).marks(), before)
+  if remarked == before { return expect_no_change_from(new_path, text) }
+
+  other_lines = without_lines(original_text(), "# a merge dropped")
+  write_file(new_path, text)
+  merge_everything()
+  expect score.parse(original_text()).marks() == remarked and is_put_away(text)
+  expect without_lines(original_text(), "# a merge dropped") == other_lines
+}
+
+test "after any saves, settlements and merges, an earlier copy only adds remarks, if it's renamed" (
   season: Season,
   reuses_name: Bool,
 ) with scenarios {
@@ -980,7 +1007,7 @@ test "after any saves, settlements and merges, no earlier copy changes the score
 
         // Under a new name, it could be a later version of the original that has lost a conflict.
         if originals.all(version => score.parse(version).marks() != score.parse(text).marks()) {
-          expect_no_change_from("q/haydn (conflicted copy again {number}).txt", text)
+          expect_only_remarks_from("q/haydn (conflicted copy again {number}).txt", text)
         }
       }
     }
@@ -1191,6 +1218,7 @@ fn expect_tempos_kept_or_listed(copy_path: Str, theirs: Str) {
       if slot.kind is not :tempo { continue }
       place = if slot.bar.is_empty() { "at the top" } else { "bar {slot.bar}" }
       for tempo in values.difference(values_at(kept, slot)) {
+        if tempo == "(erased)" { continue }  // That isn't a tempo.
         expect list.contains("  {place}, a merge dropped {slot.name}: {tempo}\n")
       }
     }

@@ -105,8 +105,13 @@ pub fn Memory.renew_receipt(edit self, name: Str, text: Str) {
   }) else return
 
   theirs = ConflictCopy.of(name, score.parse(text))
-  if @is_repeat(theirs) { return }
-  version = @history.add(theirs.marks, legacy.version)
+  if @is_resent(theirs) { return }
+  version = if @is_repeat(theirs) {
+    @receipts_like(theirs)[0].version
+  } else {
+    @history.add(theirs.marks, legacy.version)
+  }
+
   @history.versions[version].was_in_conflict = true
   @receipts.push(Receipt { name, version, settled: theirs.settled })
 }
@@ -137,6 +142,20 @@ pub fn Memory.is_repeat(self, theirs: ConflictCopy) -> Bool {
   earlier.any(receipt => receipt.version == latest) or @history.descends_from(@original, latest)
 }
 
+// Returns true for a repeat whose markings have come under this very name. Under any other, it may
+// be the file of a player who settled on them.
+pub fn Memory.is_resent(self, theirs: ConflictCopy) -> Bool {
+  claim if @has_receipt(theirs.name, fingerprint(theirs.marks), theirs.settled) { result }
+  claim if result { @has_had(theirs.name, fingerprint(theirs.marks)) }
+
+  if not @is_repeat(theirs) { return false }
+  print = fingerprint(theirs.marks)
+  @receipts.any(
+    receipt => receipt.name == theirs.name
+      and @history.versions[receipt.version].fingerprint == print
+  )
+}
+
 // Returns true if the copy seems to come from the original as it is now. Then the edit that it
 // conflicted with may still be on its way.
 pub fn Memory.is_ahead_of_original(self, theirs: Marks) -> Bool {
@@ -161,7 +180,10 @@ pub fn Memory.relies_on_original(self, ours: Marks, theirs: ConflictCopy) -> Boo
 // the starting point.
 pub fn Memory.begin_merge(edit self, ours: Marks, theirs: ConflictCopy) -> Marks {
   // A copy that has a receipt changes nothing.
-  claim if (old self).is_repeat(theirs) { identical(result, ours) }
+  claim if (old self).is_resent(theirs) { identical(result, ours) }
+
+  // Under a new name, all that it can add is remarks on its own tempos.
+  claim if (old self).is_repeat(theirs) { merge.only_remarks_on(theirs.marks, ours, result) }
 
   // Any other copy is merged. Whichever start is picked, no tempo goes without a trace.
   claim if not (old self).is_repeat(theirs) {
@@ -191,8 +213,10 @@ pub fn Memory.begin_merge(edit self, ours: Marks, theirs: ConflictCopy) -> Marks
     and @covers(made.receipt, fingerprint(theirs.marks), theirs.settled)
 
   (version, merged) = if @is_repeat(theirs) {
+    kept = if @is_resent(theirs) { copy ours } else { merge.remark_on_repeat(ours, theirs.marks) }
+
     // It mustn't vouch for a later version with the same markings, which may yet lose a conflict.
-    (@receipts_like(theirs)[0].version, copy ours)
+    (@receipts_like(theirs)[0].version, kept)
   } else {
     id = @history.find(fingerprint(theirs.marks))
       else @history.add(theirs.marks, @history.closest(theirs.marks))

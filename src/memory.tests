@@ -22,9 +22,30 @@ test "the same copy doesn't reopen a settled disagreement, whatever it's called"
   theirs = bar("a: 1; tempo 104")
   expect memory.receive("copy", theirs) == bar("a: 1; tempo 96; tempo 104")
 
-  settled = bar(each("a: 1; tempo 96", "a: 1; tempo 104", "a: 1; tempo 80", "a: 2; tempo 100"))
-  memory.see_original(settled)
-  expect memory.receive(each("copy", "renamed"), theirs) == settled
+  settled = each("a: 1; tempo 96", "a: 1; tempo 104", "a: 1; tempo 80", "a: 2; tempo 100")
+  memory.see_original(bar(settled))
+  remark = if settled.ends_with("104") { "" } else { "# a merge dropped tempo: 104" }
+  (name, added) = each(("copy", ""), ("renamed", remark))
+  expect memory.receive(name, theirs) == bar("{settled}; {added}")
+}
+
+test "a renamed copy remarks on each tempo that the original lacks, and an erasure isn't one" {
+  var memory = memory_of(["a: 1", "a: 2"])
+  theirs = bar("a: 3; tempo 80; tempo 96; cello tempo: 80; bar 2; tempo: (erased); tempo 60")
+  memory.receive("copy", theirs)
+  memory.see_original(bar("a: 2; tempo 80"))
+  remarks = "# a merge dropped tempo: 96; # a merge dropped cello tempo: 80"
+  expect memory.receive("renamed", theirs)
+    == bar("a: 2; tempo 80; {remarks}; bar 2; # a merge dropped tempo: 60")
+}
+
+test "a renamed copy's remark doesn't let the next copy overrule the original" {
+  var memory = memory_of(["a: 1; tempo 80", "a: 1; tempo 96"])
+  memory.receive("copy", bar("a: 1; tempo 104"))
+  memory.see_original(bar("a: 2; b: 1; tempo 96"))
+  memory.receive("renamed", bar("a: 1; tempo 104"))
+  expect memory.receive("next", bar("a: 3; b: 1; tempo 96"))
+    == bar("a: 2; a: 3; b: 1; tempo 96; # a merge dropped tempo: 104")
 }
 
 test "a receipt from an earlier pencil covers its copy, whatever that had settled" {

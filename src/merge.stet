@@ -102,6 +102,13 @@ fn remark_on_dropped_tempos(edit merged: Marks, side: Marks) {
 fn remark_on_slot(edit merged: Marks, slot: Slot, tempos: Values) {
   claim only_adds_remarks(old merged, merged)
   claim every tempo in tempos { is_traced(merged, slot, tempo) }
+  claim every added: Slot, value: Text {
+    if says(merged, added, value) and not says(old merged, added, value) {
+      any tempo in tempos {
+        added == tempo_remark(slot, tempo) and not says(old merged, slot, tempo)
+      }
+    }
+  }
 
   for tempo in tempos {
     invariant only_adds_remarks(old merged, merged)
@@ -196,4 +203,41 @@ pub fn merge(start: Start, ours: Marks, theirs: Marks) -> Marks {
   remark_on_dropped_tempos(edit merged, ours)
   remark_on_dropped_tempos(edit merged, theirs)
   merged
+}
+
+// Whether `after` is `before` with nothing added but remarks on tempos that only `side` has.
+pub spec fn only_remarks_on(side: Marks, before: Marks, after: Marks) -> Bool {
+  every slot: Slot, value: Text {
+    if says(before, slot, value) {
+      says(after, slot, value)
+    } else if says(after, slot, value) {
+      any lacked: Slot, tempo: Text {
+        lacked.kind is :tempo
+          and says(side, lacked, tempo)
+          and not says(before, lacked, tempo)
+          and slot == tempo_remark(lacked, tempo)
+      }
+    }
+  }
+}
+
+// Use this in place of a merge for a copy that's probably a repeat, but may be a settlement.
+pub fn remark_on_repeat(ours: Marks, theirs: Marks) -> Marks {
+  claim only_remarks_on(theirs, ours, result)
+  claim every slot: Slot, tempo: Text {
+    if slot.kind is :tempo and tempo != erased and says(theirs, slot, tempo) {
+      is_traced(result, slot, tempo)
+    }
+  }
+
+  var remarked = copy ours
+  for slot, tempos in theirs {
+    invariant only_remarks_on(theirs, ours, remarked)
+
+    if slot.kind is :tempo {
+      remark_on_slot(edit remarked, slot, tempos.filter(tempo => tempo != erased))
+    }
+  }
+
+  remarked
 }

@@ -2,6 +2,7 @@
 // from what.
 import ./marks { Kind, Marks, Slot, Values, values_at }
 import ./memory { ConflictCopy, Memory }
+import ./samples { with_remarks_on }
 
 // There are few of these, so that the players often change the same one.
 table Place   | bar: Str | kind: Kind | label: Str {
@@ -133,8 +134,17 @@ fn Quartet.resend_all(edit self) {
     // Under a new name, it could be a later version of the original that has lost a conflict.
     first = @meetings.first_where(other => other.theirs == meeting.theirs) else meeting
     may_be_renamed = not @seen[first.versions_seen..].has(meeting.theirs)
-    name = if may_be_renamed and @seen.size % 2 == 0 { "again {@seen.size}" } else { meeting.name }
-    again = ConflictCopy { name, marks: meeting.theirs }
+    var again = ConflictCopy { name: meeting.name, marks: meeting.theirs }
+    if may_be_renamed and @seen.size % 2 == 0 {
+      renamed = ConflictCopy { ..again, name: "again {@seen.size}" }
+      remarked = with_remarks_on(meeting.theirs, @original)
+      var trial = copy @memory
+      expect trial.is_repeat(renamed) and trial.begin_merge(@original, renamed) == remarked
+
+      // The season only goes on from there if it leaves no remark, so that it can be compared.
+      if remarked == @original { again = renamed }
+    }
+
     expect @memory.is_repeat(again) and @memory.begin_merge(@original, again) == @original
     @memory.see_original(@original)
   }
@@ -446,6 +456,6 @@ fn check_resends(rounds: [Round]) {
   expect play(rounds, is_signed: false, resends: true).seen == play(rounds, is_signed: false).seen
 }
 
-test "copies that keep coming again change nothing, not even a later merge" (rounds: Rounds) {
+test "copies that keep coming again change no marking, not even in a later merge" (rounds: Rounds) {
   check_resends(rounds)
 }

@@ -1,5 +1,5 @@
 // Helpers that several modules' tests share.
-import ./marks { Marks }
+import ./marks { Marks, Slot, values_at }
 import ./score
 
 // Reads markings from one line, in which a semicolon stands for a line break.
@@ -26,3 +26,16 @@ pub table SampleLine | text: Str {
 }
 
 pub fn text_of(lines: [SampleLine]) -> Text { lines.map(line => line.text).join("\n") }
+
+// Returns what a repeat under a new name should make of an original.
+pub fn with_remarks_on(repeat: Marks, take original: Marks) -> Marks {
+  for slot, values in repeat {
+    for value in values.difference(values_at(original, slot)) {
+      if slot.kind is not :tempo or value == "(erased)" { continue }
+      name = "# a merge dropped {slot.name}: {value}"
+      original[Slot { bar: slot.bar, kind: :remark, name }] = Set.of([""])
+    }
+  }
+
+  original
+}

@@ -176,8 +176,8 @@ fn Sweeper.write_merge(
 
   claim before SharedFolder.replace(_, path, was, _) { path == original and was == ours.text }
 
-  // A repeat doesn't touch the original.
-  claim if (old remembered).is_repeat(arrived) { SharedFolder.replace never called }
+  // The same copy under the same name doesn't touch the original.
+  claim if (old remembered).is_resent(arrived) { SharedFolder.replace never called }
 
   // The memory that's recorded has this copy's receipt.
   claim before Sweeper.record(_, _, recorded) {
