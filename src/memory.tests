@@ -342,3 +342,47 @@ test "however many of the first markings one player erases, none comes back with
     if is_erased { expect kept.is_empty() or kept.has("(erased)") }
   }
 }
+
+// The lines of each bar, from bar 8 on, so that the numbers gain a digit.
+type Bars = List<Set<BarLine>> where 1 <= it.size <= 4
+
+table BarLine | text: Str {
+  tempo       | "  tempo: 104\n"
+  rival_tempo | "  ? tempo: 96\n"
+  bowing      | "  bowing: up\n"
+  remark      | "  # calm\n"
+}
+
+test "wherever a file is cut before the last bar, all that the other has is kept" (
+  bars: Bars,
+  is_in_copy: Bool,
+  sees_loser: Bool,
+) {
+  set_time_limit(120s)
+  var text = "Haydn\nop. 76\n"
+  for at, lines in bars {
+    text.add("bar {8 + at}\n{lines.map(line => line.text).join("")}")
+  }
+
+  text.add("bar 20\n  bowing: ")
+  (start, whole) = (marks_of("{text}up"), marks_of("{text}up; fingering: 1"))
+
+  for end in 1..=text.size {
+    cut = marks_of(text[..end])
+    (ours, theirs) = if is_in_copy { (whole, cut) } else { (cut, whole) }
+    var memory = Memory.new()
+    memory.see_original(start)
+    if sees_loser { memory.see_original(theirs) }
+    memory.see_original(ours)
+    merged = memory.receive("copy", theirs)
+
+    // NOTES.md has other rules on what's listed for a file that has lost most of its markings.
+    has_most = 2 * start.count((slot, values) => values_at(cut, slot) == values) > start.size
+    for slot, values in whole {
+      expect values_at(merged, slot).has_all(values)
+      if has_most and slot.kind is not :remark and values_at(cut, slot) != values_at(start, slot) {
+        expect merged[slot].size > 1
+      }
+    }
+  }
+}

@@ -1,5 +1,6 @@
 // The three-way merge. Each slot is merged by itself, so changes to different slots can't clash.
 import ./marks { Marks, Slot, Values, agree, says, values_at }
+import ./score { bar_order }
 
 // What both sides started from. In a doubtful slot we can't tell who changed what.
 pub data Start { marks: Marks = Map(), doubtful: Set<Slot> = Set() }
@@ -134,6 +135,17 @@ spec fn only_adds_remarks(before: Marks, after: Marks) -> Bool {
   }
 }
 
+// Whether this side's markings stop before the start's do, and none of them is past this slot's
+// bar.
+spec fn is_cut_off(start: Marks, side: Marks, slot: Slot) -> Bool {
+  any later, _ in start {
+    later.kind is not :remark and every own, _ in side {
+      own.kind is :remark
+        or (bar_order(own.bar) < bar_order(later.bar) and bar_order(own.bar) <= bar_order(slot.bar))
+    }
+  }
+}
+
 // Merges the markings of an original, `ours`, with those of its conflict copy, `theirs`.
 pub fn merge(start: Start, ours: Marks, theirs: Marks) -> Marks {
   // Whatever either side has written since the start survives, and so does what both still have.
@@ -168,6 +180,14 @@ pub fn merge(start: Start, ours: Marks, theirs: Marks) -> Marks {
   // Nobody wins a slot that's in doubt.
   claim every slot: Slot, value: Text {
     if start.doubtful.has(slot) and (says(ours, slot, value) or says(theirs, slot, value)) {
+      says(result, slot, value)
+    }
+  }
+
+  // Where one side stops before the start's last bar, all that the other has from there on is kept.
+  claim every slot: Slot, value: Text {
+    if (is_cut_off(start.marks, ours, slot) and says(theirs, slot, value))
+        or (is_cut_off(start.marks, theirs, slot) and says(ours, slot, value)) {
       says(result, slot, value)
     }
   }
