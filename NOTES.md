@@ -2,13 +2,13 @@
 
 ## Open questions
 - **Where does a bar's number end?** The rule for headings doesn't say. Letters or a decimal part that touch the number belong to it, so `bar 12a`, `bar 12bis` and `bar 12.3` aren't bar 12. An ordinal doesn't end a range, so `bar 12 - 2nd time` is bar 12. But `bar 12 - 3 times` is the range 12-3, since `bars 112-15` is a range too.
-- **Is a file that lacks its end damaged or edited?** It counts as edited. So a copy that's cut short, but keeps at least half of its markings, erases the rest and can leave half a value, with nothing listed. The whole copy doesn't bring them back if it comes later, and they're only in .pencil/put-away. The alternative is to list every erasure at the end of a file.
+- **Where does a file with only remarks stop?** It has no last bar. If it keeps enough remarks to have a starting point, rule 9 wins over leaving it as an edit: it stops before every bar, and each marking that it lacks is a disagreement.
 - **Which tempos are for the same bar?** These pairs are both kept, but aren't listed: tempos under `bars 12-15` and `bar 12`, and ones that count as remarks, such as `cello tempo 96` or `bar 40 (coda) tempo 60`. The other way round, `bar 12 (1st time)` and `bar 12 (2nd time)` are one bar, and a merge adds new lines under the first.
 - **How long should a copy that adds nothing wait?** With the very same text as its original, it waits for the next save, and is then merged as a conflict, which can list a bar needlessly. Any other only waits out its patience, so an original that's later still can replace its markings. Waiting longer would hold up the copies of two players who really made the same change.
 - **Are there other names for copies?** One with something after its tag, as in `haydn (conflicted copy) (1).txt`, or with the tag in another language, counts as a score of its own. It's neither merged nor listed as waiting.
 
 ## Rules that must always hold
-1. If we changed different instruments or different bars, both changes are in the merged file, each under the bar where it was written.
+1. If we changed different instruments or different bars, both changes are in the merged file, each under the bar where it was written. Where rule 9 applies, the short file's change is one side of a disagreement, and a remark that it deleted comes back.
 2. If we changed the same marking differently, both versions stay in the file, and the bar is on the list to discuss until one of us settles it.
 3. Two different tempos for one bar are never settled silently, even if the starting point was guessed wrongly. A tempo that either file had and the merge lacks is listed under its bar, for any copy but rule 5's.
 4. A conflict copy is put away only after its markings are safely on the disk, whenever the power fails.
@@ -16,6 +16,7 @@
 6. A copy that comes before its original waits for it.
 7. What I save while a merge is going on isn't overwritten.
 8. Two different tempos for one bar are listed under that bar, in any of README.md's spellings of its heading.
+9. Where one file stops before the starting point's last bar, the merge keeps the other file's markings from there on.
 
 ## Other rules
 - The starting point is a guess that leans to older versions, which can list a bar that needed no discussion, or reopen a settled one if the other file still has the disagreement. It can still overrule a player in these cases, where both files are in .pencil/put-away and a tempo is listed as dropped:

@@ -146,6 +146,48 @@ spec fn is_cut_off(start: Marks, side: Marks, slot: Slot) -> Bool {
   }
 }
 
+spec fn may_have_lost(start: Marks, side: Marks, slot: Slot) -> Bool {
+  start.has(slot) and is_cut_off(start, side, slot) and not agree(side, start, slot)
+}
+
+// Returns the highest bar that has a marking. A remark doesn't count, since half a line reads as
+// one.
+fn last_bar(all: Marks) -> Text? {
+  claim every slot, _ in all {
+    slot.kind is :remark or (result is some(last) and bar_order(slot.bar) <= bar_order(last))
+  }
+
+  claim if result is some(last) {
+    any slot, _ in all { slot.kind is not :remark and slot.bar == last }
+  }
+
+  var highest: Text? = none
+  for slot, _ in all {
+    if slot.kind is :remark or (highest is some(bar) and bar_order(slot.bar) <= bar_order(bar)) {
+      continue
+    }
+
+    highest = slot.bar
+  }
+
+  highest
+}
+
+// A side that stops before the start's last bar may have been cut short. Returns the start's slots
+// that it lacks or gives differently from its own last bar on.
+fn cut_off_slots(start: Marks, side: Marks) -> List<Slot> {
+  claim every slot: Slot { result.has(slot) == may_have_lost(start, side, slot) }
+
+  end = last_bar(start) else return []
+  stop = last_bar(side)
+  if stop is some(bar) and bar_order(bar) >= bar_order(end) { return [] }
+
+  start.keys().filter(slot => {
+    is_earlier = stop is some(bar) and bar_order(slot.bar) < bar_order(bar)
+    not is_earlier and values_at(side, slot) != start[slot]
+  })
+}
+
 // Merges the markings of an original, `ours`, with those of its conflict copy, `theirs`.
 pub fn merge(start: Start, ours: Marks, theirs: Marks) -> Marks {
   // Whatever either side has written since the start survives, and so does what both still have.
@@ -160,11 +202,16 @@ pub fn merge(start: Start, ours: Marks, theirs: Marks) -> Marks {
     if says(ours, slot, value) and says(theirs, slot, value) { says(result, slot, value) }
   }
 
-  // A marking that only one side changed is just as that side has it, even if it was erased.
+  // A marking that only one side changed is just as that side has it, even if it was erased, unless
+  // that side may have been cut short there.
   claim every slot: Slot {
     if slot.kind is not :remark and not start.doubtful.has(slot) {
-      (if agree(theirs, start.marks, slot) { agree(result, ours, slot) })
-        and (if agree(ours, start.marks, slot) { agree(result, theirs, slot) })
+      (if agree(theirs, start.marks, slot) and not may_have_lost(start.marks, ours, slot) {
+        agree(result, ours, slot)
+      })
+        and (if agree(ours, start.marks, slot) and not may_have_lost(start.marks, theirs, slot) {
+          agree(result, theirs, slot)
+        })
     }
   }
 
@@ -189,6 +236,18 @@ pub fn merge(start: Start, ours: Marks, theirs: Marks) -> Marks {
     if (is_cut_off(start.marks, ours, slot) and says(theirs, slot, value))
         or (is_cut_off(start.marks, theirs, slot) and says(ours, slot, value)) {
       says(result, slot, value)
+    }
+  }
+
+  // What the short side has there, or its erasure, is kept too, so the two make a disagreement.
+  claim every slot: Slot, value: Text {
+    if may_have_lost(start.marks, ours, slot) or may_have_lost(start.marks, theirs, slot) {
+      is_erasure = value == erased
+        and slot.kind is not :remark
+        and is_blank(ours, slot) != is_blank(theirs, slot)
+      if is_erasure or says(ours, slot, value) or says(theirs, slot, value) {
+        says(result, slot, value)
+      }
     }
   }
 
@@ -219,7 +278,10 @@ pub fn merge(start: Start, ours: Marks, theirs: Marks) -> Marks {
     }
   }
 
-  var merged = merge_slots(start, ours, theirs)
+  var wary = copy start
+  wary.doubtful.extend(cut_off_slots(start.marks, ours) + cut_off_slots(start.marks, theirs))
+
+  var merged = merge_slots(wary, ours, theirs)
   remark_on_dropped_tempos(edit merged, ours)
   remark_on_dropped_tempos(edit merged, theirs)
   merged

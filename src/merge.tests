@@ -5,11 +5,30 @@ fn merged(start: Str, ours: Str, theirs: Str) -> Marks {
 }
 
 test "changes to different instruments and bars both survive" {
+  // If the erasure is at the end of its file, that side's changes there are disagreements.
+  (ending, disputed) = each(
+    ("bar 4; tempo: 72", ""),
+    ("", "bar 1; cello bowing: down; bar 2; viola fingering: 1; viola fingering: (erased)"),
+  )
   expect merged(
-    "bar 1; cello bowing: down; viola bowing: down; bar 2; viola fingering: 1",
-    "bar 1; cello bowing: up; viola bowing: down; bar 2",
-    "bar 1; cello bowing: down; viola bowing: up; bar 2; viola fingering: 1; bar 3; tempo: 60",
-  ) == marks_of("bar 1; cello bowing: up; viola bowing: up; bar 3; tempo: 60")
+    "bar 1; cello bowing: down; viola bowing: down; bar 2; viola fingering: 1; {ending}",
+    "bar 1; cello bowing: up; viola bowing: down; bar 2; {ending}",
+    "bar 1; cello bowing: down; viola bowing: up; bar 2; viola fingering: 1; bar 3; tempo: 60; "
+      + ending,
+  ) == marks_of("bar 1; cello bowing: up; viola bowing: up; bar 3; tempo: 60; {ending}; {disputed}")
+}
+
+test "a file that's cut short keeps the other's remarks and changes, and its own earlier erasures" {
+  expect merged(
+    "bar 8; # a; a: 1; bar 9; a: 1; # b; bar 10; a: 1; # c; # d",
+    "bar 8; # a; a: 1; bar 9; a: 2; # b; bar 10; a: 1; # c; b: 1",
+    "bar 9; a: 1; b: 1; bar 10; half a li",
+  ) == marks_of("bar 9; a: 2; b: 1; # b; bar 10; a: 1; a: (erased); b: 1; # c; half a li")
+}
+
+test "a cut inside the start's last bar is an edit" {
+  (start, cut) = ("bar 1; a: 1; bar 2; a: 12; b: 1; bar 3; # a", "bar 1; a: 1; bar 2; a: 1")
+  expect merged(start, start, cut) == marks_of(cut)
 }
 
 test "the same change on both sides isn't a disagreement" {

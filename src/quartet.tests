@@ -258,6 +258,23 @@ fn Quartet.may_be_settled_apart(self, meeting: Meeting, slot: Slot) -> Bool {
     or @versions_since(meeting).any(version => settles(start, tempos_in(version, slot.bar)))
 }
 
+// Returns 0 if there are no markings.
+fn last_bar(sheet: Marks) -> Int {
+  Place.all.filter(place => sheet.has(place.slot())).map(place => place.number()).max() else 0
+}
+
+fn Place.number(self) -> Int { @bar.to_int() else panic("each place's bar is a number") }
+
+// README.md: a file that stops before the starting point's last bar may have been cut short.
+fn Meeting.may_be_cut_off(self, place: Place) -> Bool {
+  start = @start.marks.get(place.slot()) else return false
+  [@ours, @theirs].any(side => {
+    last_bar(side) < last_bar(@start.marks)
+      and last_bar(side) <= place.number()
+      and values_at(side, place.slot()) != start
+  })
+}
+
 test "where each save's origin is plain, a merge is the one that the players would make" (
   rounds: Rounds,
 ) {
@@ -274,7 +291,9 @@ test "where each save's origin is plain, a merge is the one that the players wou
       if kept == both and quartet.was_disputed_since(meeting, slot) { continue }
       if kept == both and quartet.may_be_settled_apart(meeting, slot) { continue }
 
-      is_dispute = (ours != start and theirs != start) or quartet.may_be_unseen(meeting, slot)
+      is_dispute = (ours != start and theirs != start)
+        or quartet.may_be_unseen(meeting, slot)
+        or meeting.may_be_cut_off(place)
       expect kept == if is_dispute { both } else if ours == start { theirs } else { ours }
     }
 
