@@ -1358,3 +1358,25 @@ test "an erasure isn't listed if the file goes on past it, or if both files make
     expect not original_text().contains(gone) and listed() == "None.\n"
   })
 }
+
+test "a copy with a number after its tag is merged" with scenarios {
+  path = each(
+    "q/haydn (conflicted copy 2027-01-07) (1).txt",
+    "q/haydn.sync-conflict-20270107-101500-ABC (2).txt",
+  )
+  with_remembered(slow_and_down, () => {
+    write_file(original, file_of(slow_and_down.replace("80", "96")))
+    save_and_merge(path, slow_and_down.replace("80", "104"))
+    expect is_put_away(file_of(slow_and_down.replace("80", "104")))
+    expect listed() == list_of(["bar 1, tempo: 104  OR  96"])
+  })
+}
+
+test "a file with a number and no tag is a score of its own" with scenarios {
+  with_agreed_version(() => {
+    write_file(original, anns)
+    write_file("q/haydn (1).txt", bens)
+    expect run_command("merge q --patience 0s") == CommandResult {} and listed() == "None.\n"
+    expect read_file(original) == anns and read_file("q/haydn (1).txt") == bens
+  })
+}
