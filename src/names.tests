@@ -39,3 +39,28 @@ test "only visible text files may hold markings" {
 test "an original isn't itself a copy" (path: Text) {
   expect original_of(original_of(path)) == original_of(path)
 }
+
+table Tag   | text: Str {
+  syncthing | ".sync-conflict-20270107-101500-ABC"
+  no_device | ".sync-conflict-20270107-101500"
+  dropbox   | " (Ben (viola)'s conflicted copy 2027-01-07 (1))"
+  nextcloud | " (conflicted copy 2027-01-07 101500)"
+  owncloud  | "_conflict-20270107-101500"
+  seafile   | " (SFConflict ben 2027-01-07-10-15-00)"
+}
+
+test "any tags, each with or without a number, lead back to the original" (
+  tags: List<(Tag, u32?)>,
+) {
+  endings = tags.map(((tag, number)) => "{tag.text}{number.map(n => " ({n})") else ""}")
+  for stem in ["h", "h (1)", "h (Emperor) (2)"] {
+    expect original_of("{stem}{endings.join("")}.txt") == "{stem}.txt"
+  }
+}
+
+test "nothing but a space and one number in brackets may follow a tag" {
+  ending =
+    each(" ()", " (a)", " (1a)", " (-1)", "(1)", " 1", " (1", "  (1)", " (1) (2)", " (1) old")
+  path = "h{each(Tag.all).text}{ending}.txt"
+  expect original_of(path) == path
+}
