@@ -5,7 +5,6 @@
 - **Where does a file with only remarks stop?** It has no last bar. If it keeps enough remarks to have a starting point, rule 9 wins over leaving it as an edit: it stops before every bar, and each marking that it lacks is a disagreement.
 - **Which tempos are for the same bar?** These pairs are both kept, but aren't listed: tempos under `bars 12-15` and `bar 12`, and ones that count as remarks, such as `cello tempo 96` or `bar 40 (coda) tempo 60`. The other way round, `bar 12 (1st time)` and `bar 12 (2nd time)` are one bar, and a merge adds new lines under the first.
 - **How long should a copy that adds nothing wait?** With the very same text as its original, it waits for the next save, and is then merged as a conflict, which can list a bar needlessly. Any other only waits out its patience, so an original that's later still can replace its markings. Waiting longer would hold up the copies of two players who really made the same change.
-- **Are there other names for copies?** One with something after its tag, as in `haydn (conflicted copy) (1).txt`, or with the tag in another language, counts as a score of its own. It's neither merged nor listed as waiting.
 
 ## Rules that must always hold
 1. If we changed different instruments or different bars, both changes are in the merged file, each under the bar where it was written. Where rule 9 applies, the short file's change is one side of a disagreement, and a remark that it deleted comes back.

@@ -30,10 +30,19 @@ pub fn original_of(path: Str) -> Text {
   "{folder}{stem}.{extension}"
 }
 
-fn without_last_tag(stem: Str) -> Str? {
+// A number may follow the tag, as it does when a copy's name is already taken.
+fn without_last_tag(full_stem: Str) -> Str? {
+  stem = without_number(full_stem) else full_stem
   without_dated_tag(stem, ".sync-conflict-")  // Syncthing
     else without_dated_tag(stem, "_conflict-")  // ownCloud
     else without_bracketed_tag(stem)
+}
+
+// Takes an ending such as " (1)" off a stem.
+fn without_number(stem: Str) -> Str? {
+  (before, some(number)) = (try stem.strip_suffix(")")).cut_last('(') else return none
+  if number.is_empty() or not number.bytes.all(byte => byte.is_digit()) { return none }
+  before.strip_suffix(" ")
 }
 
 // The tag is followed by a date and a time, and perhaps by a device's id.
