@@ -1268,6 +1268,25 @@ test "a settlement that looks like a repeat has its tempo listed, once" with sce
   })
 }
 
+test "whatever fails, such a settlement is put away only once its tempo is remarked on"
+    with scenarios {
+  set_time_limit(120s)
+  with_two_disagreements(() => {
+    save_and_merge(original, walking_and_up)
+    remarked = file_of("{walking_and_up} / ># a merge dropped tempo: 104")
+    write_file(cats_copy, file_of(fast_and_hooked))
+    simulate(() => { _ = merge() })
+    scenarios.power_loss()
+    expect original_text() == remarked
+      or (original_text() == file_of(walking_and_up) and read_file(cats_copy) is not none)
+
+    merge_everything()
+    expect original_text() == remarked
+    save_and_merge(original, walking_and_up)
+    expect_no_change_from(cats_copy, file_of(fast_and_hooked))
+  })
+}
+
 test "a repeat under a new name changes nothing while the original has its tempos" with scenarios {
   with_two_disagreements(() => {
     if each(false, true) {

@@ -22,3 +22,17 @@ score 20000 up down > quartet/long.txt
 "$PROGRAM" merge quartet --memory memory
 score 20000 up up | cmp - quartet/long.txt
 "$PROGRAM" list quartet | grep -q '^None'
+
+# A copy stops 5,000 bars early, and each marking there is listed.
+score 15000 up up > 'quartet/long (conflicted copy) (1).txt'
+score 20000 up up | sed 's/tempo: 80/tempo: 96/' > faster.txt
+cp faster.txt quartet/long.txt
+"$PROGRAM" merge quartet --memory memory --patience 0s
+test "$(grep -c '(erased)  OR' quartet/bars-to-discuss.txt)" = 25000
+
+# Once that's settled, the same copy under a new name has just its tempos listed.
+score 15000 up up > 'quartet/long (conflicted copy) (2).txt'
+cp faster.txt quartet/long.txt
+"$PROGRAM" merge quartet --memory memory --patience 0s
+test "$(grep -c 'a merge dropped tempo: 80' quartet/bars-to-discuss.txt)" = 15000
+grep -v '# a merge dropped' quartet/long.txt | cmp - faster.txt
