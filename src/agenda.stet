@@ -32,11 +32,12 @@ pub fn of_folder(files: io.Folder) -> Text {
 fn part_for(files: io.Folder, original: Str) -> Text {
   contents = files.read(original) catch io.Error { reason: :missing, .. } { return "" }
   found = score.parse(contents.utf8_lossy())
-  var all = found.marks()
 
   // A file with no bars may not be a score, so only what a merge wrote there counts.
-  if not found.has_bars() { all.retain((slot, _) => is_tempo_remark(slot)) }
-  discussion.describe(original, all)
+  discussion.describe(
+    original,
+    found.marks_where(slot => found.has_bars() or is_tempo_remark(slot)),
+  )
 }
 
 // Saves the list in the folder, unless it's there already. Fails with :exists if a file that we

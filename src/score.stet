@@ -92,10 +92,14 @@ fn split_marking(words: Str) -> (Str, Str)? {
 // Other text files may share the folder, and they aren't ours to merge.
 pub fn Score.has_bars(self) -> Bool { @sections.size > 1 }
 
-pub fn Score.marks(self) -> Marks {
+pub fn Score.marks(self) -> Marks { @marks_where(_ => true) }
+
+pub fn Score.marks_where(self, is_wanted: fn(Slot) -> Bool) -> Marks {
   var found: Marks = Map()
   for section in @sections {
-    section.each_mark(mark => { found.get_or_insert(mark.slot, Set()).add(mark.value) })
+    section.each_mark(mark => {
+      if is_wanted(mark.slot) { found.get_or_insert(mark.slot, Set()).add(mark.value) }
+    })
   }
 
   found
