@@ -1,10 +1,7 @@
 # Notes
 
 ## Open questions
-- **Where does a bar's number end?** The rule for headings doesn't say. Letters or a decimal part that touch the number belong to it, so `bar 12a`, `bar 12bis` and `bar 12.3` aren't bar 12. An ordinal doesn't end a range, so `bar 12 - 2nd time` is bar 12. But `bar 12 - 3 times` is the range 12-3, since `bars 112-15` is a range too.
 - **Where does a file with only remarks stop?** It has no last bar. If it keeps enough remarks to have a starting point, rule 9 wins over leaving it as an edit: it stops before every bar, and each marking that it lacks is a disagreement.
-- **Which tempos are for the same bar?** These pairs are both kept, but aren't listed: tempos under `bars 12-15` and `bar 12`, and ones that count as remarks, such as `cello tempo 96` or `bar 40 (coda) tempo 60`. The other way round, `bar 12 (1st time)` and `bar 12 (2nd time)` are one bar, and a merge adds new lines under the first.
-- **How long should a copy that adds nothing wait?** With the very same text as its original, it waits for the next save, and is then merged as a conflict, which can list a bar needlessly. Any other only waits out its patience, so an original that's later still can replace its markings. Waiting longer would hold up the copies of two players who really made the same change.
 
 ## Rules that must always hold
 1. If we changed different instruments or different bars, both changes are in the merged file, each under the bar where it was written. Where rule 9 applies, the short file's change is one side of a disagreement, and a remark that it deleted comes back.
@@ -23,7 +20,7 @@
   - The real starting point was never seen, or both sides made some of the same changes, and one side then saved again. That side's earlier save can be taken for the starting point, and then either side's different values win over the ones in that save.
   - The original has had exactly the copy's markings since the copy was made. The copy is taken for that later version, so it can seem to have settled a disagreement that it never saw.
 - A version that was one side of a conflict is never a starting point. So when a copy's patience runs out, it's merged from the version before the original.
-- An original looks out of date if it came before the copy, and the copy either seems to come from it or would add nothing to it. Once its patience is over, a copy that adds nothing is put away. If a newer original then replaces that one, the copy's markings are only in .pencil/put-away.
+- An original looks out of date if it came before the copy, and the copy either seems to come from it or would add nothing to it.
 - With no older version to start from, nothing is erased, and a marking that the two files give differently is a disagreement.
 - A file that has erased more markings than it kept has no starting point either, since it may have been cut short. What it lacks of the first version is a disagreement with `(erased)`, unless it has no markings at all, or mostly new ones.
 - If one side lacks a change that the starting point itself brought in, that's a disagreement, since it may never have seen it. The first remembered version and pencil's own merges are exempt.
@@ -32,12 +29,11 @@
 - The same goes for a bar's tempos under different names. If they've disagreed, and the two files are each down to one tempo but not the same one, both are kept. A name that one file lacks may then show as `(erased)`.
 - A copy with the same markings as one that was merged is a repeat, whatever its name or layout, unless it's a later version of the original that has lost a conflict of its own. It's also new if the two differ in which markings have a lone `?` line, since that's what a settlement leaves. If it was merged before pencil knew its headings, it needs the same name too.
 - A repeat's name is old if its markings have come under it, with or without their `?` lines. Under a new name, its tempos are compared with the original's name by name, and `(erased)` gets no remark.
-- `(erased)` stays in the file if that side of a disagreement wins. It isn't a tempo, so it doesn't disagree with the bar's other tempos.
+- `(erased)` stays in the file if that side of a disagreement wins. It isn't a tempo, so it doesn't disagree with the bar's other tempos. A merge that drops it from a tempo's line does remark on it, and that's listed.
 - A merge changes only the lines whose markings change or become a disagreement, and doesn't write a file that already has them all.
 - A save that lands just as a file is replaced or put away comes back as a new conflict copy, for the next sweep to merge. On a disk that can't swap two files, such as NFS, such a save of the original can be lost, and the replaced original isn't kept.
 - A file that's empty or open for writing hasn't arrived yet. Linux only says who's writing for the user's own files on a local disk.
 - Hidden names and symbolic links are ignored. A copy is left alone if neither it nor its original has a bar, or if either isn't UTF-8 or has a zero byte.
-- Bars are matched by their headings, so `bars 12-15` and `bar 12` are different bars.
 - If the original erased a bar that the copy added to, the copy's heading comes back without the words that were erased.
 - A heading's remark that's itself a heading, as in `bar 12, bar 13`, can't have a line of its own. A merge writes it in a second heading for its bar.
 - A file with no bars may not be a score, so only its `# a merge dropped` remarks are listed.

@@ -179,13 +179,13 @@ pub fn Memory.relies_on_original(self, ours: Marks, theirs: ConflictCopy) -> Boo
 // `see_original`. `ours` has to come from the file itself, so that a damaged memory can only spoil
 // the starting point.
 pub fn Memory.begin_merge(edit self, ours: Marks, theirs: ConflictCopy) -> Marks {
-  // A copy that has a receipt changes nothing.
+  // A repeat changes nothing under a name that it has had before.
   claim if (old self).is_resent(theirs) { identical(result, ours) }
 
   // Under a new name, all that it can add is remarks on its own tempos.
   claim if (old self).is_repeat(theirs) { merge.only_remarks_on(theirs.marks, ours, result) }
 
-  // Any other copy is merged. Whichever start is picked, no tempo goes without a trace.
+  // A copy that isn't a repeat is merged. Whichever start is picked, no tempo goes without a trace.
   claim if not (old self).is_repeat(theirs) {
     every slot: Slot, tempo: Text {
       if slot.kind is :tempo and (says(ours, slot, tempo) or says(theirs.marks, slot, tempo)) {
