@@ -1,7 +1,7 @@
 # Notes
 
 ## Open questions
-- **Where does a file with only remarks stop?** It has no last bar. If it keeps enough remarks to have a starting point, rule 9 wins over leaving it as an edit: it stops before every bar, and each marking that it lacks is a disagreement.
+None.
 
 ## Rules that must always hold
 1. If we changed different instruments or different bars, both changes are in the merged file, each under the bar where it was written. Where rule 9 applies, the short file's change is one side of a disagreement, and a remark that it deleted comes back.
@@ -10,9 +10,12 @@
 4. A conflict copy is put away only after its markings are safely on the disk, whenever the power fails.
 5. The same copy under the same name changes nothing, even after we've settled its disagreements and deleted its remarks.
 6. A copy that comes before its original waits for it.
-7. What I save while a merge is going on isn't overwritten.
+7. What I save while a merge or a settlement is going on isn't overwritten.
 8. Two different tempos for one bar are listed under that bar, in any of README.md's spellings of its heading.
 9. Where one file stops before the starting point's last bar, the merge keeps the other file's markings from there on.
+10. Settling never removes a value or a remark that the decided lines didn't show, even one that's saved or merged while it runs.
+11. Whenever settling is stopped, each score has all of its accepted decisions or none, and running the sheet again finishes the job.
+12. A merged copy that comes again under its own name never undoes a settlement.
 
 ## Other rules
 - The starting point is a guess that leans to older versions, which can list a bar that needed no discussion, or reopen a settled one if the other file still has the disagreement. It can still overrule a player in these cases, where both files are in .pencil/put-away and a tempo is listed as dropped:
@@ -23,13 +26,14 @@
 - An original looks out of date if it came before the copy, and the copy either seems to come from it or would add nothing to it.
 - With no older version to start from, nothing is erased, and a marking that the two files give differently is a disagreement.
 - A file that has erased more markings than it kept has no starting point either, since it may have been cut short. What it lacks of the first version is a disagreement with `(erased)`, unless it has no markings at all, or mostly new ones.
+- A file with only remarks has no last bar. If it keeps enough of them to have a starting point, it stops before every bar, and each marking that it lacks is a disagreement.
 - If one side lacks a change that the starting point itself brought in, that's a disagreement, since it may never have seen it. The first remembered version and pencil's own merges are exempt.
 - If one side went back to a whole version that's older than the starting point, whatever it undid is a disagreement too, unless it settled one.
 - If the starting point's value has since been one side of a disagreement, a file that has it may have settled on it. So it's a disagreement again if the other file differs, even if the copy is only late. Where a whole older version has come back, that goes for earlier disagreements too.
 - The same goes for a bar's tempos under different names. If they've disagreed, and the two files are each down to one tempo but not the same one, both are kept. A name that one file lacks may then show as `(erased)`.
 - A copy with the same markings as one that was merged is a repeat, whatever its name or layout, unless it's a later version of the original that has lost a conflict of its own. It's also new if the two differ in which markings have a lone `?` line, since that's what a settlement leaves. If it was merged before pencil knew its headings, it needs the same name too.
 - A repeat's name is old if its markings have come under it, with or without their `?` lines. Under a new name, its tempos are compared with the original's name by name, and `(erased)` gets no remark.
-- `(erased)` stays in the file if that side of a disagreement wins. It isn't a tempo, so it doesn't disagree with the bar's other tempos. A merge that drops it from a tempo's line does remark on it, and that's listed.
+- `(erased)` stays in the file if a player deletes the other side of its disagreement by hand. It isn't a tempo, so it doesn't disagree with the bar's other tempos. A merge that drops it from a tempo's line does remark on it, and that's listed.
 - A merge changes only the lines whose markings change or become a disagreement, and doesn't write a file that already has them all.
 - A save that lands just as a file is replaced or put away comes back as a new conflict copy, for the next sweep to merge. On a disk that can't swap two files, such as NFS, such a save of the original can be lost, and the replaced original isn't kept.
 - A file that's empty or open for writing hasn't arrived yet. Linux only says who's writing for the user's own files on a local disk.
@@ -41,3 +45,17 @@
 - Memory belongs to a file's full path, and keeps every version. A file or a folder that's moved starts afresh. If a file's memory is damaged, its copies aren't merged until that's removed.
 - A file may have versions that were remembered before pencil knew its headings. A conflict that starts from one of those, or from the next version, lists what it can't be sure of as a disagreement, and can bring back what was erased under such a heading.
 - The watcher also sweeps every minute, and exits if its folder is moved or removed. A second `watch` or `merge` in the same folder is refused.
+
+### Settling from a sheet
+- `settle` and a sweep take turns, by a lock on FOLDER/.pencil, which either one makes. Each waits for as long as the other takes.
+- A decision's value is single-spaced like any other. A decision just below another has no list line.
+- A decision whose line is out of date still clashes with one that gives its marking another value. Both are refused, even if the marking is already as one of them says.
+- A marking that was settled by hand is already as decided even with a `?` or a lone `(erased)` line, and those stay.
+- A tempo that wasn't decided keeps its `?` when its rival comes to agree with it. As in a merge, it gains one if a decision gives it a rival.
+- A decided line that has the right value and sign stays as it's written. A dropped tempo whose marking has no line gets one at the end of its bar.
+- A `# a merge dropped` remark that doesn't go on to give a marking is listed with `NOW  (erased)`, and takes only `=> (erased)`.
+- A copy isn't merged yet for as long as the list says so, even if it's a repeat.
+- A file's decisions are all refused if it hasn't arrived, isn't UTF-8, has a damaged memory, is saved between being read and being replaced, or is the sheet itself.
+- In a file with no bars, only dropped tempos can be decided. If that leaves nothing, it gets one blank line, since an empty file hasn't arrived.
+- A sheet can't be read if it isn't UTF-8 or has a zero byte. Its lines and file names are compared as the list prints them, with control characters replaced.
+- If something fails once a score has been replaced, or the list can't be saved, the decisions count as settled, but `settle` says what failed and exits with 1.
