@@ -33,11 +33,9 @@ fn part_for(files: io.Folder, original: Str) -> Text {
   contents = files.read(original) catch io.Error { reason: :missing, .. } { return "" }
   found = score.parse(contents.utf8_lossy())
 
-  // A file with no bars may not be a score, so only what a merge wrote there counts.
-  discussion.describe(
-    original,
-    found.marks_where(slot => found.has_bars() or is_tempo_remark(slot)),
-  )
+  // A long file of notes isn't worth gathering.
+  if not found.has_bars() and found.marks_where(is_tempo_remark).is_empty() { return "" }
+  discussion.describe(original, found.marks(), found.has_bars())
 }
 
 // Saves the list in the folder, unless it's there already. Fails with :exists if a file that we

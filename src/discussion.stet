@@ -1,7 +1,7 @@
 // The list of bars to discuss. It's worked out from the markings each time, so a disagreement
 // leaves the list as soon as someone deletes the line that lost, and a dropped tempo as soon as
 // someone deletes its remark.
-import ./marks { Marks, Slot, says }
+import ./marks { Marks, Slot, says, values_at }
 import ./merge { erased, is_tempo_remark, tempo_remark }
 import ./score
 
@@ -86,13 +86,28 @@ fn place_of(slot: Slot) -> Text {
   if slot.bar.is_empty() { "at the top" } else { "bar {slot.bar}" }
 }
 
-fn line_for(all: Marks, slot: Slot) -> Text {
-  claim result.contains(slot.bar) and result.contains(slot.name)
+// Returns the marking that a listed slot is about, which is the slot itself unless it's a remark.
+pub fn marking_of(listed: Slot) -> Slot? {
+  claim if result is some(marking) { marking.kind is not :remark }
+
+  if listed.kind is :remark { merge.remarked_slot(listed) } else { listed }
+}
+
+// Returns a slot's line of the list, without its indent.
+pub fn line_for(all: Marks, slot: Slot) -> Text {
+  claim result.contains(slot.bar)
+  claim result.contains(if slot.kind is :remark { slot.name.trim_prefix("# ") } else { slot.name })
   claim every value: Text {
-    if says(all, slot, value) { result.contains(value) }
+    if marking_of(slot) is some(marking) and says(all, marking, value) { result.contains(value) }
   }
 
-  "  {place_of(slot)}, {slot.name}: {choice_between(all[slot].keys().sorted())}\n"
+  values = if marking_of(slot) is some(marking) { values_at(all, marking) } else { Set() }
+  choice = if values.is_empty() { erased } else { choice_between(values.keys().sorted()) }
+  if slot.kind is :remark {
+    "{place_of(slot)}, {slot.name.trim_prefix("# ")}  NOW  {choice}"
+  } else {
+    "{place_of(slot)}, {slot.name}: {choice}"
+  }
 }
 
 fn choice_between(values: [Text]) -> Text {
@@ -107,39 +122,42 @@ fn choice_between(values: [Text]) -> Text {
   text
 }
 
-fn line_for_remark(remark: Slot) -> Text {
-  "  {place_of(remark)}, {remark.name.trim_prefix("# ")}\n"
+// Returns the slots that have a line on the list, in its order. A file with no bars may not be a
+// score, so only what a merge wrote there counts.
+pub fn listed_slots(all: Marks, has_bars: Bool) -> List<Slot> {
+  claim every slot: Slot {
+    result.has(slot)
+      == ((has_bars and disputed_slots(all).has(slot)) or (all.has(slot) and is_tempo_remark(slot)))
+  }
+
+  disputes = if has_bars { disputed_slots(all) } else { [] }
+
+  // The sort is stable, so each bar's disagreements stay first.
+  (disputes + all.keys().filter(is_tempo_remark)).sorted_by(slot => score.bar_order(slot.bar))
 }
 
-data Item { bar: Text, line: Text }
-
 // Returns one file's part of the list, which is empty if there's nothing to discuss.
-pub fn describe(file: Str, all: Marks) -> Text {
+pub fn describe(file: Str, all: Marks, has_bars: Bool) -> Text {
   claim result.is_empty()
-    == (disputed_slots(all).is_empty() and not all.keys().any(is_tempo_remark))
-  claim every slot in disputed_slots(all) { result.contains(line_for(all, slot)) }
+    == ((not has_bars or disputed_slots(all).is_empty()) and not all.keys().any(is_tempo_remark))
+  claim every slot in listed_slots(all, has_bars) { result.contains("  {line_for(all, slot)}\n") }
 
   // A tempo that a merge has only kept in a remark is listed under its bar.
   claim every slot: Slot, tempo: Text {
     if all.has(tempo_remark(slot, tempo)) {
-      result.contains("  {place_of(slot)}, a merge dropped {slot.name}: {tempo}\n")
+      result.contains("  {place_of(slot)}, a merge dropped {slot.name}: {tempo}  NOW  ")
     }
   }
 
-  disputes = disputed_slots(all).map(slot => Item { bar: slot.bar, line: line_for(all, slot) })
-  dropped = all.keys()
-    .filter(is_tempo_remark)
-    .map(slot => Item { bar: slot.bar, line: line_for_remark(slot) })
-
-  // The sort is stable, so each bar's disagreements stay first.
-  items = (disputes + dropped).sorted_by(item => score.bar_order(item.bar))
-  if items.is_empty() { return "" }
+  slots = listed_slots(all, has_bars)
+  if slots.is_empty() { return "" }
 
   var text = "{file}\n"
-  for at, item in items {
-    invariant not text.is_empty() and every done in items[..at] { text.contains(done.line) }
+  for at, slot in slots {
+    invariant not text.is_empty()
+    invariant every done in slots[..at] { text.contains("  {line_for(all, done)}\n") }
 
-    text.add(item.line)
+    text.add("  {line_for(all, slot)}\n")
   }
 
   text

@@ -126,7 +126,7 @@ test "whatever two players add is merged and listed under the bar where they wro
   (found, expected) = (score.parse(text).marks(), meant(agreed + ours + theirs))
   expect found == expected
 
-  list = discussion.describe("a.txt", found)
+  list = discussion.describe("a.txt", found, has_bars: true)
   for bar in Bar.all {
     tempos = marks.values_at(expected, Slot { bar: bar.listed_as, kind: :tempo, name: "tempo" })
     expect list.contains("bar {bar.listed_as}, tempo: 104  OR  96\n") == (tempos.size == 2)

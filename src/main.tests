@@ -375,8 +375,17 @@ fn lines_to_discuss(entries: [Entry]) -> Text {
     text.add("{values.map(value => value.text).join("  OR  ")}\n")
   }
 
+  present =
+    Value.all.filter(value => entries.any(entry => entry.label is :tempo and entry.value == value))
+  now = if present.is_empty() {
+    "(erased)"
+  } else {
+    present.map(value => value.text).join("  OR  ")
+  }
+
   for entry in Set.of(entries.filter(entry => entry.label is :dropped)) {
-    text.add("  {entry.place.listed_as}, {entry.label.listed_as}: {entry.value.text}\n")
+    text.add("  {entry.place.listed_as}, {entry.label.listed_as}: {entry.value.text}")
+    text.add("  NOW  {now}\n")
   }
 
   text
@@ -1177,7 +1186,7 @@ test "a tempo that a wrong guess overrules is listed until its remark is deleted
     save_and_merge(bens_copy, "{typed} / >tempo: 104")
     guess = "{typed} / >tempo: 104 / >viola bowing: up"
     expect original_text() == file_of("{guess} / ># a merge dropped tempo: 96")
-    expect listed() == list_of(["bar 2, a merge dropped tempo: 96"])
+    expect listed() == list_of(["bar 2, a merge dropped tempo: 96  NOW  104"])
     expect (read_file(list_file) else "").contains("delete its \"# a merge dropped\" remark")
 
     save_and_merge(original, guess)
@@ -1192,8 +1201,8 @@ test "old remarks on dropped tempos are listed, after their bar's disagreements"
   with_remembered("{second} / {bowings} / bar 10 / ># a merge dropped cello tempo: 60", () => {
     expect listed() == list_of([
       "bar 2, viola bowing: down  OR  up",
-      "bar 2, a merge dropped tempo: 80",
-      "bar 10, a merge dropped cello tempo: 60",
+      "bar 2, a merge dropped tempo: 80  NOW  (erased)",
+      "bar 10, a merge dropped cello tempo: 60  NOW  (erased)",
     ])
   })
 }
@@ -1202,7 +1211,7 @@ test "a dropped tempo is listed even if the merged file has no bar left" with sc
   with_remembered("Haydn / tempo: 80 / bar 1", () => {
     write_file(original, file_of("Haydn / tempo: 96"))
     save_and_merge(bens_copy, "Haydn / tempo: 80 / # calm / bar 1")
-    expect listed() == list_of(["at the top, a merge dropped tempo: 80"])
+    expect listed() == list_of(["at the top, a merge dropped tempo: 80  NOW  96"])
   })
 }
 
@@ -1217,9 +1226,10 @@ fn expect_tempos_kept_or_listed(copy_path: Str, theirs: Str) {
     for slot, values in score.parse(side).marks() {
       if slot.kind is not :tempo { continue }
       place = if slot.bar.is_empty() { "at the top" } else { "bar {slot.bar}" }
+      now = kept.get(slot).map(tempos => tempos.keys().sorted().join("  OR  ")) else "(erased)"
       for tempo in values.difference(values_at(kept, slot)) {
         if tempo == "(erased)" { continue }  // That isn't a tempo.
-        expect list.contains("  {place}, a merge dropped {slot.name}: {tempo}\n")
+        expect list.contains("  {place}, a merge dropped {slot.name}: {tempo}  NOW  {now}\n")
       }
     }
   }
@@ -1261,7 +1271,7 @@ test "a settlement that looks like a repeat has its tempo listed, once" with sce
     save_and_merge(original, walking_and_up)
     save_and_merge(cats_copy, fast_and_hooked)
     expect original_text() == file_of("{walking_and_up} / ># a merge dropped tempo: 104")
-    expect listed() == list_of(["bar 1, a merge dropped tempo: 104"])
+    expect listed() == list_of(["bar 1, a merge dropped tempo: 104  NOW  96"])
 
     save_and_merge(original, walking_and_up)
     for path in [bens_copy, cats_copy] { expect_no_change_from(path, file_of(fast_and_hooked)) }

@@ -88,6 +88,11 @@ pub fn is_tempo_remark(slot: Slot) -> Bool {
   slot.kind is :remark and slot.name.starts_with(dropped)
 }
 
+// Returns the marking that such a remark is about. It may have none if a player has edited it.
+pub fn remarked_slot(remark: Slot) -> Slot? {
+  score.marking_in(remark.bar, try remark.name.strip_prefix(dropped))
+}
+
 // The starting point is only a guess, so no tempo is dropped on its word without a trace.
 fn remark_on_dropped_tempos(edit merged: Marks, side: Marks) {
   claim only_adds_remarks(old merged, merged)

@@ -72,6 +72,14 @@ fn parse_mark(bar: Str, words: Str) -> Mark? {
   Mark { slot: Slot { bar, kind, name }, label, value }
 }
 
+// Returns the slot that these words would give a value to, or none if they're only a remark.
+pub fn marking_in(bar: Str, words: Str) -> Slot? {
+  claim if result is some(slot) { slot.kind is not :remark }
+
+  slot = (try parse_mark(bar, words)).slot
+  if slot.kind is :remark { none } else { slot }
+}
+
 // Returns the label and the value of "cello bowing: down". A tempo needs no colon.
 fn split_marking(words: Str) -> (Str, Str)? {
   var line = words
