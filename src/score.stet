@@ -45,7 +45,7 @@ pub fn parse(text: Str) -> Score {
 
 // Word processors put in other kinds of space, and joining two files can leave a byte order mark in
 // the middle.
-fn single_spaced(line: Str) -> Text {
+pub fn single_spaced(line: Str) -> Text {
   var plain = ""
   for char in line.chars {
     plain.push_char(if char.is_space() or char == '\u{feff}' { ' ' } else { char })
@@ -54,7 +54,7 @@ fn single_spaced(line: Str) -> Text {
   plain.words().list().join(" ")
 }
 
-fn is_indented(line: Str) -> Bool {
+pub fn is_indented(line: Str) -> Bool {
   for char in line.chars {
     if char != '\u{feff}' { return char.is_space() }
   }
