@@ -26,6 +26,18 @@ pub spec fn agree(one: Marks, other: Marks, slot: Slot) -> Bool {
   every value: Text { says(one, slot, value) == says(other, slot, value) }
 }
 
+// Gives each slot of `changes` just its values there. One that has none is removed.
+pub fn with_changes(marks: Marks, changes: Marks) -> Marks {
+  claim every slot: Slot, value: Text {
+    says(result, slot, value) == says(if changes.has(slot) { changes } else { marks }, slot, value)
+  }
+
+  var changed = copy marks
+  for slot, values in changes { changed[slot] = values }
+  changed.retain((_, values) => not values.is_empty())
+  changed
+}
+
 // Returns a text that's the same for the same markings, whatever their order.
 pub fn fingerprint(marks: Marks) -> Text {
   // Reading a file turns every tab into a space, so a tab can separate the parts.

@@ -1,4 +1,4 @@
-// Writing merged markings back into a player's file.
+// Writing merged or settled markings back into a player's file.
 part of score
 
 // The new text wouldn't have read back as the markings that were asked for.
@@ -16,8 +16,9 @@ type Wording { labels: Map<Slot, Text>, disputed: Set<Slot> }
 
 // Returns this file's text with `wanted` as its markings. Only the slots that differ or have
 // become a disagreement are rewritten, so the players' own layout stays. New names and headings are
-// spelled as they are in `other`, which has to have each bar that's new.
-pub fn Score.rewritten(self, wanted: Marks, other: Score) -> Text {
+// spelled as they are in `other`, which has to have each bar that's new. A `decided` slot is also
+// rewritten if it's only its sign that's wrong.
+pub fn Score.rewritten(self, wanted: Marks, other: Score, decided: Set<Slot> = Set()) -> Text {
   claim if succeeds { parse(result).marks() == wanted }
 
   current = @marks()
@@ -31,6 +32,8 @@ pub fn Score.rewritten(self, wanted: Marks, other: Score) -> Text {
     if values_at(wanted, slot) != values { changed.add(slot) }
   }
 
+  if not decided.is_empty() { changed.add_all(@wrongly_signed(decided, wording.disputed)) }
+
   var score = copy self
   score.replace_changed(changed, wanted, wording)
 
@@ -41,9 +44,32 @@ pub fn Score.rewritten(self, wanted: Marks, other: Score) -> Text {
   }
 
   score.add(additions, wanted, other)
-  text = score.text()
+  var text = score.text()
+
+  // An empty file would be taken for one that hasn't arrived, and the same sheet would be refused.
+  if text.is_empty() and not decided.is_empty() { text = "\n" }
   if parse(text).marks() != wanted { fail Unwritable {} }
   text
+}
+
+// Returns this file's text with a settlement's changes, which are all in bars that it has.
+pub fn Score.settled(self, changes: Marks) -> Text {
+  claim if succeeds {
+    parse(result).marks() == marks.with_changes(@marks(), changes)
+  }
+
+  @rewritten(marks.with_changes(@marks(), changes), self, decided: Set.of(changes.keys()))
+}
+
+fn Score.wrongly_signed(self, slots: Set<Slot>, disputed: Set<Slot>) -> Set<Slot> {
+  var wrong = Set<Slot>()
+  for section in @sections {
+    section.each_mark(mark => {
+      if slots.has(mark.slot) and mark.has_sign != disputed.has(mark.slot) { wrong.add(mark.slot) }
+    })
+  }
+
+  wrong
 }
 
 // Returns the first spelling of each slot's name.
@@ -65,7 +91,7 @@ fn lines_of(slot: Slot, wanted: Marks, wording: Wording) -> List<Line> {
   sign = if wording.disputed.has(slot) { dispute_sign } else { "" }
   values.map(value => Line {
     text: placed_in(slot.bar, if slot.kind is :remark { label } else { "{sign}{label}: {value}" }),
-    mark: Mark { slot, label, value },
+    mark: Mark { slot, label, value, has_sign: not sign.is_empty() },
   })
 }
 

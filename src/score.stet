@@ -16,7 +16,7 @@ type Section { bar: Text, heading: Line?, lines: List<Line> = [] }
 type Line { text: Text, mark: Mark? }
 
 // `label` is the slot's name as it was spelled.
-type Mark { slot: Slot, label: Text, value: Text }
+type Mark { slot: Slot, label: Text, value: Text, has_sign: Bool = false }
 
 const byte_order_mark = "\u{feff}"
 
@@ -69,7 +69,7 @@ fn parse_mark(bar: Str, words: Str) -> Mark? {
 
   name = unicode.name_key(label)
   kind: Kind = if name == "tempo" or name.ends_with(" tempo") { :tempo } else { :marking }
-  Mark { slot: Slot { bar, kind, name }, label, value }
+  Mark { slot: Slot { bar, kind, name }, label, value, has_sign: words.starts_with(dispute_sign) }
 }
 
 // Returns the slot that these words would give a value to, or none if they're only a remark.

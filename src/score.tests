@@ -190,3 +190,40 @@ test "stray byte order marks and other kinds of space are ignored" {
   expect parse("\u{feff}\u{feff}\u{feff}\n\u{feff}bar 1\n# a").marks() == marks_of("bar 1; # a")
   check_merge_can_be_written("", "\u{feff}\u{feff}\u{feff}", "")
 }
+
+// Settles the markings of `decided` as it has them, and removes those of `erased`.
+fn settle(text: Str, decided: Str, erased: Str = "") -> Text {
+  var changes = marks_of(decided)
+  for slot, _ in marks_of(erased) { changes[slot] = Set() }
+  parse(text).settled(changes)
+}
+
+test "a settled line keeps its place and its spelling, and loses its sign" {
+  expect settle("Bar 1:\r\n\t? Tempo: 104\r\n\t# a\r\n\t? tempo: 96\r\n\r\n", "bar 1; tempo: 96")
+    == "Bar 1:\r\n  Tempo: 96\r\n\t# a\r\n\r\n"
+}
+
+test "a decided tempo has a sign just while its bar's tempos differ, even if it's unchanged" {
+  text = "bar 1\n  ? cello tempo: 60\n  ? tempo: 72\n"
+  expect settle(text, "bar 1; tempo: 72") == text
+  expect settle(text, "bar 1; tempo: 72", "bar 1; cello tempo: 60") == "bar 1\n  tempo: 72\n"
+  expect settle("bar 1: ? tempo 72\n", "bar 1; tempo: 72") == "bar 1\n  tempo: 72\n"
+  expect settle(text.replace("? ", ""), "bar 1; tempo: 72") == text.replace("? cello", "cello")
+}
+
+test "a tempo that wasn't decided keeps its sign, or gains one, as in a merge" {
+  expect settle("bar 1\n  ? cello tempo: 60\n  ? tempo: 72\n", "bar 1; tempo: 60")
+    == "bar 1\n  ? cello tempo: 60\n  tempo: 60\n"
+  expect settle("bar 1\n  tempo: 72\n", "bar 1; cello tempo: 60")
+    == "bar 1\n  ? tempo: 72\n  ? cello tempo: 60\n"
+}
+
+test "a line that's already as decided stays as it's written" {
+  text = each("bar 1: Tempo 96\n", "bar 1\n\tTempo = 96\n")
+  expect settle("{text}  # a\n", "bar 1; tempo: 96", "bar 1; # a") == text
+}
+
+test "a settlement leaves a bar its heading, and never leaves a file empty" {
+  expect settle("bar 1: tempo 96\n  tempo: 80\n", "", "bar 1; tempo: 80") == "bar 1\n"
+  expect settle("# a\n", "", "# a") == "\n"
+}
