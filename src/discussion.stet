@@ -1,6 +1,7 @@
 // The list of bars to discuss. It's worked out from the markings each time, so a disagreement
 // leaves the list as soon as someone deletes the line that lost, and a dropped tempo as soon as
 // someone deletes its remark.
+import ./heading
 import ./marks { Marks, Slot, says, values_at }
 import ./merge { erased, is_tempo_remark, tempo_remark }
 import ./score
@@ -86,6 +87,10 @@ fn place_of(slot: Slot) -> Text {
   if slot.bar.is_empty() { "at the top" } else { "bar {slot.bar}" }
 }
 
+fn bar_at(place: Str) -> Text? {
+  if place == "at the top" { "" } else { heading.parse(place, is_indented: true)?.bar }
+}
+
 // Returns the marking that a listed slot is about, which is the slot itself unless it's a remark.
 pub fn marking_of(listed: Slot) -> Slot? {
   claim if result is some(marking) { marking.kind is not :remark }
@@ -108,6 +113,24 @@ pub fn line_for(all: Marks, slot: Slot) -> Text {
   } else {
     "{place_of(slot)}, {slot.name}: {choice}"
   }
+}
+
+// Returns the slots that a line of the list, old or new, may stand for. There can be two, since a
+// dropped tempo's line used to have no "NOW", and a marking may have any name. The remark is last.
+pub fn slots_named_by(line: Str) -> List<Slot> {
+  (place, some(rest)) = line.cut_text(", ") else return []
+  bar = bar_at(place) else return []
+  (before_now, now) = rest.cut_text("  NOW  ")
+  words = score.single_spaced(before_now)
+
+  var slots = List<Slot>()
+  if now is none and score.marking_in(bar, words) is some(marking) { slots.push(marking) }
+
+  // An editor may have squeezed the line's spaces, and its remark mustn't then seem to be gone.
+  remarked = if now is none { words.cut_text(" NOW ").0 } else { words[..] }
+  remark = Slot { bar, kind: :remark, name: "# {remarked}" }
+  if is_tempo_remark(remark) { slots.push(remark) }
+  slots
 }
 
 fn choice_between(values: [Text]) -> Text {

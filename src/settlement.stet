@@ -1,0 +1,117 @@
+// Judging a sheet's decisions about one file against the markings that it has now.
+import printf { replace_control_chars }
+import ./discussion { line_for, listed_slots, marking_of }
+import ./marks { Marks, Slot, Values, says, values_at, with_changes }
+import ./merge { erased }
+import ./sheet { Decision }
+
+pub table Refusal | reason: Str {
+  no_value        | "it has no value"
+  no_list_line    | "it isn't just below a line of the list"
+  no_file         | "it isn't under a file that the list covers"
+  no_marking      | "its remark names no marking, so it can only be (erased)"
+  contradicted    | "another decision gives that marking a different value"
+  out_of_date     | "its line isn't on today's list"
+}
+
+pub type Verdict = accepted(listed: Slot) | already_settled | refused(Refusal)
+
+// There's a verdict for each decision. A slot that's to be removed has no values in `changes`.
+pub data Settlement { verdicts: List<Verdict>, changes: Marks }
+
+// Whether this decision is written under this slot's line, as today's list prints it.
+spec fn is_under(decision: Decision, all: Marks, listed: Slot) -> Bool {
+  decision.list_line == replace_control_chars(line_for(all, listed))
+}
+
+// Whether the changes leave the marking with just this value, and delete any remark that was
+// listed.
+spec fn carries_out(changes: Marks, listed: Slot, decided: Text) -> Bool {
+  (if listed.kind is :remark { changes.get(listed) is some(left) and left.is_empty() })
+    and (if marking_of(listed) is some(marking) {
+      changes.has(marking) and every value: Text {
+        says(changes, marking, value) == (value == decided and decided != erased)
+      }
+    })
+}
+
+pub fn settle(all: Marks, has_bars: Bool, decisions: [Decision]) -> Settlement {
+  judge = Judge.new(all, has_bars)
+  proposed = judge.proposed_values(decisions)
+  var verdicts = List<Verdict>(), changes: Marks = Map()
+  for decision in decisions {
+    verdict = judge.verdict_on(decision, proposed)
+    if verdict is :accepted(listed) {
+      if listed.kind is :remark { changes[listed] = Set() }
+      if marking_of(listed) is some(marking) { changes[marking] = values_for(decision.value) }
+    }
+
+    verdicts.push(verdict)
+  }
+
+  Settlement { verdicts, changes }
+}
+
+fn values_for(decided: Text) -> Values {
+  if decided == erased { Set() } else { Set.of([decided]) }
+}
+
+// A file's markings, and what today's list says about them.
+type Judge { all: Marks, has_bars: Bool, listed: Set<Slot>, by_printed_name: Map<Slot, Slot> }
+
+fn Judge.new(all: Marks, has_bars: Bool) -> Judge {
+  by_printed_name =
+    Map.of(all.keys(), slot => (Slot { ..slot, name: replace_control_chars(slot.name) }, slot))
+  Judge { all, has_bars, listed: Set.of(listed_slots(all, has_bars)), by_printed_name }
+}
+
+// Returns the slot whose line the decision is under, which needn't be on the list any more.
+fn Judge.subject_of(self, decision: Decision) -> Slot? {
+  slots = discussion.slots_named_by(try decision.list_line)
+  for slot in slots {
+    if @by_printed_name.get(slot) is some(found) { return found }
+  }
+
+  slots.last()
+}
+
+// Returns all the values that the decisions give each marking.
+fn Judge.proposed_values(self, decisions: [Decision]) -> Marks {
+  var proposed: Marks = Map()
+  for decision in decisions {
+    if not decision.value.is_empty()
+        and @subject_of(decision) is some(subject)
+        and marking_of(subject) is some(marking) {
+      proposed.get_or_insert(marking, Set()).add(decision.value)
+    }
+  }
+
+  proposed
+}
+
+fn Judge.verdict_on(self, decision: Decision, proposed: Marks) -> Verdict {
+  if decision.value.is_empty() { return :refused(:no_value) }
+  subject = @subject_of(decision) else return :refused(:no_list_line)
+  if not @has_bars and subject.kind is not :remark { return :refused(:no_file) }
+
+  if marking_of(subject) is some(marking) {
+    if values_at(proposed, marking).size > 1 { return :refused(:contradicted) }
+  } else if decision.value != erased {
+    return :refused(:no_marking)
+  }
+
+  if @listed.has(subject) and decision.list_line == replace_control_chars(line_for(@all, subject)) {
+    :accepted(subject)
+  } else if is_as_decided(@all, subject, decision.value) {
+    :already_settled
+  } else {
+    :refused(:out_of_date)
+  }
+}
+
+// A player who settles on an erasure by hand may leave `erased` in the file.
+fn is_as_decided(all: Marks, subject: Slot, decided: Text) -> Bool {
+  if subject.kind is :remark and all.has(subject) { return false }
+  values = values_at(all, marking_of(subject) else return true)
+  if values.is_empty() { decided == erased } else { values == Set.of([decided]) }
+}

@@ -1,0 +1,117 @@
+import ./samples { marks_of }
+import ./score
+
+// Reads "bar 1, tempo: 80  OR  96 => 80".
+fn decision_of(text: Str) -> Decision {
+  (line, some(value)) = text.cut_text(" =>") else panic("a decision has an arrow")
+  Decision { line_number: 1, file: "a.txt", list_line: line, value: value.trim() }
+}
+
+fn verdicts(lines: Str, decisions: [Str]) -> List<Text> {
+  found = settle(marks_of(lines), lines.contains("bar "), decisions.map(decision_of))
+  found.verdicts.map(verdict => match verdict {
+    :accepted(_) => "settled"
+    :already_settled => "already"
+    :refused(refusal) => "{refusal.name}"
+  })
+}
+
+test "a decision is accepted only under today's very line" {
+  (line, verdict) = each(
+    ("bar 1, tempo: 104  OR  96", "settled"),
+    ("bar 1, tempo: 104 OR 96", "out_of_date"),
+    ("bar 1, tempo: 96  OR  104", "out_of_date"),
+    ("bar 01, Tempo: 104  OR  96", "out_of_date"),
+    ("bar 1, tempo: 104", "out_of_date"),
+    ("bar 1, bowing: up", "out_of_date"),
+    ("bar 1, breathe", "no_list_line"),
+    ("Ann, tempo: 96", "no_list_line"),
+  )
+  value = each("100", "(erased)")
+  expect verdicts("bar 1; tempo 96; tempo 104; bowing: up; breathe", ["{line} => {value}"])
+    == [verdict]
+}
+
+test "an old line is already settled only if the marking is just as decided" {
+  (lines, value, verdict) = each(
+    ("tempo 100", "100", "already"),
+    ("? tempo: 100", "100", "already"),
+    ("tempo 100; cello tempo: 60", "100", "already"),
+    ("", "(erased)", "already"),
+    ("? tempo: (erased)", "(erased)", "already"),
+    ("tempo 100; tempo 96", "100", "out_of_date"),
+    ("tempo 96", "100", "out_of_date"),
+    ("", "100", "out_of_date"),
+    ("", "", "no_value"),
+  )
+  expect verdicts("bar 1; {lines}", ["bar 1, tempo: 104  OR  96 => {value}"]) == [verdict]
+}
+
+test "a dropped tempo isn't already settled until its remark is gone" {
+  decision = "bar 1, a merge dropped tempo: 80{each("  NOW  90", " NOW 96", "")} => 96"
+  expect verdicts("bar 1; tempo 96; # a merge dropped tempo: 80", [decision]) == ["out_of_date"]
+  expect verdicts("bar 1; tempo 96; # a merge dropped tempo: 88", [decision]) == ["already"]
+}
+
+test "two values for a marking are both refused, even if a line is old, and none isn't a value" {
+  (today, before) = ("bar 1, a: 1  OR  2", "bar 1, a: 1  OR  3")
+  expect verdicts(each("bar 1; a: 1; a: 2", "bar 1; a: 1"), ["{today} => 1", "{before} => 3"])
+    == ["contradicted", "contradicted"]
+  expect verdicts("bar 1; a: 1; a: 2", ["{today} => 1", "{today} =>", "{today} => 1"])
+    == ["settled", "no_value", "settled"]
+}
+
+test "a file with no bars only has its dropped tempos decided" {
+  expect verdicts("a: 1; a: 2; tempo 96; # a merge dropped tempo: 80", [
+    "at the top, a: 1  OR  2 => 1",
+    "at the top, b: 1  OR  2 => (erased)",
+    "at the top, a merge dropped tempo: 80  NOW  96 => 80",
+  ]) == ["no_file", "no_file", "settled"]
+}
+
+test "a remark that names no marking can only be erased" {
+  line = "bar 1, a merge dropped it  NOW  (erased)"
+  expect verdicts("bar 1; it; # a merge dropped it", ["{line} => 80", "{line} => (erased)"])
+    == ["no_marking", "settled"]
+}
+
+// These are the pieces that a score, the list or a sheet treats specially.
+table Piece | text: Str {
+  new_line  | "\n  "
+  heading   | "\nbar 2-3 "
+  bar       | "bar 1"
+  space     | " "
+  comma     | ", "
+  colon     | ":"
+  question  | "? "
+  dropped   | "a merge dropped "
+  remark    | "\n  # a merge dropped "
+  tempo     | "Tempo"
+  value     | ": 80"
+  now       | "  NOW  "
+  rival     | "  OR  "
+  arrow     | "=>"
+  erased    | "(erased)"
+  control   | "\u{200f}"
+}
+
+test "however odd a listed line is, it can be settled, and settling it again changes nothing" (
+  names: List<List<Piece>>,
+  value_pieces: List<Piece>,
+) {
+  lines = names.map(name => name.map(piece => piece.text).join(""))
+  before = score.parse(lines.map(line => "  {line}: 1\n  {line}: 2\n").join("") + "bar 9")
+  value = "{value_pieces.map(piece => piece.text).join("").replace("\n", "")}{erased}"
+  list = discussion.describe("a.txt", before.marks(), has_bars: true).lines()
+  decisions = sheet.decisions_in(
+    list
+      .filter(line => line != "a.txt")
+      .map(line => "{replace_control_chars(line)}\n=> {value}\n")
+      .join("")
+  )
+
+  first = settle(before.marks(), true, decisions)
+  expect first.verdicts.all(verdict => verdict is :accepted(_) | :refused(:no_marking))
+  after = score.parse(before.settled(first.changes)).marks()
+  expect with_changes(after, settle(after, true, decisions).changes) == after
+}
