@@ -1409,3 +1409,23 @@ test "a file with a number and no tag is a score of its own" with scenarios {
     expect read_file(original) == anns and read_file("q/haydn (1).txt") == bens
   })
 }
+
+test "a merge waits for its turn" with scenarios {
+  with_conflict(() => {
+    turn = main_host().run_function(() => io.lock("q/.pencil/") catch e { panic("{e}") })
+    process = start_command("merge q")
+    wait(5s)
+    expect process.exit_code() is none and read_file(original) == anns
+
+    _ = take turn
+    wait(1s)
+    expect process.exit_code() == 0 and read_file(original) == merged
+  })
+}
+
+test "saves are remembered even where there's no turn to take" with scenarios {
+  scenarios.run(main, autostart: false, files: [(original, agreed), ("q/.pencil", "mine")], () => {
+    _ = run_command("merge q --memory m")
+    expect files_below("m/").size == 1 and read_file(list_file) is not none
+  })
+}

@@ -16,14 +16,22 @@ import ./names
 
 pub type SharedFolder { pub readonly files: io.Folder }
 
-const holding = ".pencil/holding"
-const archive = ".pencil/put-away"
+const own_folder = ".pencil"
+const holding = "{own_folder}/holding"
+const archive = "{own_folder}/put-away"
 
 // A replacement has this name until it's complete.
 const draft = "draft"
 
 pub fn SharedFolder.open(path: Path) -> SharedFolder {
   SharedFolder { files: io.Folder.open_to_edit(path) }
+}
+
+// Waits until no other pencil is sweeping or settling here, and keeps them waiting until the result
+// is dropped. The shared folder's own lock won't do, since a watcher never lets go of that.
+pub fn SharedFolder.take_turn(self) -> io.Lock {
+  if not @files.exists(own_folder) { @files.make_folders(own_folder) }
+  @files.subfolder(own_folder).lock()
 }
 
 fn digest(contents: [u8]) -> Text { codec.hex(sha256.sha256(contents)[..8]) }

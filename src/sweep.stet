@@ -40,6 +40,16 @@ type Reading { text: Text, score: Score }
   claim identical(@score, score.parse(@text))
 
 pub fn Sweeper.sweep(self) -> Leftovers {
+  _turn = @folder.take_turn() catch e {
+    // Where we can't have a folder of our own, nothing can be settled, so there's no turn to take.
+    if e.reason is :denied | :read_only | :full | :link | :not_folder { return @sweep_in_turn() }
+    return Leftovers { failures: ["{e}"] }
+  }
+
+  @sweep_in_turn()
+}
+
+fn Sweeper.sweep_in_turn(self) -> Leftovers {
   var left = Leftovers {}
   @folder.release_held() catch e { left.failures.push("{e}") }
   originals = shared_folder.find_originals(@folder.files, e => left.failures.push("{e}"))
