@@ -12,6 +12,9 @@ const heading = "Bars to discuss at the next rehearsal\n"
 const instructions = """
   To settle one, delete the line that lost from the file of markings.
   To clear a dropped tempo, delete its "# a merge dropped" remark from that file.
+  Or save a copy of this list under another name, as a sheet for your decisions.
+  Below each line that you decide, add a line such as "=> 100" or "=> (erased)".
+  Then "pencil settle FOLDER SHEET" carries them all out.
   pencil rewrites this list, so don't edit it.
   """
 

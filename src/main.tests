@@ -1429,3 +1429,93 @@ test "saves are remembered even where there's no turn to take" with scenarios {
     expect files_below("m/").size == 1 and read_file(list_file) is not none
   })
 }
+
+// In a sheet, only a ">" that begins a line is an indent.
+fn sheet_of(lines: Str) -> Text { lines.replace(" / >", "\n  ").replace(" / ", "\n") + "\n" }
+
+fn run_sheet() -> CommandResult { run_command("settle q sheet.txt") }
+
+fn settle_by(lines: Str) -> CommandResult {
+  write_file("sheet.txt", sheet_of(lines))
+  run_sheet()
+}
+
+// Each refusal is a line number and a reason.
+fn summary(settled: Int, already: Int = 0, refusals: [(Int, Str)] = []) -> CommandResult {
+  CommandResult {
+    exit_code: if refusals.is_empty() { 0 } else { 1 },
+    stdout: "{settled} settled, {already} already settled, {refusals.size} refused\n",
+    stderr: refusals.map(((number, reason)) => "line {number} is refused: {reason}\n").join(""),
+  }
+}
+
+fn expect_saved_list(list: Str) {
+  expect (read_file(list_file) else "").starts_with("{list_heading}{list}\nTo settle one")
+}
+
+const tempo_line = ">bar 1, tempo: 104  OR  96"
+const bowing_line = ">bar 1, cello bowing: hooked  OR  up"
+const usual_sheet = "haydn.txt / {tempo_line} / => 100 / {bowing_line} / => up"
+const as_decided = "bar 1 / >tempo: 100 / >cello bowing: up"
+
+test "a sheet is carried out once, with or without a watcher, and its old text is kept"
+    with scenarios {
+  with_two_disagreements(() => {
+    is_watched = each(false, true)
+    if is_watched { _ = start_command("watch q --patience 0s") }
+    wait(1s)
+    (open, began) = (original_text(), Clock.monotonic())
+    expect settle_by(usual_sheet) == summary(2) and Clock.monotonic() - began < 10s
+    expect original_text() == file_of(as_decided) and is_put_away(open)
+    expect_saved_list("None.\n")
+
+    before = files_below("")
+    expect run_sheet() == summary(0, already: 2) and files_below("") == before
+    write_file(bens_copy, file_of(fast_and_hooked))
+    wait(2s)
+    expect merge().exit_code == if is_watched { 1 } else { 0 }
+    expect original_text() == file_of(as_decided) and read_file(bens_copy) is none
+
+    write_file(cats_copy, file_of("{as_decided} / ># calm"))
+    if is_watched { wait(2s) } else { merge_everything() }
+    expect original_text() == file_of("{as_decided} / ># calm")
+  })
+}
+
+test "a sheet can be the whole saved list, from Windows, in the shared folder" with scenarios {
+  with_two_disagreements(() => {
+    text = (read_file(list_file) else "")
+      .replace("OR  96\n", "OR  96\n=> 100\n")
+      .replace("OR  up\n", "OR  up\n=> up\n")
+      .replace("\n", "\r\n")
+    expect text.contains("pencil settle FOLDER SHEET")
+    write_file("q/tuesday.txt", text)
+    expect run_command("settle q q/tuesday.txt") == summary(2)
+    expect original_text() == file_of(as_decided) and read_file("q/tuesday.txt") == text
+    expect_saved_list("None.\n")
+  })
+}
+
+test "a sheet that can't be read, has no decisions or is the saved list changes nothing"
+    with scenarios {
+  with_two_disagreements(() => {
+    write_file("blank.txt", read_file(list_file) else "")
+    write_file("latin.txt", concat([sheet_of(usual_sheet), [0xe9]]))
+    write_file("torn.txt", sheet_of("{usual_sheet}\u{0}"))
+    write_file(list_file, list_heading + sheet_of(usual_sheet))
+    before = files_below("")
+
+    path = each(
+      "missing.txt",
+      "q",
+      "blank.txt",
+      "latin.txt",
+      "torn.txt",
+      list_file,
+      "q/./bars-to-discuss.txt",
+    )
+    result = run_command("settle q {path}")
+    expect result.exit_code == 1 and result.stdout == "" and result.stderr.starts_with("pencil: ")
+    expect files_below("") == before
+  })
+}

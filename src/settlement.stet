@@ -9,6 +9,9 @@ pub table Refusal | reason: Str {
   no_value        | "it has no value"
   no_list_line    | "it isn't just below a line of the list"
   no_file         | "it isn't under a file that the list covers"
+  own_sheet       | "its file is the sheet itself"
+  unmerged_copy   | "its file has a copy that isn't merged yet"
+  unfinished      | "its file hasn't arrived in full"
   no_marking      | "its remark names no marking, so it can only be (erased)"
   contradicted    | "another decision gives that marking a different value"
   out_of_date     | "its line isn't on today's list"
@@ -50,6 +53,12 @@ pub fn settle(all: Marks, has_bars: Bool, decisions: [Decision]) -> Settlement {
   }
 
   Settlement { verdicts, changes }
+}
+
+// Returns the first thing that a decision lacks, if it has no file to be judged against.
+pub fn refusal_without_file(decision: Decision) -> Refusal {
+  if decision.value.is_empty() { return :no_value }
+  if decision.list_line is none { :no_list_line } else { :no_file }
 }
 
 fn values_for(decided: Text) -> Values {

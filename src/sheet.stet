@@ -6,11 +6,12 @@
 import unicode
 import ./score { is_indented, single_spaced }
 
-// A line that begins with "=>", and whatever the lines above it say that it's about.
-pub data Decision { line_number: Int, file: Text?, list_line: Text?, value: Text }
+// A line that begins with "=>", and whatever the lines above it say that it's about. `file` is
+// empty if they name none.
+pub data Decision { line_number: Int, file: Text, list_line: Text?, value: Text }
 
 pub fn decisions_in(text: Str) -> List<Decision> {
-  var decisions = List<Decision>(), file: Text? = none, list_line: Text? = none
+  var decisions = List<Decision>(), file = "", list_line: Text? = none
   for index, line in text.lines() {
     words = unicode.trim(line)
     if words.is_empty() { continue }

@@ -1,7 +1,7 @@
 // Returns each decision as its number, file, list line and value.
 fn read(text: Str) -> List<Text> {
   decisions_in(text).map(found => {
-    "{found.line_number}|{found.file else "-"}|{found.list_line else "-"}|{found.value}"
+    "{found.line_number}|{found.file}|{found.list_line else "-"}|{found.value}"
   })
 }
 
@@ -22,7 +22,7 @@ test "only an arrow that begins a line makes a decision" {
 
 test "a decision may lack any of its parts" {
   expect read("=> 1\n  one\n=> 2\n  two\na.txt\n=> 3\n  three\n=>")
-    == ["1|-|-|1", "3|-|one|2", "6|a.txt|-|3", "8|a.txt|three|"]
+    == ["1||-|1", "3||one|2", "6|a.txt|-|3", "8|a.txt|three|"]
 }
 
 test "a decision is neither a list line nor a file" {

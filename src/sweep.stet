@@ -1,5 +1,7 @@
 // One look at the whole folder, which remembers each original, merges its conflict copies and lists
 // the bars to discuss. It goes by what's on the disk, so it's always safe to run again.
+part settle
+
 import io
 import system
 import ./agenda
@@ -12,7 +14,7 @@ import ./shared_folder { SharedFolder }
 pub data Sweeper {
   folder: SharedFolder,
   memories: MemoryStore,
-  patience: Duration,  // how long a copy waits for an original that looks out of date
+  patience: Duration = 0s,  // how long a copy waits for an original that looks out of date
 }
 
 // What a sweep had to leave for a later one.
