@@ -1675,3 +1675,129 @@ test "settling doesn't overwrite a player's own file with the list, and says so"
     expect result.stderr.contains("can't write the list") and read_file(list_file) == "my notes"
   })
 }
+
+const two_file_sheet = "haydn.txt / {tempo_line} / => 104 / {bowing_line} / => hooked / op76/ii.txt / {dropped_80} / => 80 / {dropped_88} / => 80"
+
+// Checks what's left after `stopped_run` has begun on a sheet for two files.
+fn check_stopped_settlement(stopped_run: fn()) {
+  with_two_disagreements(() => {
+    (open, second, slow) = (original_text(), "q/op76/ii.txt", file_of("bar 2 / >tempo: 80"))
+    write_file(second, file_of(two_dropped))
+    write_file("sheet.txt", sheet_of(two_file_sheet))
+    stopped_run()
+
+    is_done = [original_text() == file_of(fast_and_hooked), read_file(second) == slow]
+    expect is_done[0] or original_text() == open
+    expect is_done[1] or read_file(second) == file_of(two_dropped)
+
+    already = 2 * is_done.count(done => done)
+    expect run_sheet() == summary(4 - already, already)
+    scenarios.power_loss()
+    expect original_text() == file_of(fast_and_hooked) and read_file(second) == slow
+    expect is_put_away(open) and is_put_away(file_of(two_dropped))
+    expect files_below("q/.pencil/holding").is_empty()
+    expect_saved_list("None.\n")
+    expect_settlement_to_meet_one_by_hand(original)
+    expect_no_change_from(bens_copy, file_of(fast_and_hooked))
+  })
+}
+
+test "whatever fails, a score has all its decisions or none, and the sheet then finishes"
+    with scenarios {
+  set_time_limit(120s)
+  check_stopped_settlement(() => {
+    simulate(() => { _ = run_sheet() })
+    scenarios.power_loss()
+  })
+}
+
+// Runs the sheet, and does something just before one of its file operations. Returns false if the
+// run was over by then.
+fn sheet_interrupted_by(interruption: concurrent fn(), operations: Int = file_operations) -> Bool {
+  operation = each(1..=operations)
+  (_, done) = sim.pause_at_file_operation(operation, 1m, run_sheet, _ => interruption())
+  if operation == operations { expect done is none }
+  done is not none
+}
+
+test "a sheet that follows a killed one finishes its work, and remembers it" with scenarios {
+  set_time_limit(120s)
+  check_stopped_settlement(() => {
+    _ = sheet_interrupted_by(() => scenarios.kill(), operations: 2 * file_operations)
+  })
+}
+
+test "a value and a remark that are saved at any moment of settling aren't lost" with scenarios {
+  set_time_limit(120s)
+  with_two_disagreements(() => {
+    write_file("sheet.txt", sheet_of(usual_sheet))
+    is_saved = sheet_interrupted_by(() => {
+      write_file(original, original_text() + "  cello bowing: slurred\n  # calm\n")
+    })
+
+    is_rescued = files_below("q/haydn (").size == 1
+    merge_everything()
+    if is_rescued {
+      // The save came back as a copy that still has the disagreements, so it reopens them.
+      expect original_text().contains("# calm")
+        and listed() == list_of([
+          "bar 1, tempo: 100  OR  104  OR  96",
+          "bar 1, cello bowing: hooked  OR  slurred  OR  up",
+        ])
+    } else if is_saved {
+      expect Marking.bowing.has_value("slurred") and original_text().contains("# calm")
+      expect run_sheet().stderr == "line 5 is refused: {out_of_date}\n"
+      expect Marking.bowing.has_value("slurred") and Marking.tempo.has_value("100")
+    } else {
+      expect original_text() == file_of(as_decided)
+    }
+  })
+}
+
+test "a copy that the watcher gets at any moment of settling keeps its tempo and its receipt"
+    with scenarios {
+  set_time_limit(120s)
+  with_two_disagreements(() => {
+    write_file("sheet.txt", sheet_of(usual_sheet))
+    watching = start_command("watch q --patience 0s")
+    wait(2s)
+    if not sheet_interrupted_by(() => write_file(cats_copy, file_of(third_tempo))) { return }
+
+    wait(5s)
+    expect Marking.tempo.has_value("112") and watching.exit_code() is none
+    write_file(original, file_of(as_decided))
+    write_file(cats_copy, file_of(third_tempo))
+    wait(5s)
+    expect original_text() == file_of(as_decided) and read_file(cats_copy) is none
+  })
+}
+
+test "a sheet and a merge, or two sheets, act as if one ran after the other" with scenarios {
+  set_time_limit(120s)
+  with_two_disagreements(() => {
+    write_file("sheet.txt", sheet_of(usual_sheet))
+    write_file("other.txt", sheet_of(usual_sheet.replace("100", "88")))
+    (settling, merging) = ("settle q sheet.txt", "merge q --patience 0s")
+    (first, second) =
+      each((settling, merging), (merging, settling), (settling, "settle q other.txt"))
+    if [first, second].has(merging) { write_file(cats_copy, file_of(third_tempo)) }
+    scenarios.check_concurrent(first, second, reads: ["list q"])
+  })
+}
+
+test "wherever its merge was killed, a copy that comes again doesn't undo a settlement"
+    with scenarios {
+  set_time_limit(120s)
+  with_remembered(slow_and_down, () => {
+    write_file(original, file_of(walking_and_up))
+    write_file(bens_copy, file_of(fast_and_hooked))
+    wait(3m)
+    _ = merge_interrupted_by(() => scenarios.kill())
+    if original_text() == file_of(walking_and_up) { merge_everything() }
+
+    // A player sees that it's merged, and tidies it away before pencil can.
+    if read_file(bens_copy) is not none { scenarios.remove_file(bens_copy) }
+    expect settle_by(usual_sheet) == summary(2)
+    expect_no_change_from(bens_copy, file_of(fast_and_hooked))
+  })
+}

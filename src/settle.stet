@@ -3,6 +3,7 @@
 part of sweep
 
 import printf
+import ./names
 import ./settlement { Refusal, Verdict }
 import ./sheet { Decision }
 
@@ -63,7 +64,10 @@ pub fn Sweeper.settle(
     }
   }
 
-  agenda.publish(@folder.files, agenda.of_folder(@folder.files)) catch e {
+  {
+    agenda.publish(@folder.files, agenda.of_folder(@folder.files))
+    @folder.make_durable(names.agenda)  // A run that was stopped may have left it unsynced.
+  } catch e {
     report.failures.push("can't write the list of bars: {e}")
   }
 
