@@ -1801,3 +1801,113 @@ test "wherever its merge was killed, a copy that comes again doesn't undo a sett
     expect_no_change_from(bens_copy, file_of(fast_and_hooked))
   })
 }
+
+// The rest is a plain model of settling one file, from the ticket's words.
+data Line { place: Place, label: Label, value: Value }
+
+// A decision under the list's line for a marking, or for one dropped tempo.
+data Choice { place: Place, label: Label, dropped: Value?, line: Text, value: Value }
+
+fn entries_of(lines: [Line]) -> List<Entry> {
+  lines.map(line => Entry {
+    piece: :haydn,
+    place: line.place,
+    label: line.label,
+    value: line.value,
+  })
+}
+
+fn model_list(entries: [Entry]) -> List<Text> {
+  parts = Place.all.map(place => lines_to_discuss(entries.filter(entry => entry.place == place)))
+  parts.join("").lines().map(line => "{line}")
+}
+
+// Returns none if the entry isn't on the list.
+fn Entry.decided_as(self, value: Value, list: [Text]) -> Choice? {
+  is_remark = @label is :dropped
+  start = "  {@place.listed_as}, {@label.listed_as}: {if is_remark { @value.text } else { "" }}"
+  Choice {
+    place: @place,
+    label: if is_remark { :tempo } else { @label },
+    dropped: if is_remark { @value } else { none },
+    line: try list.first_where(line => line.starts_with(start)),
+    value,
+  }
+}
+
+fn Choice.has_marking(self, entry: Entry) -> Bool {
+  entry.place == @place and entry.label == @label
+}
+
+fn Choice.has_remark(self, entry: Entry) -> Bool {
+  entry.place == @place and entry.label is :dropped and @dropped == entry.value
+}
+
+fn Choice.is_contradicted(self, choices: [Choice]) -> Bool {
+  choices.any(other => other.place == @place and other.label == @label and other.value != @value)
+}
+
+fn Choice.is_done_in(self, entries: [Entry]) -> Bool {
+  own = entries.filter(entry => @has_marking(entry))
+  own.all(entry => entry.value == @value)
+    and (@value is :erased or not own.is_empty())
+    and not entries.any(entry => @has_remark(entry))
+}
+
+fn model_settle(edit entries: List<Entry>, choices: [Choice]) -> CommandResult {
+  found = copy entries
+  var settled = 0, already = 0, refusals = List<(Int, Str)>()
+  for at, choice in choices {
+    if choice.is_contradicted(choices) {
+      refusals.push((3 + 2 * at, contradicted))
+    } else if model_list(found).has(choice.line) {
+      settled += 1
+      entries.retain(entry => not choice.has_marking(entry) and not choice.has_remark(entry))
+      if choice.value is not :erased {
+        entries.push(Entry {
+          piece: :haydn,
+          place: choice.place,
+          label: choice.label,
+          value: choice.value,
+        })
+      }
+    } else if choice.is_done_in(found) {
+      already += 1
+    } else {
+      refusals.push((3 + 2 * at, out_of_date))
+    }
+  }
+
+  summary(settled, already, refusals)
+}
+
+test "any sheet does what the model does, twice, whatever has been saved since it was copied" (
+  at_rehearsal: List<(Line, Value?)>,
+  deleted: (Place, Value)?,
+  added: List<Line>,
+) with scenarios {
+  set_time_limit(120s)
+  with_agreed_version(() => {
+    var entries = entries_of(at_rehearsal.map(((line, _)) => line)), choices = List<Choice>()
+    list = model_list(entries)
+    for at, entry in entries {
+      if at_rehearsal[at].1 is some(value) and entry.decided_as(value, list) is some(choice) {
+        choices.push(choice)
+      }
+    }
+
+    if choices.is_empty() { return }
+    decided = choices.map(choice => "{choice.line}\n=> {choice.value.text}\n")
+    write_file("sheet.txt", "haydn.txt\n{decided.join("")}")
+    entries.retain(entry => deleted != (entry.place, entry.value))
+    entries.extend(entries_of(added.first_items(2)))
+    write_file(original, file_with(entries))
+
+    for _ in 0..2 {
+      expected = model_settle(edit entries, choices)
+      expect run_sheet() == expected
+      expect score.parse(original_text()).marks() == score.parse(file_with(entries)).marks()
+      expect_saved_list(listed())
+    }
+  })
+}
