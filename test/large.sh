@@ -36,3 +36,11 @@ cp faster.txt quartet/long.txt
 "$PROGRAM" merge quartet --memory memory --patience 0s
 test "$(grep -c 'a merge dropped tempo: 80' quartet/bars-to-discuss.txt)" = 15000
 grep -v '# a merge dropped' quartet/long.txt | cmp - faster.txt
+
+# One sheet decides them all.
+sed '/  NOW  96$/a => 80' quartet/bars-to-discuss.txt > sheet.txt
+settle() { "$PROGRAM" settle quartet sheet.txt --memory memory; }
+test "$(settle)" = '15000 settled, 0 already settled, 0 refused'
+test "$(settle)" = '0 settled, 15000 already settled, 0 refused'
+sed '1,90000s/tempo: 96/tempo: 80/' faster.txt | cmp - quartet/long.txt
+grep -q '^None' quartet/bars-to-discuss.txt

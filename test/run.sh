@@ -68,6 +68,19 @@ wait_for grep -q 'viola bowing: up' $score
 printf 'bar 1\n  ? tempo: 96\n  cello bowing: hooked\nbar 2\n  viola fingering: 3\n  viola bowing: up\n' |
   diff - $score
 
+# A sheet is settled beside the watcher, which goes on. A link to the saved list isn't a sheet.
+deliver $score 'bar 1\n  ? Tempo: 104\n  ? tempo: 96\n'
+wait_for grep -q 'bar 1, tempo: 104  OR  96' $list
+sed '/104  OR  96/a => 100' $list > quartet/tuesday.txt
+ln -s $list link.txt
+"$PROGRAM" settle quartet link.txt --memory state/pencil 2>&1 | grep -q 'decide on a copy'
+timeout 10 "$PROGRAM" settle quartet quartet/tuesday.txt --memory state/pencil > summary
+echo '1 settled, 0 already settled, 0 refused' | diff - summary
+grep -q '^None' $list
+deliver $copy "$bens"
+wait_for test ! -e $copy
+printf 'bar 1\n  Tempo: 100\n' | diff - $score
+
 # The watcher stops if its folder goes away.
 mv quartet elsewhere
 wait_for grep -q 'no such file or folder' log
