@@ -106,13 +106,20 @@ pub fn line_for(all: Marks, slot: Slot) -> Text {
     if marking_of(slot) is some(marking) and says(all, marking, value) { result.contains(value) }
   }
 
-  values = if marking_of(slot) is some(marking) { values_at(all, marking) } else { Set() }
-  choice = if values.is_empty() { erased } else { choice_between(values.keys().sorted()) }
   if slot.kind is :remark {
-    "{place_of(slot)}, {slot.name.trim_prefix("# ")}  NOW  {choice}"
+    "{place_of(slot)}, {slot.name.trim_prefix("# ")}  NOW  {present_values(all, slot)}"
   } else {
-    "{place_of(slot)}, {slot.name}: {choice}"
+    "{place_of(slot)}, {slot.name}: {present_values(all, slot)}"
   }
+}
+
+fn present_values(all: Marks, listed: Slot) -> Text {
+  claim every value: Text {
+    if marking_of(listed) is some(marking) and says(all, marking, value) { result.contains(value) }
+  }
+
+  values = values_at(all, marking_of(listed) else return erased)
+  if values.is_empty() { erased } else { choice_between(values.keys().sorted()) }
 }
 
 // Returns the slots that a line of the list, old or new, may stand for. There can be two, since a
@@ -159,6 +166,12 @@ pub fn listed_slots(all: Marks, has_bars: Bool) -> List<Slot> {
   (disputes + all.keys().filter(is_tempo_remark)).sorted_by(slot => score.bar_order(slot.bar))
 }
 
+proof fn spell_out_remark(all: Marks, slot: Slot, tempo: Text) {
+  claim "  {line_for(all, tempo_remark(slot, tempo))}\n"
+    == "  {place_of(slot)}, a merge dropped {slot.name}: {tempo}  NOW  {present_values(all, tempo_remark(slot, tempo))}\n"
+  claim is_tempo_remark(tempo_remark(slot, tempo))
+}
+
 // Returns one file's part of the list, which is empty if there's nothing to discuss.
 pub fn describe(file: Str, all: Marks, has_bars: Bool) -> Text {
   claim result.is_empty()
@@ -168,7 +181,8 @@ pub fn describe(file: Str, all: Marks, has_bars: Bool) -> Text {
   // A tempo that a merge has only kept in a remark is listed under its bar.
   claim every slot: Slot, tempo: Text {
     if all.has(tempo_remark(slot, tempo)) {
-      result.contains("  {place_of(slot)}, a merge dropped {slot.name}: {tempo}  NOW  ")
+      now = present_values(all, tempo_remark(slot, tempo))
+      result.contains("  {place_of(slot)}, a merge dropped {slot.name}: {tempo}  NOW  {now}\n")
     }
   }
 
@@ -181,6 +195,17 @@ pub fn describe(file: Str, all: Marks, has_bars: Bool) -> Text {
     invariant every done in slots[..at] { text.contains("  {line_for(all, done)}\n") }
 
     text.add("  {line_for(all, slot)}\n")
+  }
+
+  prove every slot: Slot, tempo: Text {
+    if all.has(tempo_remark(slot, tempo)) {
+      now = present_values(all, tempo_remark(slot, tempo))
+      text.contains("  {place_of(slot)}, a merge dropped {slot.name}: {tempo}  NOW  {now}\n")
+    }
+  } by {
+    spell_out_remark(all, slot, tempo)
+    prove slots.has(tempo_remark(slot, tempo))
+    prove text.contains("  {line_for(all, tempo_remark(slot, tempo))}\n")
   }
 
   text

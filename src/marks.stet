@@ -33,7 +33,16 @@ pub fn with_changes(marks: Marks, changes: Marks) -> Marks {
   }
 
   var changed = copy marks
-  for slot, values in changes { changed[slot] = values }
+  for slot, values in changes {
+    invariant every other: Slot, value: Text {
+      is_done = changes.has(other) and not _rest.has(other)
+      says(changed, other, value)
+        == if is_done { says(changes, other, value) } else { says(marks, other, value) }
+    }
+
+    changed[slot] = values
+  }
+
   changed.retain((_, values) => not values.is_empty())
   changed
 }

@@ -77,6 +77,17 @@ pub fn Sweeper.settle(
 
 // If this fails, it has added nothing to the report.
 fn Sweeper.settle_file(self, original: Str, decisions: [Decision], edit report: Report) {
+  claim SharedFolder.replace.calls.size <= 1
+
+  // The score is only replaced if it still has the text that the decisions were judged against, and
+  // only by one that has all of their changes and no others.
+  claim before SharedFolder.replace(_, path, was, now) {
+    path == original and any settlement.settle(judged, _, _) returned decided {
+      identical(judged, score.parse(was).marks())
+        and score.parse(now).marks() == marks.with_changes(judged, decided.changes)
+    }
+  }
+
   ours = @read(original) else return report.refuse(decisions, Refusal.unfinished.reason)
   found = settlement.settle(ours.score.marks(), ours.score.has_bars(), decisions)
 

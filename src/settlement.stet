@@ -27,6 +27,8 @@ spec fn is_under(decision: Decision, all: Marks, listed: Slot) -> Bool {
   decision.list_line == replace_control_chars(line_for(all, listed))
 }
 
+spec fn is_about(listed: Slot, slot: Slot) -> Bool { slot == listed or marking_of(listed) == slot }
+
 // Whether the changes leave the marking with just this value, and delete any remark that was
 // listed.
 spec fn carries_out(changes: Marks, listed: Slot, decided: Text) -> Bool {
@@ -39,20 +41,99 @@ spec fn carries_out(changes: Marks, listed: Slot, decided: Text) -> Bool {
 }
 
 pub fn settle(all: Marks, has_bars: Bool, decisions: [Decision]) -> Settlement {
-  judge = Judge.new(all, has_bars)
-  proposed = judge.proposed_values(decisions)
-  var verdicts = List<Verdict>(), changes: Marks = Map()
-  for decision in decisions {
-    verdict = judge.verdict_on(decision, proposed)
-    if verdict is :accepted(listed) {
-      if listed.kind is :remark { changes[listed] = Set() }
-      if marking_of(listed) is some(marking) { changes[marking] = values_for(decision.value) }
-    }
+  claim result.verdicts.size == decisions.size
 
-    verdicts.push(verdict)
+  // A decision is only accepted under a line of today's list, and then it's carried out in full.
+  claim every at, verdict in result.verdicts {
+    if verdict is :accepted(listed) {
+      listed_slots(all, has_bars).has(listed)
+        and is_under(decisions[at], all, listed)
+        and carries_out(result.changes, listed, decisions[at].value)
+    }
   }
 
-  Settlement { verdicts, changes }
+  // Nothing else changes.
+  claim every slot, _ in result.changes {
+    any verdict in result.verdicts { verdict is :accepted(listed) and is_about(listed, slot) }
+  }
+
+  // No remark is added.
+  claim every slot: Slot, value: Text {
+    if slot.kind is :remark and says(with_changes(all, result.changes), slot, value) {
+      says(all, slot, value)
+    }
+  }
+
+  // Nobody loses a value or a remark that wasn't written on a line which they decided.
+  claim every slot: Slot, value: Text {
+    if says(all, slot, value) and not says(with_changes(all, result.changes), slot, value) {
+      any decision in decisions {
+        any listed: Slot {
+          is_under(decision, all, listed)
+            and is_about(listed, slot)
+            and line_for(all, listed)
+              .contains(if slot.kind is :remark { slot.name.trim_prefix("# ") } else { value })
+        }
+      }
+    }
+  }
+
+  verdicts = verdicts_on(all, has_bars, decisions)
+  Settlement { changes: changes_for(decisions, verdicts), verdicts }
+}
+
+// Whether the accepted decisions give each marking only one value.
+spec fn are_consistent(decisions: [Decision], verdicts: [Verdict]) -> Bool {
+  verdicts.size == decisions.size and every first in 0..verdicts.size, second in 0..verdicts.size {
+    if verdicts[first] is :accepted(one)
+        and verdicts[second] is :accepted(other)
+        and marking_of(one) is some(marking)
+        and marking_of(other) == marking {
+      decisions[first].value == decisions[second].value
+    }
+  }
+}
+
+fn verdicts_on(all: Marks, has_bars: Bool, decisions: [Decision]) -> List<Verdict> {
+  claim are_consistent(decisions, result)
+  claim every at, verdict in result {
+    if verdict is :accepted(listed) {
+      listed_slots(all, has_bars).has(listed) and is_under(decisions[at], all, listed)
+    }
+  }
+
+  judge = Judge.new(all, has_bars)
+  subjects = decisions.map(decision => judge.subject_of(decision))
+  proposed = proposed_values(decisions, subjects)
+  List.filled_by(decisions.size, at => judge.verdict_on(decisions[at], subjects[at], proposed))
+}
+
+fn changes_for(decisions: [Decision], verdicts: [Verdict]) -> Marks {
+  proved require are_consistent(decisions, verdicts)
+  claim every at, verdict in verdicts {
+    if verdict is :accepted(listed) { carries_out(result, listed, decisions[at].value) }
+  }
+
+  claim every slot, _ in result {
+    any verdict in verdicts { verdict is :accepted(listed) and is_about(listed, slot) }
+  }
+
+  var changes: Marks = Map()
+  for at, verdict in verdicts {
+    invariant every done in 0..at {
+      if verdicts[done] is :accepted(listed) { carries_out(changes, listed, decisions[done].value) }
+    }
+
+    invariant every slot, _ in changes {
+      any given in verdicts { given is :accepted(listed) and is_about(listed, slot) }
+    }
+
+    :accepted(listed) = verdict else continue
+    if listed.kind is :remark { changes[listed] = Set() }
+    if marking_of(listed) is some(marking) { changes[marking] = values_for(decisions[at].value) }
+  }
+
+  changes
 }
 
 // Returns the first thing that a decision lacks, if it has no file to be judged against.
@@ -85,11 +166,20 @@ fn Judge.subject_of(self, decision: Decision) -> Slot? {
 }
 
 // Returns all the values that the decisions give each marking.
-fn Judge.proposed_values(self, decisions: [Decision]) -> Marks {
-  var proposed: Marks = Map()
-  for decision in decisions {
+fn proposed_values(decisions: [Decision], subjects: [Slot?]) -> Marks {
+  require subjects.size == decisions.size
+  claim every at, decision in decisions {
     if not decision.value.is_empty()
-        and @subject_of(decision) is some(subject)
+        and subjects[at] is some(subject)
+        and marking_of(subject) is some(marking) {
+      says(result, marking, decision.value)
+    }
+  }
+
+  var proposed: Marks = Map()
+  for at, decision in decisions {
+    if not decision.value.is_empty()
+        and subjects[at] is some(subject)
         and marking_of(subject) is some(marking) {
       proposed.get_or_insert(marking, Set()).add(decision.value)
     }
@@ -98,9 +188,17 @@ fn Judge.proposed_values(self, decisions: [Decision]) -> Marks {
   proposed
 }
 
-fn Judge.verdict_on(self, decision: Decision, proposed: Marks) -> Verdict {
+fn Judge.verdict_on(self, decision: Decision, about: Slot?, proposed: Marks) -> Verdict {
+  claim if result is :accepted(listed) {
+    about == listed
+      and not decision.value.is_empty()
+      and @listed.has(listed)
+      and is_under(decision, @all, listed)
+      and (if marking_of(listed) is some(marking) { values_at(proposed, marking).size <= 1 })
+  }
+
   if decision.value.is_empty() { return :refused(:no_value) }
-  subject = @subject_of(decision) else return :refused(:no_list_line)
+  subject = about else return :refused(:no_list_line)
   if not @has_bars and subject.kind is not :remark { return :refused(:no_file) }
 
   if marking_of(subject) is some(marking) {

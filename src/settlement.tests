@@ -7,7 +7,7 @@ fn decision_of(text: Str) -> Decision {
   Decision { line_number: 1, file: "a.txt", list_line: line, value: value.trim() }
 }
 
-fn verdicts(lines: Str, decisions: [Str]) -> List<Text> {
+fn judged(lines: Str, decisions: [Str]) -> List<Text> {
   found = settle(marks_of(lines), lines.contains("bar "), decisions.map(decision_of))
   found.verdicts.map(verdict => match verdict {
     :accepted(_) => "settled"
@@ -28,7 +28,7 @@ test "a decision is accepted only under today's very line" {
     ("Ann, tempo: 96", "no_list_line"),
   )
   value = each("100", "(erased)")
-  expect verdicts("bar 1; tempo 96; tempo 104; bowing: up; breathe", ["{line} => {value}"])
+  expect judged("bar 1; tempo 96; tempo 104; bowing: up; breathe", ["{line} => {value}"])
     == [verdict]
 }
 
@@ -44,25 +44,25 @@ test "an old line is already settled only if the marking is just as decided" {
     ("", "100", "out_of_date"),
     ("", "", "no_value"),
   )
-  expect verdicts("bar 1; {lines}", ["bar 1, tempo: 104  OR  96 => {value}"]) == [verdict]
+  expect judged("bar 1; {lines}", ["bar 1, tempo: 104  OR  96 => {value}"]) == [verdict]
 }
 
 test "a dropped tempo isn't already settled until its remark is gone" {
   decision = "bar 1, a merge dropped tempo: 80{each("  NOW  90", " NOW 96", "")} => 96"
-  expect verdicts("bar 1; tempo 96; # a merge dropped tempo: 80", [decision]) == ["out_of_date"]
-  expect verdicts("bar 1; tempo 96; # a merge dropped tempo: 88", [decision]) == ["already"]
+  expect judged("bar 1; tempo 96; # a merge dropped tempo: 80", [decision]) == ["out_of_date"]
+  expect judged("bar 1; tempo 96; # a merge dropped tempo: 88", [decision]) == ["already"]
 }
 
 test "two values for a marking are both refused, even if a line is old, and none isn't a value" {
   (today, before) = ("bar 1, a: 1  OR  2", "bar 1, a: 1  OR  3")
-  expect verdicts(each("bar 1; a: 1; a: 2", "bar 1; a: 1"), ["{today} => 1", "{before} => 3"])
+  expect judged(each("bar 1; a: 1; a: 2", "bar 1; a: 1"), ["{today} => 1", "{before} => 3"])
     == ["contradicted", "contradicted"]
-  expect verdicts("bar 1; a: 1; a: 2", ["{today} => 1", "{today} =>", "{today} => 1"])
+  expect judged("bar 1; a: 1; a: 2", ["{today} => 1", "{today} =>", "{today} => 1"])
     == ["settled", "no_value", "settled"]
 }
 
 test "a file with no bars only has its dropped tempos decided" {
-  expect verdicts("a: 1; a: 2; tempo 96; # a merge dropped tempo: 80", [
+  expect judged("a: 1; a: 2; tempo 96; # a merge dropped tempo: 80", [
     "at the top, a: 1  OR  2 => 1",
     "at the top, b: 1  OR  2 => (erased)",
     "at the top, a merge dropped tempo: 80  NOW  96 => 80",
@@ -71,7 +71,7 @@ test "a file with no bars only has its dropped tempos decided" {
 
 test "a remark that names no marking can only be erased" {
   line = "bar 1, a merge dropped it  NOW  (erased)"
-  expect verdicts("bar 1; it; # a merge dropped it", ["{line} => 80", "{line} => (erased)"])
+  expect judged("bar 1; it; # a merge dropped it", ["{line} => 80", "{line} => (erased)"])
     == ["no_marking", "settled"]
 }
 
