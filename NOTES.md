@@ -56,6 +56,7 @@ None.
 - A `# a merge dropped` remark that doesn't go on to give a marking is listed with `NOW  (erased)`, and takes only `=> (erased)`.
 - A copy isn't merged yet for as long as the list says so, even if it's a repeat.
 - A file's decisions are all refused if it hasn't arrived, isn't UTF-8, has a damaged memory, is saved between being read and being replaced, or is the sheet itself.
+- A save that comes back as a conflict copy still has the disagreements, so merging it can reopen what was just settled. While such a save is still being written, `settle` fails and changes no score.
 - In a file with no bars, only dropped tempos can be decided. If that leaves nothing, it gets one blank line, since an empty file hasn't arrived.
 - A sheet can't be read if it isn't UTF-8 or has a zero byte. Its lines and file names are compared as the list prints them, with control characters replaced.
 - If something fails once a score has been replaced, or the list can't be saved, the decisions count as settled, but `settle` says what failed and exits with 1.
