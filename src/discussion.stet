@@ -128,13 +128,14 @@ pub fn slots_named_by(line: Str) -> List<Slot> {
   (place, some(rest)) = line.cut_text(", ") else return []
   bar = bar_at(place) else return []
   (before_now, now) = rest.cut_text("  NOW  ")
+  has_now = now is not none and not before_now.ends_with("  OR")  // After an OR, it's a value.
   words = score.single_spaced(before_now)
 
   var slots = List<Slot>()
-  if now is none and score.marking_in(bar, words) is some(marking) { slots.push(marking) }
+  if not has_now and score.marking_in(bar, words) is some(marking) { slots.push(marking) }
 
   // An editor may have squeezed the line's spaces, and its remark mustn't then seem to be gone.
-  remarked = if now is none { words.cut_text(" NOW ").0 } else { words[..] }
+  remarked = if has_now { words[..] } else { words.cut_text(" NOW ").0 }
   remark = Slot { bar, kind: :remark, name: "# {remarked}" }
   if is_tempo_remark(remark) { slots.push(remark) }
   slots

@@ -75,6 +75,12 @@ test "a remark that names no marking can only be erased" {
     == ["no_marking", "settled"]
 }
 
+test "a value may be one of the list's own words" {
+  lines = "bar 2-3; Tempo: 1; Tempo: 2; Tempo NOW; Tempo OR; # a merge dropped tempo: OR"
+  line = each("tempo: ", "a merge dropped tempo: OR  NOW  ")
+  expect judged(lines, ["bar 2-3, {line}1  OR  2  OR  NOW  OR  OR => NOW"]) == ["settled"]
+}
+
 // These are the pieces that a score, the list or a sheet treats specially.
 table Piece | text: Str {
   new_line  | "\n  "
