@@ -1,7 +1,7 @@
 # Notes
 
 ## Open questions
-None.
+- Should `(keep)` below a file's name also delete a dropped tempo that the sheet doesn't show, such as one that was merged after the rehearsal? The ticket says all of the file's, but rule 10 forbids it, and nobody would have discussed that tempo. So for now that `(keep)` is refused, and deletes nothing.
 
 ## Rules that must always hold
 1. If we changed different instruments or different bars, both changes are in the merged file, each under the bar where it was written. Where rule 9 applies, the short file's change is one side of a disagreement, and a remark that it deleted comes back.
@@ -16,6 +16,7 @@ None.
 10. Settling never removes a value or a remark that the decided lines didn't show, even one that's saved or merged while it runs.
 11. Whenever settling is stopped, each score has all of its accepted decisions or none, and running the sheet again finishes the job.
 12. A merged copy that comes again under its own name never undoes a settlement.
+13. `(keep)` never changes a marking, and is never written into a score.
 
 ## Other rules
 - The starting point is a guess that leans to older versions, which can list a bar that needed no discussion, or reopen a settled one if the other file still has the disagreement. It can still overrule a player in these cases, where both files are in .pencil/put-away and a tempo is listed as dropped:
@@ -53,7 +54,10 @@ None.
 - A marking that was settled by hand is already as decided even with a `?` or a lone `(erased)` line, and those stay.
 - A tempo that wasn't decided keeps its `?` when its rival comes to agree with it. As in a merge, it gains one if a decision gives it a rival.
 - A decided line that has the right value and sign stays as it's written. A dropped tempo whose marking has no line gets one at the end of its bar.
-- A `# a merge dropped` remark that doesn't go on to give a marking is listed with `NOW  (erased)`, and takes only `=> (erased)`.
+- A `# a merge dropped` remark that doesn't go on to give a marking is listed with `NOW  (erased)`, and takes only `=> (erased)` or `=> (keep)`.
+- Only `(keep)` itself is special, so `keep` and `(Keep)` are values. It leaves a marking's `?` signs alone, and is refused below a disagreement even if that has since been settled.
+- For `(keep)` below a file's name, the sheet shows a dropped tempo if it has that line under any mention of the name. What follows `NOW` may be out of date, squeezed or missing. The remark goes even if the line's own decision is refused.
+- `(keep)` below the name of a file that has no bars and no dropped tempos is already settled.
 - A copy isn't merged yet for as long as the list says so, even if it's a repeat.
 - A file's decisions are all refused if it hasn't arrived, isn't UTF-8, has a damaged memory, is saved between being read and being replaced, or is the sheet itself.
 - A save that comes back as a conflict copy still has the disagreements, so merging it can reopen what was just settled. While such a save is still being written, `settle` fails and changes no score.
