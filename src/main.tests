@@ -1802,6 +1802,62 @@ test "wherever its merge was killed, a copy that comes again doesn't undo a sett
   })
 }
 
+const nothing_won = "its line is a disagreement, so no tempo has won"
+
+const first_movement = "q/h.txt"
+const second_movement = "q/op76/ii.txt"
+const open_bar_5 = "bar 5 / >? viola bowing: down / >? viola bowing: up"
+const first_as_listed = "{two_dropped} / ># breathe / {open_bar_5}"
+const second_as_kept = "bar 10 / >viola bowing: up"
+const second_as_listed = "{second_as_kept} / ># a merge dropped cello tempo: 60"
+
+fn with_two_movements(scene: fn()) {
+  scenarios.run(main, autostart: false, settings: ["HOME=home"], () => {
+    write_file(first_movement, file_of(first_as_listed))
+    write_file(second_movement, file_of(second_as_listed))
+    expect merge() == CommandResult {}
+    scene()
+  })
+}
+
+// The sheet is the printed list. Each decision goes below the line that has those words.
+fn write_sheet(decisions: [(Str, Str)]) {
+  var text = ""
+  for line in run_command("list q").stdout.lines() {
+    text.add("{line}\n")
+    for (words, decision) in decisions {
+      if line.contains(words) { text.add("{decision}\n") }
+    }
+  }
+
+  write_file("sheet.txt", text)
+}
+
+fn expect_movements(first: Str, second: Str) {
+  expect read_file(first_movement) == file_of(first)
+  expect read_file(second_movement) == file_of(second)
+}
+
+test "(keep) deletes just its line's remark, and is refused below a disagreement" with scenarios {
+  with_two_movements(() => {
+    write_sheet([("tempo: 88", "=> (keep)"), ("bar 5", "=> (keep)")])
+    expect run_sheet() == summary(1, refusals: [(8, nothing_won)])
+    expect_movements(
+      "bar 2 / >tempo: 96 / ># a merge dropped tempo: 80 / ># breathe / {open_bar_5}",
+      second_as_listed,
+    )
+    expect run_sheet() == summary(0, already: 1, refusals: [(8, nothing_won)])
+  })
+}
+
+test "(keep) leaves its marking's lines as they're written, and adds none" with scenarios {
+  lines = each("bar 1", "bar 1 / >? Tempo : 96", "bar 1 / >? tempo: (erased)", "bar 1 tempo 96")
+  with_remembered("{lines} / ># a merge dropped tempo: 80", () => {
+    write_sheet([("tempo: 80", "=> (keep)")])
+    expect run_sheet() == summary(1) and original_text() == file_of(lines)
+  })
+}
+
 // The rest is a plain model of settling one file, from the ticket's words.
 data Line { place: Place, label: Label, value: Value }
 

@@ -3,7 +3,7 @@ import printf { replace_control_chars }
 import ./discussion { line_for, listed_slots, marking_of }
 import ./marks { Marks, Slot, Values, says, values_at, with_changes }
 import ./merge { erased }
-import ./sheet { Decision }
+import ./sheet { Decision, keep }
 
 pub table Refusal | reason: Str {
   no_value        | "it has no value"
@@ -13,6 +13,7 @@ pub table Refusal | reason: Str {
   unmerged_copy   | "its file has a copy that isn't merged yet"
   unfinished      | "its file hasn't arrived in full"
   no_marking      | "its remark names no marking, so it can only be (erased)"
+  nothing_won     | "its line is a disagreement, so no tempo has won"
   contradicted    | "another decision gives that marking a different value"
   out_of_date     | "its line isn't on today's list"
 }
@@ -130,7 +131,9 @@ fn changes_for(decisions: [Decision], verdicts: [Verdict]) -> Marks {
 
     :accepted(listed) = verdict else continue
     if listed.kind is :remark { changes[listed] = Set() }
-    if marking_of(listed) is some(marking) { changes[marking] = values_for(decisions[at].value) }
+    if decisions[at].value != keep and marking_of(listed) is some(marking) {
+      changes[marking] = values_for(decisions[at].value)
+    }
   }
 
   changes
@@ -170,6 +173,7 @@ fn proposed_values(decisions: [Decision], subjects: [Slot?]) -> Marks {
   require subjects.size == decisions.size
   claim every at, decision in decisions {
     if not decision.value.is_empty()
+        and decision.value != keep
         and subjects[at] is some(subject)
         and marking_of(subject) is some(marking) {
       says(result, marking, decision.value)
@@ -179,6 +183,7 @@ fn proposed_values(decisions: [Decision], subjects: [Slot?]) -> Marks {
   var proposed: Marks = Map()
   for at, decision in decisions {
     if not decision.value.is_empty()
+        and decision.value != keep
         and subjects[at] is some(subject)
         and marking_of(subject) is some(marking) {
       proposed.get_or_insert(marking, Set()).add(decision.value)
@@ -201,7 +206,9 @@ fn Judge.verdict_on(self, decision: Decision, about: Slot?, proposed: Marks) -> 
   subject = about else return :refused(:no_list_line)
   if not @has_bars and subject.kind is not :remark { return :refused(:no_file) }
 
-  if marking_of(subject) is some(marking) {
+  if decision.value == keep {
+    if subject.kind is not :remark { return :refused(:nothing_won) }
+  } else if marking_of(subject) is some(marking) {
     if values_at(proposed, marking).size > 1 { return :refused(:contradicted) }
   } else if decision.value != erased {
     return :refused(:no_marking)
@@ -219,6 +226,7 @@ fn Judge.verdict_on(self, decision: Decision, about: Slot?, proposed: Marks) -> 
 // A player who settles on an erasure by hand may leave `erased` in the file.
 fn is_as_decided(all: Marks, subject: Slot, decided: Text) -> Bool {
   if subject.kind is :remark and all.has(subject) { return false }
+  if decided == keep { return true }
   values = values_at(all, marking_of(subject) else return true)
   if values.is_empty() { decided == erased } else { values == Set.of([decided]) }
 }

@@ -69,10 +69,38 @@ test "a file with no bars only has its dropped tempos decided" {
   ]) == ["no_file", "no_file", "settled"]
 }
 
-test "a remark that names no marking can only be erased" {
+test "a remark that names no marking can't be given a value" {
   line = "bar 1, a merge dropped it  NOW  (erased)"
   expect judged("bar 1; it; # a merge dropped it", ["{line} => 80", "{line} => (erased)"])
     == ["no_marking", "settled"]
+  expect judged("bar 1; it; # a merge dropped it", ["{line} => (keep)"]) == ["settled"]
+}
+
+test "(keep) under a dropped tempo needs today's line, unless the remark is gone" {
+  (lines, verdict) = each(
+    ("tempo 96; # a merge dropped tempo: 80", "settled"),
+    ("tempo 90; # a merge dropped tempo: 80", "out_of_date"),
+    ("tempo 96; # a merge dropped tempo: 88", "already"),
+    ("tempo 90; tempo 104", "already"),
+    ("", "already"),
+  )
+  expect judged("bar 1; {lines}", ["bar 1, a merge dropped tempo: 80  NOW  96 => (keep)"])
+    == [verdict]
+}
+
+test "(keep) is refused under a disagreement, whatever has become of it" {
+  lines = each("tempo 104; tempo 96", "tempo 96", "tempo: (keep)", "")
+  expect judged("bar 1; {lines}", ["bar 1, tempo: 104  OR  96 => (keep)"]) == ["nothing_won"]
+}
+
+test "(keep) clashes with no other decision" {
+  lines = "bar 1; tempo 96; tempo 104; # a merge dropped tempo: 80"
+  (open, dropped) =
+    ("bar 1, tempo: 104  OR  96", "bar 1, a merge dropped tempo: 80  NOW  104  OR  96")
+  expect judged(lines, ["{open} => (keep)", "{open} => 96", "{dropped} => (keep)"])
+    == ["nothing_won", "settled", "settled"]
+  expect judged(lines, ["{open} => 96", "{dropped} => 80", "{dropped} => (keep)"])
+    == ["contradicted", "contradicted", "settled"]
 }
 
 test "a value may be one of the list's own words" {

@@ -6,6 +6,9 @@
 import unicode
 import ./score { is_indented, single_spaced }
 
+// This decision says that the tempo which won is right. It isn't a value for a marking.
+pub const keep = "(keep)"
+
 // A line that begins with "=>", and whatever the lines above it say that it's about. `file` is
 // empty if they name none.
 pub data Decision { line_number: Int, file: Text, list_line: Text?, value: Text }
