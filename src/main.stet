@@ -92,14 +92,14 @@ fn settle(path: Path, sheet_path: Path, options: SettleOptions) -> u8 {
     return io.report(1, "pencil: the saved list gets rewritten, so decide on a copy of it")
   }
 
-  decisions = sheet.decisions_in(text)
-  if decisions.is_empty() {
+  written = sheet.parse(text)
+  if written.decisions.is_empty() {
     return io.report(1, "pencil: {sheet_path.display()} has no decisions")
   }
 
   folder = SharedFolder.open(path)
   sweeper = Sweeper { folder, memories: MemoryStore.open(memory_place(options.memory), path) }
-  report = sweeper.settle(decisions, name => is_file_in(path, name, sheet_path))
+  report = sweeper.settle(written.decisions, name => is_file_in(path, name, sheet_path))
 
   messages = report.refusals.map(((number, reason)) => "line {number} is refused: {reason}")
     + report.failures

@@ -137,12 +137,12 @@ test "however odd a listed line is, it can be settled, and settling it again cha
   before = score.parse(lines.map(line => "  {line}: 1\n  {line}: 2\n").join("") + "bar 9")
   value = "{value_pieces.map(piece => piece.text).join("").replace("\n", "")}{erased}"
   list = discussion.describe("a.txt", before.marks(), has_bars: true).lines()
-  decisions = sheet.decisions_in(
+  decisions = sheet.parse(
     list
       .filter(line => line != "a.txt")
       .map(line => "{replace_control_chars(line)}\n=> {value}\n")
       .join("")
-  )
+  ).decisions
 
   first = settle(before.marks(), true, decisions)
   expect first.verdicts.all(verdict => verdict is :accepted(_) | :refused(:no_marking))

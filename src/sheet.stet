@@ -11,24 +11,45 @@ pub const keep = "(keep)"
 
 // A line that begins with "=>", and whatever the lines above it say that it's about. `file` is
 // empty if they name none.
-pub data Decision { line_number: Int, file: Text, list_line: Text?, value: Text }
+pub data Decision {
+  line_number: Int,
+  file: Text,
+  list_line: Text?,
+  is_below_name: Bool = false,  // Only blank lines come between it and its file's name.
+  value: Text,
+}
 
-pub fn decisions_in(text: Str) -> List<Decision> {
-  var decisions = List<Decision>(), file = "", list_line: Text? = none
+pub fn Decision.keeps_all(self) -> Bool { @is_below_name and @value == keep }
+
+// `shown` has the list lines under each file's name, whether or not a decision follows them.
+pub data Sheet { decisions: List<Decision>, shown: Map<Text, List<Text>> }
+
+pub fn parse(text: Str) -> Sheet {
+  var decisions = List<Decision>(), shown = Map<Text, List<Text>>()
+  var file = "", list_line: Text? = none, follows_name = false
   for index, line in text.lines() {
     words = unicode.trim(line)
     if words.is_empty() { continue }
 
     above = list_line.take()
+    is_below_name = replace(edit follows_name, false)
     if words.strip_prefix("=>") is some(rest) {
       value = single_spaced(rest)
-      decisions.push(Decision { line_number: index + 1, file, list_line: above, value })
+      decisions.push(Decision {
+        line_number: index + 1,
+        file,
+        list_line: above,
+        is_below_name,
+        value,
+      })
     } else if is_indented(line) {
       list_line = words
+      shown.get_or_insert(file, []).push(words)
     } else {
       file = words
+      follows_name = true
     }
   }
 
-  decisions
+  Sheet { decisions, shown }
 }

@@ -1,6 +1,6 @@
 // Returns each decision as its number, file, list line and value.
 fn read(text: Str) -> List<Text> {
-  decisions_in(text).map(found => {
+  parse(text).decisions.map(found => {
     "{found.line_number}|{found.file}|{found.list_line else "-"}|{found.value}"
   })
 }
@@ -28,4 +28,23 @@ test "a decision may lack any of its parts" {
 test "a decision is neither a list line nor a file" {
   indent = each("", "  ")
   expect read("a.txt\n  one\n{indent}=> 1\n=> 2") == ["3|a.txt|one|1", "4|a.txt|-|2"]
+}
+
+test "(keep) is about a whole file if only blank lines come between it and the name" {
+  (text, keeps_all) = each(
+    ("a.txt\n=> (keep)", true),
+    ("a.txt\r\n\r\n \r\n  =>(keep) \r\n", true),
+    ("a.txt\n  one\n=> (keep)", false),
+    ("a.txt\n  one\n=> 1\n=> (keep)", false),
+    ("a.txt\n=> 1\n=> (keep)", false),
+    ("=> (keep)", false),
+    ("a.txt\n=> {each("keep", "(Keep)", "(keep) it", "")}", false),
+  )
+  expect parse(text).decisions.last()?.keeps_all() == keeps_all
+}
+
+test "a file's lines are gathered from under each mention of its name" {
+  shown = parse("a.txt\n  one \n=> 1\n\n  two\nb.txt\n  three\na.txt\n=> (keep)\n  four").shown
+  expect shown.keys() == ["a.txt", "b.txt"]
+  expect shown["a.txt"] == ["one", "two", "four"] and shown["b.txt"] == ["three"]
 }
