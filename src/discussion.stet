@@ -98,6 +98,15 @@ pub fn marking_of(listed: Slot) -> Slot? {
   if listed.kind is :remark { merge.remarked_slot(listed) } else { listed }
 }
 
+// Returns what a dropped tempo's line says before its "NOW".
+pub fn dropped_tempo(remark: Slot) -> Text { "{place_of(remark)}, {remark.name.trim_prefix("# ")}" }
+
+// Returns that part of a sheet's line, which may be an old one or have had its spaces squeezed.
+pub fn without_now(line: Str) -> Text {
+  (start, now) = line.cut_text("  NOW  ")
+  if now is none { line.cut_text(" NOW ").0 } else { start }
+}
+
 // Returns a slot's line of the list, without its indent.
 pub fn line_for(all: Marks, slot: Slot) -> Text {
   claim result.contains(slot.bar)
@@ -107,7 +116,7 @@ pub fn line_for(all: Marks, slot: Slot) -> Text {
   }
 
   if slot.kind is :remark {
-    "{place_of(slot)}, {slot.name.trim_prefix("# ")}  NOW  {present_values(all, slot)}"
+    "{dropped_tempo(slot)}  NOW  {present_values(all, slot)}"
   } else {
     "{place_of(slot)}, {slot.name}: {present_values(all, slot)}"
   }

@@ -99,7 +99,7 @@ fn settle(path: Path, sheet_path: Path, options: SettleOptions) -> u8 {
 
   folder = SharedFolder.open(path)
   sweeper = Sweeper { folder, memories: MemoryStore.open(memory_place(options.memory), path) }
-  report = sweeper.settle(written.decisions, name => is_file_in(path, name, sheet_path))
+  report = sweeper.settle(written, name => is_file_in(path, name, sheet_path))
 
   messages = report.refusals.map(((number, reason)) => "line {number} is refused: {reason}")
     + report.failures

@@ -1858,6 +1858,47 @@ test "(keep) leaves its marking's lines as they're written, and adds none" with 
   })
 }
 
+const first_as_kept = "bar 2 / >tempo: 96 / ># breathe / {open_bar_5}"
+const not_shown = "its file has a dropped tempo that the sheet doesn't show"
+
+test "(keep) below a file's name clears its dropped tempos, once" with scenarios {
+  with_two_movements(() => {
+    write_sheet([("h.txt", "=> (keep)")])
+    expect run_sheet() == summary(1)
+    expect_movements(first_as_kept, second_as_listed)
+    bar_5 = sheet_of("h.txt / >bar 5, viola bowing: down  OR  up")
+    bar_10 = sheet_of("op76/ii.txt / >bar 10, a merge dropped cello tempo: 60  NOW  (erased)")
+    expect_saved_list("{bar_5}\n{bar_10}")
+
+    before = files_below("")
+    expect run_sheet() == summary(0, already: 1) and files_below("") == before
+  })
+}
+
+test "(keep) below a name is refused if a tempo has been dropped since the sheet was copied"
+    with scenarios {
+  with_two_movements(() => {
+    write_sheet([(".txt", "=> (keep)"), ("bar 5", "=> up")])
+    write_file(first_movement, file_of("{first_as_listed} / ># calm"))
+    write_file("q/h (conflicted copy).txt", file_of(first_as_listed.replace("96", "104")))
+    expect run_command("merge q --patience 0s").exit_code == 0
+    open = read_file(first_movement) else panic("it was merged")
+    expect open.contains("# a merge dropped tempo: 96")
+
+    expect run_sheet() == summary(2, refusals: [(4, not_shown)])
+    expect read_file(first_movement) == open.replace("  ? viola bowing: down\n  ? viola", "  viola")
+    expect read_file(second_movement) == file_of(second_as_kept)
+  })
+}
+
+test "(keep) below a name is refused unless the dropped tempos are under that name" with scenarios {
+  with_two_movements(() => {
+    rest = each("", " / {dropped_80}", " / op76/ii.txt / {dropped_80} / {dropped_88}")
+    expect settle_by("h.txt / => (keep){rest}") == summary(0, refusals: [(2, not_shown)])
+    expect_movements(first_as_listed, second_as_listed)
+  })
+}
+
 // The rest is a plain model of settling one file, from the ticket's words.
 data Line { place: Place, label: Label, value: Value }
 

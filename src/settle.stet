@@ -5,7 +5,7 @@ part of sweep
 import printf
 import ./names
 import ./settlement { Refusal, Verdict }
-import ./sheet { Decision }
+import ./sheet { Decision, Sheet }
 
 pub data Report {
   settled: Int = 0,
@@ -16,7 +16,7 @@ pub data Report {
 
 fn Report.add(edit self, decision: Decision, verdict: Verdict) {
   match verdict {
-    :accepted(_) => @settled += 1
+    :accepted(_) | :all_kept => @settled += 1
     :already_settled => @already_settled += 1
     :refused(refusal) => @refuse([decision], refusal.reason)
   }
@@ -27,11 +27,7 @@ fn Report.refuse(edit self, decisions: [Decision], reason: Str) {
 }
 
 // `is_sheet` says whether a file in the folder is the sheet itself, which mustn't change.
-pub fn Sweeper.settle(
-  self,
-  decisions: [Decision],
-  is_sheet: fn(Str) -> Bool fails io.Error,
-) -> Report {
+pub fn Sweeper.settle(self, sheet: Sheet, is_sheet: fn(Str) -> Bool fails io.Error) -> Report {
   _turn = @folder.take_turn()
 
   // A save that an earlier run was holding comes back as a copy, and has to be found as one.
@@ -42,7 +38,7 @@ pub fn Sweeper.settle(
   by_printed_name = originals.keys().group_by(original => printf.replace_control_chars(original))
 
   var report = Report {}
-  for file, own in decisions.group_by(decision => decision.file) {
+  for file, own in sheet.decisions.group_by(decision => decision.file) {
     some([original]) = by_printed_name.get(file) else {
       for decision in own {
         report.add(decision, :refused(settlement.refusal_without_file(decision)))
@@ -57,7 +53,7 @@ pub fn Sweeper.settle(
       } else if is_sheet(original) {
         report.refuse(own, Refusal.own_sheet.reason)
       } else {
-        @settle_file(original, own, edit report)
+        @settle_file(original, own, sheet.shown.get(file) else [], edit report)
       }
     } catch e {
       report.refuse(own, "can't settle {original}: {e}")
@@ -76,20 +72,26 @@ pub fn Sweeper.settle(
 }
 
 // If this fails, it has added nothing to the report.
-fn Sweeper.settle_file(self, original: Str, decisions: [Decision], edit report: Report) {
+fn Sweeper.settle_file(
+  self,
+  original: Str,
+  decisions: [Decision],
+  shown: [Text],
+  edit report: Report,
+) {
   claim SharedFolder.replace.calls.size <= 1
 
   // The score is only replaced if it still has the text that the decisions were judged against, and
   // only by one that has all of their changes and no others.
   claim before SharedFolder.replace(_, path, was, now) {
-    path == original and any settlement.settle(judged, _, _) returned decided {
+    path == original and any settlement.settle(judged, _, _, _) returned decided {
       identical(judged, score.parse(was).marks())
         and score.parse(now).marks() == marks.with_changes(judged, decided.changes)
     }
   }
 
   ours = @read(original) else return report.refuse(decisions, Refusal.unfinished.reason)
-  found = settlement.settle(ours.score.marks(), ours.score.has_bars(), decisions)
+  found = settlement.settle(ours.score.marks(), ours.score.has_bars(), decisions, shown)
 
   // What's already settled is remembered too, since the run that wrote it may have been stopped.
   if found.verdicts.any(verdict => verdict is not :refused(_)) {

@@ -1,8 +1,8 @@
 // Judging a sheet's decisions about one file against the markings that it has now.
 import printf { replace_control_chars }
-import ./discussion { line_for, listed_slots, marking_of }
+import ./discussion { dropped_tempo, line_for, listed_slots, marking_of }
 import ./marks { Marks, Slot, Values, says, values_at, with_changes }
-import ./merge { erased }
+import ./merge { erased, is_tempo_remark }
 import ./sheet { Decision, keep }
 
 pub table Refusal | reason: Str {
@@ -16,9 +16,11 @@ pub table Refusal | reason: Str {
   nothing_won     | "its line is a disagreement, so no tempo has won"
   contradicted    | "another decision gives that marking a different value"
   out_of_date     | "its line isn't on today's list"
+  not_shown       | "its file has a dropped tempo that the sheet doesn't show"
 }
 
-pub type Verdict = accepted(listed: Slot) | already_settled | refused(Refusal)
+// `all_kept` accepts a `keep` for the whole file.
+pub type Verdict = accepted(listed: Slot) | all_kept | already_settled | refused(Refusal)
 
 // There's a verdict for each decision. A slot that's to be removed has no values in `changes`.
 pub data Settlement { verdicts: List<Verdict>, changes: Marks }
@@ -41,7 +43,8 @@ spec fn carries_out(changes: Marks, listed: Slot, decided: Text) -> Bool {
     })
 }
 
-pub fn settle(all: Marks, has_bars: Bool, decisions: [Decision]) -> Settlement {
+// `shown` has all of the sheet's list lines for this file.
+pub fn settle(all: Marks, has_bars: Bool, decisions: [Decision], shown: [Text]) -> Settlement {
   claim result.verdicts.size == decisions.size
 
   // A decision is only accepted under a line of today's list, and then it's carried out in full.
@@ -79,8 +82,8 @@ pub fn settle(all: Marks, has_bars: Bool, decisions: [Decision]) -> Settlement {
     }
   }
 
-  verdicts = verdicts_on(all, has_bars, decisions)
-  Settlement { changes: changes_for(decisions, verdicts), verdicts }
+  verdicts = verdicts_on(all, has_bars, decisions, shown)
+  Settlement { changes: changes_for(all, decisions, verdicts), verdicts }
 }
 
 // Whether the accepted decisions give each marking only one value.
@@ -95,7 +98,7 @@ spec fn are_consistent(decisions: [Decision], verdicts: [Verdict]) -> Bool {
   }
 }
 
-fn verdicts_on(all: Marks, has_bars: Bool, decisions: [Decision]) -> List<Verdict> {
+fn verdicts_on(all: Marks, has_bars: Bool, decisions: [Decision], shown: [Text]) -> List<Verdict> {
   claim are_consistent(decisions, result)
   claim every at, verdict in result {
     if verdict is :accepted(listed) {
@@ -106,10 +109,31 @@ fn verdicts_on(all: Marks, has_bars: Bool, decisions: [Decision]) -> List<Verdic
   judge = Judge.new(all, has_bars)
   subjects = decisions.map(decision => judge.subject_of(decision))
   proposed = proposed_values(decisions, subjects)
-  List.filled_by(decisions.size, at => judge.verdict_on(decisions[at], subjects[at], proposed))
+  on_keeping_all = verdict_on_keeping_all(all, shown)
+  List.filled_by(decisions.size, at => {
+    if decisions[at].keeps_all() {
+      on_keeping_all
+    } else {
+      judge.verdict_on(decisions[at], subjects[at], proposed)
+    }
+  })
 }
 
-fn changes_for(decisions: [Decision], verdicts: [Verdict]) -> Marks {
+// Nobody has discussed a tempo that was dropped after the sheet was copied, so it has to stay
+// listed.
+fn verdict_on_keeping_all(all: Marks, shown: [Text]) -> Verdict {
+  remarks = all.keys().filter(is_tempo_remark)
+  if remarks.is_empty() { return :already_settled }
+
+  seen = Set.of(shown.map(line => discussion.without_now(line)))
+  if remarks.all(remark => seen.has(replace_control_chars(dropped_tempo(remark)))) {
+    :all_kept
+  } else {
+    :refused(:not_shown)
+  }
+}
+
+fn changes_for(all: Marks, decisions: [Decision], verdicts: [Verdict]) -> Marks {
   proved require are_consistent(decisions, verdicts)
   claim every at, verdict in verdicts {
     if verdict is :accepted(listed) { carries_out(result, listed, decisions[at].value) }
@@ -136,13 +160,17 @@ fn changes_for(decisions: [Decision], verdicts: [Verdict]) -> Marks {
     }
   }
 
+  if verdicts.has(:all_kept) {
+    for remark in all.keys().filter(is_tempo_remark) { changes[remark] = Set() }
+  }
+
   changes
 }
 
 // Returns the first thing that a decision lacks, if it has no file to be judged against.
 pub fn refusal_without_file(decision: Decision) -> Refusal {
   if decision.value.is_empty() { return :no_value }
-  if decision.list_line is none { :no_list_line } else { :no_file }
+  if decision.list_line is none and not decision.keeps_all() { :no_list_line } else { :no_file }
 }
 
 fn values_for(decided: Text) -> Values {

@@ -8,9 +8,12 @@ fn decision_of(text: Str) -> Decision {
 }
 
 fn judged(lines: Str, decisions: [Str]) -> List<Text> {
-  found = settle(marks_of(lines), lines.contains("bar "), decisions.map(decision_of))
+  verdicts_in(settle(marks_of(lines), lines.contains("bar "), decisions.map(decision_of), []))
+}
+
+fn verdicts_in(found: Settlement) -> List<Text> {
   found.verdicts.map(verdict => match verdict {
-    :accepted(_) => "settled"
+    :accepted(_) | :all_kept => "settled"
     :already_settled => "already"
     :refused(refusal) => "{refusal.name}"
   })
@@ -103,6 +106,34 @@ test "(keep) clashes with no other decision" {
     == ["contradicted", "contradicted", "settled"]
 }
 
+const keep_all = Decision {
+  line_number: 1,
+  file: "a.txt",
+  list_line: none,
+  is_below_name: true,
+  value: keep,
+}
+
+test "(keep) for a whole file needs each remark on the sheet, whatever comes after NOW" {
+  (line, verdict) = each(
+    ("bar 1, a merge dropped tempo: 80  NOW  96", "settled"),
+    ("bar 1, a merge dropped tempo: 80  NOW  90  OR  96", "settled"),
+    ("bar 1, a merge dropped tempo: 80 NOW 96", "settled"),
+    ("bar 1, a merge dropped tempo: 80", "settled"),
+    ("bar 1, a merge dropped tempo: 800  NOW  96", "not_shown"),
+    ("bar 1, a merge dropped tempo: 8  NOW  96", "not_shown"),
+    ("bar 1, a merge dropped cello tempo: 80  NOW  96", "not_shown"),
+    ("bar 11, a merge dropped tempo: 80  NOW  96", "not_shown"),
+    ("bar 1, tempo: 80  OR  96", "not_shown"),
+  )
+  all = marks_of("bar 1; tempo 96; # a merge dropped tempo: 80; bar 2; # a merge dropped it")
+  found =
+    settle(all, true, [keep_all, keep_all], [line, "bar 2, a merge dropped it  NOW  (erased)"])
+  expect verdicts_in(found) == [verdict, verdict]
+  expect with_changes(all, found.changes)
+    == if verdict == "settled" { marks_of("bar 1; tempo 96") } else { all }
+}
+
 test "a value may be one of the list's own words" {
   lines = "bar 2-3; Tempo: 1; Tempo: 2; Tempo NOW; Tempo OR; # a merge dropped tempo: OR"
   line = each("tempo: ", "a merge dropped tempo: OR  NOW  ")
@@ -144,8 +175,24 @@ test "however odd a listed line is, it can be settled, and settling it again cha
       .join("")
   ).decisions
 
-  first = settle(before.marks(), true, decisions)
+  first = settle(before.marks(), true, decisions, [])
   expect first.verdicts.all(verdict => verdict is :accepted(_) | :refused(:no_marking))
   after = score.parse(before.settled(first.changes)).marks()
-  expect with_changes(after, settle(after, true, decisions).changes) == after
+  expect with_changes(after, settle(after, true, decisions, []).changes) == after
+}
+
+test "however odd the remarks are, (keep) below the name deletes them, and touches no other line" (
+  names: List<List<Piece>>,
+) {
+  lines = names.map(name => name.map(piece => piece.text).join(""))
+  text = lines.map(line => "  {line}: 1\n  # a merge dropped {line}\n").join("") + "bar 9\n"
+  before = score.parse(text)
+  list = discussion.describe("a.txt", before.marks(), has_bars: true)
+  printed = list.lines().map(line => "{replace_control_chars(line)}\n").join("")
+  written = sheet.parse("{printed}a.txt\n=> (keep)")
+
+  found = settle(before.marks(), true, written.decisions, written.shown.get("a.txt") else [])
+  kept =
+    text.lines().filter(line => not score.single_spaced(line).starts_with("# a merge dropped "))
+  expect before.settled(found.changes).lines() == kept
 }
