@@ -1899,6 +1899,73 @@ test "(keep) below a name is refused unless the dropped tempos are under that na
   })
 }
 
+test "(keep) clears the whole list along with other decisions, with or without a watcher"
+    with scenarios {
+  with_two_movements(() => {
+    if each(false, true) { _ = start_command("watch q") }
+    wait(1s)
+    write_sheet([("h.txt", "=> (keep)"), ("op76/ii.txt", "\n  => (keep)"), ("bar 5", "=> up")])
+    expect run_sheet() == summary(3)
+    wait(2m)
+    expect_movements("bar 2 / >tempo: 96 / ># breathe / bar 5 / >viola bowing: up", second_as_kept)
+    expect_saved_list("None.\n")
+  })
+}
+
+test "a dropped tempo can be brought back while the rest are cleared" with scenarios {
+  with_two_movements(() => {
+    write_sheet([("h.txt", "=> (keep)"), ("tempo: 80", "=> 80")])
+    expect run_sheet() == summary(2)
+    expect_movements("bar 2 / >tempo: 80 / ># breathe / {open_bar_5}", second_as_listed)
+    expect run_sheet() == summary(0, already: 2)
+  })
+}
+
+test "(keep) needs a file, and no other value goes below a file's name" with scenarios {
+  with_two_movements(() => {
+    write_sheet([("Bars to discuss", "=> (keep)"), ("h.txt", "=> 96"), ("op76/ii.txt", "=> keep")])
+    expect run_sheet()
+      == summary(0, refusals: [(2, no_file), (5, no_list_line), (11, no_list_line)])
+    expect_movements(first_as_listed, second_as_listed)
+  })
+}
+
+test "(keep) just below another decision isn't about the whole file" with scenarios {
+  with_two_movements(() => {
+    write_sheet([("bar 5", "=>\n=> (keep)")])
+    expect run_sheet() == summary(0, refusals: [(7, no_value), (8, no_list_line)])
+    expect_movements(first_as_listed, second_as_listed)
+  })
+}
+
+test "(keep) is refused for a file with a copy that isn't merged yet" with scenarios {
+  with_two_movements(() => {
+    write_file("q/h (conflicted copy 2027-01-08).txt", file_of("bar 2 / >tempo: 104"))
+    write_sheet([("h.txt", "=> (keep)"), ("op76/ii.txt", "=> (keep)")])
+    expect run_sheet() == summary(1, refusals: [(4, "its file has a copy that isn't merged yet")])
+    expect_movements(first_as_listed, second_as_kept)
+  })
+}
+
+test "(keep) leaves a marking that has several values on the list" with scenarios {
+  with_two_movements(() => {
+    open = "bar 1 / >? tempo: 104 / >? tempo: 96"
+    write_file(first_movement, file_of("{open} / ># a merge dropped tempo: 80"))
+    dropped = ">bar 1, a merge dropped tempo: 80  NOW  104  OR  96"
+    expect settle_by("h.txt / => (keep) / {tempo_line} / {dropped}") == summary(1)
+    expect_movements(open, second_as_listed)
+    expect listed().starts_with(sheet_of("h.txt / {tempo_line}") + "\n")
+  })
+}
+
+test "(keep) can be run again on a file that it leaves with nothing" with scenarios {
+  with_remembered("# a merge dropped tempo: 80", () => {
+    write_sheet([("haydn.txt", "=> (keep)")])
+    expect run_sheet() == summary(1) and original_text() == "\n"
+    expect run_sheet() == summary(0, already: 1)
+  })
+}
+
 // The rest is a plain model of settling one file, from the ticket's words.
 data Line { place: Place, label: Label, value: Value }
 
