@@ -1966,11 +1966,47 @@ test "(keep) can be run again on a file that it leaves with nothing" with scenar
   })
 }
 
-// The rest is a plain model of settling one file, from the ticket's words.
+test "whatever fails, (keep) clears all of a file's remarks or none, and the sheet then finishes"
+    with scenarios {
+  set_time_limit(120s)
+  with_two_movements(() => {
+    write_sheet([("h.txt", "=> (keep)")])
+    simulate(() => { _ = run_sheet() })
+    scenarios.power_loss()
+
+    is_done = read_file(first_movement) == file_of(first_as_kept)
+    expect is_done or read_file(first_movement) == file_of(first_as_listed)
+    expect run_sheet() == if is_done { summary(0, already: 1) } else { summary(1) }
+    expect_movements(first_as_kept, second_as_listed)
+  })
+}
+
+test "a dropped tempo that's saved at any moment of (keep) stays on the list" with scenarios {
+  set_time_limit(120s)
+  with_remembered(two_dropped, () => {
+    write_sheet([("haydn.txt", "=> (keep)")])
+    is_saved = sheet_interrupted_by(() => {
+      write_file(original, original_text() + "  # a merge dropped tempo: 72\n")
+    })
+
+    if not is_saved { return }
+    merge_everything()
+    expect run_sheet() == summary(0, refusals: [(4, not_shown)])
+    expect listed().contains("bar 2, a merge dropped tempo: 72  NOW  96")
+  })
+}
+
+// The rest is a plain model of settling one file, from the tickets' words.
 data Line { place: Place, label: Label, value: Value }
 
+type Answer = give(Value) | keep
+
+fn Answer.text(self) -> Str {
+  if self is :give(value) { value.text } else { "(keep)" }
+}
+
 // A decision under the list's line for a marking, or for one dropped tempo.
-data Choice { place: Place, label: Label, dropped: Value?, line: Text, value: Value }
+data Choice { place: Place, label: Label, dropped: Value?, line: Text, answer: Answer }
 
 fn entries_of(lines: [Line]) -> List<Entry> {
   lines.map(line => Entry {
@@ -1987,7 +2023,7 @@ fn model_list(entries: [Entry]) -> List<Text> {
 }
 
 // Returns none if the entry isn't on the list.
-fn Entry.decided_as(self, value: Value, list: [Text]) -> Choice? {
+fn Entry.decided_as(self, answer: Answer, list: [Text]) -> Choice? {
   is_remark = @label is :dropped
   start = "  {@place.listed_as}, {@label.listed_as}: {if is_remark { @value.text } else { "" }}"
   Choice {
@@ -1995,7 +2031,7 @@ fn Entry.decided_as(self, value: Value, list: [Text]) -> Choice? {
     label: if is_remark { :tempo } else { @label },
     dropped: if is_remark { @value } else { none },
     line: try list.first_where(line => line.starts_with(start)),
-    value,
+    answer,
   }
 }
 
@@ -2008,32 +2044,37 @@ fn Choice.has_remark(self, entry: Entry) -> Bool {
 }
 
 fn Choice.is_contradicted(self, choices: [Choice]) -> Bool {
-  choices.any(other => other.place == @place and other.label == @label and other.value != @value)
+  giving = choices.filter(other => other.answer is :give(_))
+  @answer is :give(_)
+    and giving.any(
+      other => other.place == @place and other.label == @label and other.answer != @answer
+    )
 }
 
 fn Choice.is_done_in(self, entries: [Entry]) -> Bool {
+  if entries.any(entry => @has_remark(entry)) { return false }
+  :give(value) = @answer else return true
   own = entries.filter(entry => @has_marking(entry))
-  own.all(entry => entry.value == @value)
-    and (@value is :erased or not own.is_empty())
-    and not entries.any(entry => @has_remark(entry))
+  own.all(entry => entry.value == value) and (value is :erased or not own.is_empty())
 }
 
-fn model_settle(edit entries: List<Entry>, choices: [Choice]) -> CommandResult {
+// If the sheet ends with "(keep)" below the file's name, `kept` is the file that it was copied
+// from.
+fn model_settle(edit entries: List<Entry>, choices: [Choice], kept: List<Entry>?) -> CommandResult {
   found = copy entries
   var settled = 0, already = 0, refusals = List<(Int, Str)>()
   for at, choice in choices {
-    if choice.is_contradicted(choices) {
+    if choice.answer is :keep and choice.dropped is none {
+      refusals.push((3 + 2 * at, nothing_won))
+    } else if choice.is_contradicted(choices) {
       refusals.push((3 + 2 * at, contradicted))
     } else if model_list(found).has(choice.line) {
       settled += 1
-      entries.retain(entry => not choice.has_marking(entry) and not choice.has_remark(entry))
-      if choice.value is not :erased {
-        entries.push(Entry {
-          piece: :haydn,
-          place: choice.place,
-          label: choice.label,
-          value: choice.value,
-        })
+      entries.retain(entry => not choice.has_remark(entry))
+      :give(value) = choice.answer else continue
+      entries.retain(entry => not choice.has_marking(entry))
+      if value is not :erased {
+        entries.push(Entry { piece: :haydn, place: choice.place, label: choice.label, value })
       }
     } else if choice.is_done_in(found) {
       already += 1
@@ -2042,11 +2083,24 @@ fn model_settle(edit entries: List<Entry>, choices: [Choice]) -> CommandResult {
     }
   }
 
+  if kept is some(shown) {
+    remarks = found.filter(entry => entry.label is :dropped)
+    if remarks.is_empty() {
+      already += 1
+    } else if remarks.all(remark => shown.has(remark)) {
+      settled += 1
+      entries.retain(entry => entry.label is not :dropped)
+    } else {
+      refusals.push((3 + 2 * choices.size, not_shown))
+    }
+  }
+
   summary(settled, already, refusals)
 }
 
 test "any sheet does what the model does, twice, whatever has been saved since it was copied" (
-  at_rehearsal: List<(Line, Value?)>,
+  at_rehearsal: List<(Line, Answer?)>,
+  keeps_all: Bool,
   deleted: (Place, Value)?,
   added: List<Line>,
 ) with scenarios {
@@ -2055,20 +2109,22 @@ test "any sheet does what the model does, twice, whatever has been saved since i
     var entries = entries_of(at_rehearsal.map(((line, _)) => line)), choices = List<Choice>()
     list = model_list(entries)
     for at, entry in entries {
-      if at_rehearsal[at].1 is some(value) and entry.decided_as(value, list) is some(choice) {
+      if at_rehearsal[at].1 is some(answer) and entry.decided_as(answer, list) is some(choice) {
         choices.push(choice)
       }
     }
 
-    if choices.is_empty() { return }
-    decided = choices.map(choice => "{choice.line}\n=> {choice.value.text}\n")
-    write_file("sheet.txt", "haydn.txt\n{decided.join("")}")
+    if choices.is_empty() and not keeps_all { return }
+    kept: List<Entry>? = if keeps_all { copy entries } else { none }
+    decided = choices.map(choice => "{choice.line}\n=> {choice.answer.text()}\n")
+    ending = if keeps_all { "haydn.txt\n=> (keep)\n{list.join("\n")}" } else { "" }
+    write_file("sheet.txt", "haydn.txt\n{decided.join("")}{ending}")
     entries.retain(entry => deleted != (entry.place, entry.value))
     entries.extend(entries_of(added.first_items(2)))
     write_file(original, file_with(entries))
 
     for _ in 0..2 {
-      expected = model_settle(edit entries, choices)
+      expected = model_settle(edit entries, choices, kept)
       expect run_sheet() == expected
       expect score.parse(original_text()).marks() == score.parse(file_with(entries)).marks()
       expect_saved_list(listed())

@@ -37,6 +37,15 @@ cp faster.txt quartet/long.txt
 test "$(grep -c 'a merge dropped tempo: 80' quartet/bars-to-discuss.txt)" = 15000
 grep -v '# a merge dropped' quartet/long.txt | cmp - faster.txt
 
+# One line keeps all the tempos that won, in a copy of the folder.
+cp -r quartet kept
+sed '/^long.txt$/a => (keep)' kept/bars-to-discuss.txt > sheet.txt
+keep() { "$PROGRAM" settle kept sheet.txt --memory memory; }
+test "$(keep)" = '1 settled, 0 already settled, 0 refused'
+test "$(keep)" = '0 settled, 1 already settled, 0 refused'
+cmp faster.txt kept/long.txt
+grep -q '^None' kept/bars-to-discuss.txt
+
 # One sheet decides them all.
 sed '/  NOW  96$/a => 80' quartet/bars-to-discuss.txt > sheet.txt
 settle() { "$PROGRAM" settle quartet sheet.txt --memory memory; }
