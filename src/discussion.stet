@@ -103,6 +103,8 @@ pub fn dropped_tempo(remark: Slot) -> Text { "{place_of(remark)}, {remark.name.t
 
 // Returns that part of a sheet's line, which may be an old one or have had its spaces squeezed.
 pub fn without_now(line: Str) -> Text {
+  claim line == result or line.starts_with("{result}  NOW  ") or line.starts_with("{result} NOW ")
+
   (start, now) = line.cut_text("  NOW  ")
   if now is none { line.cut_text(" NOW ").0 } else { start }
 }

@@ -30,13 +30,36 @@ spec fn is_under(decision: Decision, all: Marks, listed: Slot) -> Bool {
   decision.list_line == replace_control_chars(line_for(all, listed))
 }
 
+// Whether one of these lines gives this remark's bar and words, with nothing after them but a
+// "NOW".
+spec fn is_shown(shown: [Text], remark: Slot) -> Bool {
+  start = replace_control_chars(dropped_tempo(remark))
+  any line in shown {
+    line == start or line.starts_with("{start}  NOW  ") or line.starts_with("{start} NOW ")
+  }
+}
+
 spec fn is_about(listed: Slot, slot: Slot) -> Bool { slot == listed or marking_of(listed) == slot }
 
-// Whether the changes leave the marking with just this value, and delete any remark that was
-// listed.
+// Whether a decision with this verdict may change this slot.
+spec fn covers(all: Marks, verdict: Verdict, decided: Text, slot: Slot) -> Bool {
+  match verdict {
+    :accepted(listed) if decided == keep => slot == listed and slot.kind is :remark
+    :accepted(listed) => is_about(listed, slot)
+    :all_kept => all.has(slot) and is_tempo_remark(slot)
+    else => false
+  }
+}
+
+spec fn deletes(changes: Marks, remark: Slot) -> Bool {
+  changes.get(remark) is some(left) and left.is_empty()
+}
+
+// Whether the changes delete any remark that was listed, and leave the marking with just this value
+// unless it's `keep`.
 spec fn carries_out(changes: Marks, listed: Slot, decided: Text) -> Bool {
-  (if listed.kind is :remark { changes.get(listed) is some(left) and left.is_empty() })
-    and (if marking_of(listed) is some(marking) {
+  (if listed.kind is :remark { deletes(changes, listed) })
+    and (if decided != keep and marking_of(listed) is some(marking) {
       changes.has(marking) and every value: Text {
         says(changes, marking, value) == (value == decided and decided != erased)
       }
@@ -56,10 +79,31 @@ pub fn settle(all: Marks, has_bars: Bool, decisions: [Decision], shown: [Text]) 
     }
   }
 
+  // Or it's `keep` below the file's name, and then every dropped tempo's remark goes.
+  claim every at, verdict in result.verdicts {
+    if verdict is :all_kept {
+      decisions[at].is_below_name and decisions[at].value == keep and every slot, _ in all {
+        if is_tempo_remark(slot) { deletes(result.changes, slot) }
+      }
+    }
+  }
+
   // Nothing else changes.
   claim every slot, _ in result.changes {
-    any verdict in result.verdicts { verdict is :accepted(listed) and is_about(listed, slot) }
+    any at, verdict in result.verdicts { covers(all, verdict, decisions[at].value, slot) }
   }
+
+  // Only a decision that isn't `keep` can change a marking.
+  claim every slot, _ in result.changes {
+    slot.kind is :remark or any decision in decisions {
+      decision.value != keep and any listed: Slot {
+        is_under(decision, all, listed) and marking_of(listed) == slot
+      }
+    }
+  }
+
+  // `keep` is never written as a value.
+  claim every slot: Slot { not says(result.changes, slot, keep) }
 
   // No remark is added.
   claim every slot: Slot, value: Text {
@@ -68,16 +112,18 @@ pub fn settle(all: Marks, has_bars: Bool, decisions: [Decision], shown: [Text]) 
     }
   }
 
-  // Nobody loses a value or a remark that wasn't written on a line which they decided.
+  // Nobody loses a value or a remark that wasn't written on a line which they decided. A `keep`
+  // below the file's name decides the dropped tempos that the sheet shows.
   claim every slot: Slot, value: Text {
     if says(all, slot, value) and not says(with_changes(all, result.changes), slot, value) {
       any decision in decisions {
-        any listed: Slot {
-          is_under(decision, all, listed)
-            and is_about(listed, slot)
-            and line_for(all, listed)
-              .contains(if slot.kind is :remark { slot.name.trim_prefix("# ") } else { value })
-        }
+        (decision.keeps_all() and is_tempo_remark(slot) and is_shown(shown, slot))
+          or any listed: Slot {
+            is_under(decision, all, listed)
+              and is_about(listed, slot)
+              and line_for(all, listed)
+                .contains(if slot.kind is :remark { slot.name.trim_prefix("# ") } else { value })
+          }
       }
     }
   }
@@ -86,13 +132,15 @@ pub fn settle(all: Marks, has_bars: Bool, decisions: [Decision], shown: [Text]) 
   Settlement { changes: changes_for(all, decisions, verdicts), verdicts }
 }
 
-// Whether the accepted decisions give each marking only one value.
+// Whether the accepted decisions give each marking only one value. A `keep` gives none.
 spec fn are_consistent(decisions: [Decision], verdicts: [Verdict]) -> Bool {
   verdicts.size == decisions.size and every first in 0..verdicts.size, second in 0..verdicts.size {
     if verdicts[first] is :accepted(one)
         and verdicts[second] is :accepted(other)
         and marking_of(one) is some(marking)
-        and marking_of(other) == marking {
+        and marking_of(other) == marking
+        and decisions[first].value != keep
+        and decisions[second].value != keep {
       decisions[first].value == decisions[second].value
     }
   }
@@ -102,8 +150,14 @@ fn verdicts_on(all: Marks, has_bars: Bool, decisions: [Decision], shown: [Text])
   claim are_consistent(decisions, result)
   claim every at, verdict in result {
     if verdict is :accepted(listed) {
-      listed_slots(all, has_bars).has(listed) and is_under(decisions[at], all, listed)
+      listed_slots(all, has_bars).has(listed)
+        and is_under(decisions[at], all, listed)
+        and (if decisions[at].value == keep { listed.kind is :remark })
     }
+  }
+
+  claim every at, verdict in result {
+    if verdict is :all_kept { decisions[at].keeps_all() and shows_all(shown, all) }
   }
 
   judge = Judge.new(all, has_bars)
@@ -119,9 +173,18 @@ fn verdicts_on(all: Marks, has_bars: Bool, decisions: [Decision], shown: [Text])
   })
 }
 
+spec fn shows_all(shown: [Text], all: Marks) -> Bool {
+  every slot, _ in all {
+    if is_tempo_remark(slot) { is_shown(shown, slot) }
+  }
+}
+
 // Nobody has discussed a tempo that was dropped after the sheet was copied, so it has to stay
 // listed.
 fn verdict_on_keeping_all(all: Marks, shown: [Text]) -> Verdict {
+  claim result is not :accepted(_)
+  claim if result is :all_kept { shows_all(shown, all) }
+
   remarks = all.keys().filter(is_tempo_remark)
   if remarks.is_empty() { return :already_settled }
 
@@ -139,8 +202,14 @@ fn changes_for(all: Marks, decisions: [Decision], verdicts: [Verdict]) -> Marks 
     if verdict is :accepted(listed) { carries_out(result, listed, decisions[at].value) }
   }
 
+  claim if verdicts.has(:all_kept) {
+    every slot, _ in all {
+      if is_tempo_remark(slot) { deletes(result, slot) }
+    }
+  }
+
   claim every slot, _ in result {
-    any verdict in verdicts { verdict is :accepted(listed) and is_about(listed, slot) }
+    any at, verdict in verdicts { covers(all, verdict, decisions[at].value, slot) }
   }
 
   var changes: Marks = Map()
@@ -150,7 +219,7 @@ fn changes_for(all: Marks, decisions: [Decision], verdicts: [Verdict]) -> Marks 
     }
 
     invariant every slot, _ in changes {
-      any given in verdicts { given is :accepted(listed) and is_about(listed, slot) }
+      any index, given in verdicts { covers(all, given, decisions[index].value, slot) }
     }
 
     :accepted(listed) = verdict else continue
@@ -161,7 +230,13 @@ fn changes_for(all: Marks, decisions: [Decision], verdicts: [Verdict]) -> Marks 
   }
 
   if verdicts.has(:all_kept) {
-    for remark in all.keys().filter(is_tempo_remark) { changes[remark] = Set() }
+    for slot, _ in all {
+      invariant every done, _ in all {
+        if is_tempo_remark(done) and not _rest.has(done) { deletes(changes, done) }
+      }
+
+      if is_tempo_remark(slot) { changes[slot] = Set() }
+    }
   }
 
   changes
@@ -227,8 +302,13 @@ fn Judge.verdict_on(self, decision: Decision, about: Slot?, proposed: Marks) -> 
       and not decision.value.is_empty()
       and @listed.has(listed)
       and is_under(decision, @all, listed)
-      and (if marking_of(listed) is some(marking) { values_at(proposed, marking).size <= 1 })
+      and (if decision.value == keep { listed.kind is :remark })
+      and (if decision.value != keep and marking_of(listed) is some(marking) {
+        values_at(proposed, marking).size <= 1
+      })
   }
+
+  claim result is not :all_kept
 
   if decision.value.is_empty() { return :refused(:no_value) }
   subject = about else return :refused(:no_list_line)
