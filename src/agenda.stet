@@ -14,6 +14,8 @@ const instructions = """
   To clear a dropped tempo, delete its "# a merge dropped" remark from that file.
   Or save a copy of this list under another name, as a sheet for your decisions.
   Below each line that you decide, add a line such as "=> 100" or "=> (erased)".
+  If the tempo that won is right, add "=> (keep)" below the dropped tempo's line.
+  Or add it just below a file's name, for all its dropped tempos, and leave their lines there.
   Then "pencil settle FOLDER SHEET" carries them all out.
   pencil rewrites this list, so don't edit it.
   """

@@ -1912,6 +1912,16 @@ test "(keep) clears the whole list along with other decisions, with or without a
   })
 }
 
+test "the saved list explains (keep), and a copy of it can take one" with scenarios {
+  with_two_movements(() => {
+    text = read_file(list_file) else ""
+    expect text.contains("add \"=> (keep)\" below")
+    write_file("q/tuesday.txt", text.replace("h.txt\n", "h.txt\n=> (keep)\n"))
+    expect run_command("settle q q/tuesday.txt") == summary(1)
+    expect_movements(first_as_kept, second_as_listed)
+  })
+}
+
 test "a dropped tempo can be brought back while the rest are cleared" with scenarios {
   with_two_movements(() => {
     write_sheet([("h.txt", "=> (keep)"), ("tempo: 80", "=> 80")])
