@@ -203,7 +203,6 @@ pub fn describe(file: Str, all: Marks, has_bars: Bool) -> Text {
 
   var text = "{file}\n"
   for at, slot in slots {
-    invariant not text.is_empty()
     invariant every done in slots[..at] { text.contains("  {line_for(all, done)}\n") }
 
     text.add("  {line_for(all, slot)}\n")
