@@ -61,3 +61,72 @@ README.md or NOTES.md allows each of these, but each could hurt. All were seen. 
 - **A copy that added nothing loses its markings** if a newer original that lacks them then replaces the file.
 - **A sheet in the shared folder can be taken for a score.** If it names `bars 1-40.txt`, two of its lines on one bar's dropped tempos are listed as a disagreement of its own.
 - **A sheet with only a name and `=> (keep)` is refused,** though the ticket says that it decides all of that file's dropped tempos. That's the open question in NOTES.md.
+
+## 2027-01-08, a second review, at f13d84d
+The code is the same as above, and so is the notation. None of the findings above is repeated here.
+
+### Tried
+All with the built program, on a real disk:
+- 6,000 drawn runs of up to four conflicts in a row, checked for lost markings other than tempos. The 2,000 with only new values lost none. Of the 4,000 with settlements, 24 lost one. I read five of those: two were bug 1 below, two were the first review's bug 1, and one was its gap about a copy that added nothing.
+- Three settlements in every order, and changes to an original while its copy waits.
+- Links, times, nested lines, empty bars, other line endings and encodings, and more spellings of headings and copies' names.
+- Denied access to a score, a subfolder, the top folder and .pencil/put-away, and writes that fail as too large. Each was reported, and nothing was lost. A score keeps its mode and extended attributes.
+- 789 flips of one bit in a memory. None caused a panic.
+- 2,000 scores with a copy each took 11 s, 300 copies of one score 4 s, and a 60 MB text file in the folder 1 s.
+
+### Bugs, worst first
+**1. When three players settle one disagreement, the last copy silently overrules the other two.**
+
+Start with `h.txt` as `bar 1 / >x: 1`, and let pencil see it. The original adds `a: 1`, `c: 1` and `bowing: up`, and a copy adds `b: 1`, `d: 1` and `bowing: down`. Merge them. Then, with `pencil watch` running, three players each save once from that merged file:
+1. Anna keeps `? bowing: up` and adds `p: 1`, in the original. Ben keeps `? bowing: down` and adds `q: 1`, in a copy. They're merged, and the bar is rightly listed again.
+2. Cy's copy arrives, with `bowing: slurred` in place of both lines.
+
+- Right: `down  OR  slurred  OR  up`, by rule 2, since all three changed the marking differently and Cy saw neither choice. That's the result if Cy's copy is merged before Ben's. It isn't one of NOTES.md's wrong guesses, since the starting point was seen and each player saved once.
+- Seen: the file has just `bowing: slurred`, and the list says "None." If Cy keeps `down` and adds a line, Anna's `up` goes in the same way. It also goes if `up` was the rehearsal's decision, carried out from a sheet.
+
+**2. A `chmod` of the original ends a copy's wait, and its tempo and bowing are then lost silently.**
+
+Start `pencil watch` with `h.txt` as `bar 1 / >x: 1`, and leave a second or two between steps.
+1. Ben adds `tempo: 60` and `viola bowing: up` to `h.txt`.
+2. His conflict copy appears, with the same text. It waits, because "the newer one hasn't arrived".
+3. Run `chmod 664 h.txt`. A `touch` does the same, and so does setting an extended attribute, as a sync tool might.
+4. Anna's `bar 1 / >x: 1 / >tempo: 72` replaces `h.txt`.
+
+- Right: the bowing is kept, and `60  OR  72` is listed. README.md says that such a copy "waits for a newer one however long that takes", and step 3 brings no newer text. SPEC.md says that two tempos are never settled silently.
+- Seen: the copy is put away as merged. The file ends up as Anna's, with no bowing and no remark on 60, and the list says "None."
+
+**3. A score that's saved as UTF-16 drops off the list, with its two tempos.**
+
+Merge `bar 1 / >tempo: 96` with a copy that has 104. Then save the merged file as UTF-16, with both lines still in it.
+- Right: the list names the file, since NOTES.md says that it names "the files that can't be read". A Latin-1 file keeps its lines on the list.
+- Seen: the list says "None.", and `pencil merge` prints nothing and exits with 0.
+
+**4. A merge breaks a link or a time that the copy added.**
+
+From `bar 1 / >x: 1`, the original has `x: 2`. The copy adds a line that's a link, `https://…/take2`, and the line `listen at 3:45`.
+- Right: both lines are kept as written, since only one player touched them. README.md does count them as markings, but doesn't say that a merge puts spaces into them.
+- Seen: `https: //…/take2`, which is no longer a link, and `listen at 3: 45`.
+
+**5. A merge drops the copy's empty bars, and can then leave two tempos off the list.**
+
+A new movement is just `tempo: 80`. The original becomes `tempo: 96`, and the copy is `tempo: 104 / bar 1 / bar 2`.
+- Right: the two tempos are listed, by rule 2, and the copy's headings are kept.
+- Seen: the copy is put away as merged, the file is `? tempo: 104 / ? tempo: 96`, and the list says "None." A score that has bars also loses a copy's new headings if nothing is under them yet.
+
+**6. A damaged memory can go unnoticed, and then overrules a player.**
+
+Let pencil see `bar 1 / >fingering: 1 / >x: 9`. In its memory file, change the `1` after `fingering` to `3`, which is one bit. Then merge an original that has `fingering: 2` with a copy that has `fingering: 3`.
+- Right: a refusal, since NOTES.md says "If a file's memory is damaged, its copies aren't merged".
+- Seen: it's merged, the file has just `fingering: 2`, and the list says "None." This is rare: 345 of the 789 flips went unnoticed, but only one changed the result.
+
+### Gaps for the owner to decide
+README.md and NOTES.md allow each of these or don't mention it, but each could hurt. All were seen.
+- **Lines that are nested under an instrument move or vanish.** With `violin:` and `cello:` as lines of one bar, a `pizz` that the copy adds under the violin ends up under the cello. If each player adds `bowing: up` under a different instrument, one is lost. Nothing is listed.
+- **Some headings are taken apart.** A copy's new `bars 12 to 20` or `bars 12—15` (an em dash) puts its markings under the original's `bar 12`, with a stray line `to 20` or `—15`. `bar 1,000` goes under bar 1, and `bar 12:3` under `bar 12:1`.
+- **Two more pairs of tempos aren't listed.** These are `tempo (crotchet): 96` against `tempo: 80`, and a tempo after a line separator (U+2028), which is joined to the line before.
+- **`bar 1.10` sorts before `bar 1.9`.** So a copy that's cut short between them erases bar 1.10's markings, with nothing listed.
+- **Two slips on a sheet pass without a word.** `=> 100` at the end of its list line is ignored, and the exit code is 0 if the sheet has another decision. `=> tempo: 100` writes `tempo: tempo: 100`.
+- **A player's own `?` is removed.** A copy's new `? cello bowing: up` is merged as `cello bowing: up`.
+- **A copy with its tag after the extension isn't merged or listed,** as in `h.txt (SFConflict …)`.
+- **A score in a private subfolder becomes readable.** If only the subfolder's mode 700 protects it, its old versions go into folders of mode 755 under .pencil/put-away.
+- **If the whole memory folder is removed, a running watcher's merges fail.** It says so, but doesn't make the folder again.
