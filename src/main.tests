@@ -2006,6 +2006,62 @@ test "a dropped tempo that's saved at any moment of (keep) stays on the list" wi
   })
 }
 
+const dees_copy = "q/haydn (Dee's conflicted copy).txt"
+
+// The sync tool renames the score as Dee's copy, and puts another file in its place.
+fn move_aside_for(lines: Str) {
+  write_file(dees_copy, original_text())
+  save_and_merge(original, lines)
+}
+
+fn expect_markings(lines: Str) {
+  expect score.parse(original_text()).marks() == score.parse(file_of(lines)).marks()
+}
+
+test "a score that's moved aside is merged, though it has just a merged copy's markings"
+    with scenarios {
+  with_remembered("bar 1 / >tempo: 80", () => {
+    violins = "bar 1 / >tempo: 80 / >violin 1 bowing: up / >violin 2 bowing: up"
+    (with_viola, with_cello) = ("{violins} / >viola bowing: up", "{violins} / >cello bowing: up")
+    save_and_merge(bens_copy, with_viola)
+    move_aside_for(with_cello)
+    expect_markings("{with_cello} / >viola bowing: up")
+    expect listed() == "None.\n"
+
+    save_and_merge(original, with_cello)
+    for path in [bens_copy, dees_copy] { expect_no_change_from(path, file_of(with_viola)) }
+  })
+}
+
+const hooked = "bar 1 / >tempo: 80 / >viola bowing: hooked"
+
+// Runs a scene just after a sheet has left the score with the markings of Ben's copy.
+fn with_bens_side_decided(scene: fn()) {
+  with_remembered(hooked.replace("hooked", "down"), () => {
+    save_and_merge(original, hooked.replace("hooked", "up"))
+    save_and_merge(bens_copy, hooked)
+    expect settle_by("haydn.txt / >bar 1, viola bowing: hooked  OR  up / => hooked") == summary(1)
+    merge_everything()
+    scene()
+  })
+}
+
+test "a decision that's moved aside meets the settlement that displaced it" with scenarios {
+  with_bens_side_decided(() => {
+    move_aside_for("bar 1 / >tempo: 80 / >? viola bowing: up")
+    expect listed() == list_of(["bar 1, viola bowing: hooked  OR  up"])
+  })
+}
+
+test "a renamed copy changes nothing if its side won, and the score has only gained since"
+    with scenarios {
+  with_bens_side_decided(() => {
+    save_and_merge(original, "{hooked} / >z: 1")
+    expect_no_change_from(dees_copy, file_of(hooked))
+    expect listed() == "None.\n"
+  })
+}
+
 // The rest is a plain model of settling one file, from the tickets' words.
 data Line { place: Place, label: Label, value: Value }
 
