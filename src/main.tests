@@ -2062,6 +2062,61 @@ test "a renamed copy changes nothing if its side won, and the score has only gai
   })
 }
 
+// Who has given one marking a new value.
+type Writers = ben | ann | both_alike | both_apart
+
+// How the score comes to have just the markings of Ben's copy.
+type Route = only_change | same_save | wins_disagreement
+
+type Passage = List<Writers> where 1 <= it.size <= 6
+
+fn written_by(player: Writers, passage: [Writers]) -> Text {
+  var text = ""
+  for at, writers in passage {
+    if writers == player or writers is :both_apart { text.add("  bowing {at}: {player.name}\n") }
+    if writers is :both_alike { text.add("  bowing {at}: both\n") }
+  }
+
+  text
+}
+
+test "however the score got a copy's markings, they survive when it's moved aside" (
+  passage: Passage,
+  route: Route,
+  saves_before_copy: RemarkCount,
+) with scenarios {
+  set_time_limit(120s)
+  with_agreed_version(() => {
+    theirs = agreed + written_by(:ben, passage)
+    var winner = agreed + written_by(:ann, passage)
+    if route is :same_save { save_and_merge(original, theirs) }
+    if route is :wins_disagreement { write_file(original, winner) }
+    write_file(bens_copy, theirs)
+    merge_everything()
+
+    if route is :wins_disagreement {
+      // Here Ann starts from the merged file, and deletes Ben's side of each disagreement.
+      lines =
+        original_text().lines().filter(line => not line.ends_with(": ben") or not line.has('?'))
+      winner = lines.map(line => "{line}\n").join("")
+      save_and_merge(original, theirs)
+    }
+
+    // The copy may only get here after the winner has been saved again.
+    moved = original_text()
+    for count in 0..saves_before_copy {
+      save_and_merge(original, winner + remarks(RemarkCount(count), "ann"))
+    }
+
+    write_file(dees_copy, moved)
+    save_and_merge(original, winner + remarks(saves_before_copy, "ann"))
+    for line in written_by(:ben, passage).lines() { expect original_text().contains(line.trim()) }
+    for at, writers in passage {
+      expect listed().contains("bowing {at}: ann  OR  ben") == (writers is :both_apart)
+    }
+  })
+}
+
 // The rest is a plain model of settling one file, from the tickets' words.
 data Line { place: Place, label: Label, value: Value }
 
