@@ -50,8 +50,20 @@ fn History.line_of(self, id: VersionId) -> List<VersionId> {
   line
 }
 
-pub fn History.descends_from(self, id: VersionId, ancestor: VersionId) -> Bool {
+fn History.descends_from(self, id: VersionId, ancestor: VersionId) -> Bool {
   @line_of(id).has(ancestor)
+}
+
+// Returns true if the version is `ancestor`, or comes from a child of it that only added markings
+// which their line had never had. Such a child lacks none of its parent's work, not even an
+// erasure.
+pub fn History.builds_on(self, id: VersionId, ancestor: VersionId) -> Bool {
+  line = @line_of(id)
+  at = line.find(ancestor) else return false
+  if at == 0 { return true }
+
+  known = Set.of(line[at..].flat_map(step => @versions[step].changes.map(change => change.slot)))
+  @versions[line[at - 1]].changes.all(change => not known.has(change.slot))
 }
 
 pub fn History.marks_of(self, id: VersionId) -> Marks {

@@ -26,7 +26,12 @@ pub fn ConflictCopy.of(name: Str, found: Score) -> ConflictCopy {
 
 // Says that the markings of the copy with this name have been merged. `settled` is none if an
 // earlier pencil saved this.
-data Receipt { name: Text, version: VersionId, settled: Set<Slot>? = none }
+data Receipt {
+  name: Text,
+  version: VersionId,
+  settled: Set<Slot>? = none,
+  was_original: Bool = false,  // The original was that very version, and the merge left it so.
+}
 
 // A merge that has been worked out. It counts as made once the original is seen with this
 // fingerprint, so it doesn't matter which side of the write a crash comes.
@@ -136,10 +141,12 @@ pub fn Memory.is_repeat(self, theirs: ConflictCopy) -> Bool {
   if earlier.is_empty() { return false }
   if earlier.any(receipt => receipt.name == theirs.name) { return true }
 
-  // The original may have had just these markings since, and then lost a conflict of its own.
+  // If the original has had just these markings since, this may be the original itself, moved
+  // aside.
   latest = @history.find(@history.versions[earlier[0].version].fingerprint)
     else panic("a receipt's version is remembered")
-  earlier.any(receipt => receipt.version == latest) or @history.descends_from(@original, latest)
+  earlier.any(receipt => receipt.version == latest and not receipt.was_original)
+    or @history.builds_on(@original, latest)
 }
 
 // Returns true for a repeat whose markings have come under this very name. Under any other, it may
@@ -212,18 +219,19 @@ pub fn Memory.begin_merge(edit self, ours: Marks, theirs: ConflictCopy) -> Marks
     and made.receipt.name == theirs.name
     and @covers(made.receipt, fingerprint(theirs.marks), theirs.settled)
 
-  (version, merged) = if @is_repeat(theirs) {
+  (version, was_original, merged) = if @is_repeat(theirs) {
     kept = if @is_resent(theirs) { copy ours } else { merge.remark_on_repeat(ours, theirs.marks) }
 
     // It mustn't vouch for a later version with the same markings, which may yet lose a conflict.
-    (@receipts_like(theirs)[0].version, kept)
+    first = @receipts_like(theirs)[0]
+    (first.version, first.was_original, kept)
   } else {
     id = @history.find(fingerprint(theirs.marks))
       else @history.add(theirs.marks, @history.closest(theirs.marks))
-    (id, merge.merge(@history.start_conflict(@original, id), ours, theirs.marks))
+    (id, id == @original, merge.merge(@history.start_conflict(@original, id), ours, theirs.marks))
   }
 
-  receipt = Receipt { name: theirs.name, version, settled: theirs.settled }
+  receipt = Receipt { name: theirs.name, version, settled: theirs.settled, was_original }
   @pending = Pending { receipt, fingerprint: fingerprint(merged) }
   merged
 }

@@ -144,6 +144,23 @@ test "a renamed copy is a repeat if its side won, and the players went on from t
   expect memory.receive("renamed", bar("a: 3")) == bar("a: 4; b: 1")
 }
 
+test "an erasure that's moved aside survives a winner that still has the marking" {
+  var memory = memory_of(["a: 1; b: 1", "a: 1; b: 1; c: 1"])
+  theirs = bar("a: 1; c: 1; d: 1; e: 1")
+  expect memory.receive("copy", theirs) == theirs
+  memory.see_original(bar("a: 1; b: 1; c: 1; d: 1; e: 1; f: 1"))
+  expect memory.receive("displaced", theirs) == bar("a: 1; c: 1; d: 1; e: 1; f: 1")
+}
+
+test "a renamed copy is merged if the original had its markings and then changed one, but only once" {
+  var memory = memory_of(["a: 1", "a: 2"])
+  memory.receive("copy", bar("a: 3"))
+  for text in ["a: 3", "a: 4"] { memory.see_original(bar(text)) }
+  expect memory.receive("renamed", bar("a: 3")) == bar("a: 3; a: 4")
+  memory.see_original(bar("a: 4"))
+  expect memory.receive("renamed again", bar("a: 3")) == bar("a: 4")
+}
+
 test "a merge that was edited before it was recorded isn't settled by the second try" {
   var memory = memory_of(["a: 1; a: 2; b: 1", "a: 1; b: 1; c: 1"])
   theirs = ConflictCopy { name: "copy", marks: bar("a: 2; b: 1; d: 1") }
