@@ -2,6 +2,7 @@
 import file_details
 import io
 import sim
+import system
 import server/scenarios {
   CommandResult, main_host, read_file, run_command, start_command, wait, write_file,
 }
@@ -2114,6 +2115,58 @@ test "however the score got a copy's markings, they survive when it's moved asid
     for at, writers in passage {
       expect listed().contains("bowing {at}: ann  OR  ben") == (writers is :both_apart)
     }
+  })
+}
+
+// What can happen to the score without changing its text.
+type Touch = chmod | new_times | same_save
+
+fn Touch.apply(self) {
+  if self is :same_save { return write_file(original, original_text()) }
+  main_host().run_function(() => {
+    now = system.FileTime.of(Clock.now())
+    {
+      if self is :chmod {
+        file_details.chmod("q/haydn.txt", 0o664)
+      } else {
+        file_details.set_times("q/haydn.txt", now, now)
+      }
+    } catch e {
+      panic("{e}")
+    }
+  })
+}
+
+// Gives pencil a look at the folder with its usual patience, and lets two seconds pass.
+fn look(is_watched: Bool) {
+  if not is_watched { expect merge().exit_code == 0 }
+  wait(2s)
+}
+
+const with_bens_tempo = "bar 1 / >x: 1 / >tempo: 60 / >viola bowing: up"
+
+test "a copy goes on waiting when the score is touched, and meets the newer one" with scenarios {
+  with_remembered("bar 1 / >x: 1", () => {
+    is_watched = each(false, true)
+    if is_watched { _ = start_command("watch q") }
+    later_save = each("", " / >b: 1")
+    for (path, lines) in [
+      (original, with_bens_tempo),
+      (original, with_bens_tempo + later_save),
+      (bens_copy, with_bens_tempo),
+    ] {
+      write_file(path, file_of(lines))
+      look(is_watched)
+    }
+
+    each(Touch.all).apply()
+    look(is_watched)
+    expect read_file(bens_copy) is not none
+
+    write_file(original, file_of("bar 1 / >x: 1 / >tempo: 72"))
+    look(is_watched)
+    expect_markings("{with_bens_tempo} / >tempo: 72")
+    expect listed() == list_of(["bar 1, tempo: 60  OR  72"])
   })
 }
 

@@ -81,6 +81,19 @@ deliver $copy "$bens"
 wait_for test ! -e $copy
 printf 'bar 1\n  Tempo: 100\n' | diff - $score
 
+# A copy with the score's very text goes on waiting, whatever is done to the score's metadata.
+other='quartet/h (conflicted copy).txt'
+deliver quartet/h.txt 'bar 1\n  tempo: 60\n'
+deliver "$other" 'bar 1\n  tempo: 60\n'
+wait_for grep -q "it's the same as its original" log
+chmod 664 quartet/h.txt
+touch quartet/h.txt
+deliver quartet/later.txt 'bar 9\n  a: 1\n  a: 2\n'
+wait_for grep -q 'bar 9, a: 1  OR  2' $list
+test -e "$other"
+deliver quartet/h.txt 'bar 1\n  tempo: 72\n'
+wait_for grep -q 'bar 1, tempo: 60  OR  72' $list
+
 # The watcher stops if its folder goes away.
 mv quartet elsewhere
 wait_for grep -q 'no such file or folder' log
