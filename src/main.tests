@@ -2170,6 +2170,46 @@ test "a copy goes on waiting when the score is touched, and meets the newer one"
   })
 }
 
+type Event =
+  | save(Edit)
+  | same_copy   // with the score's very text
+  | older_copy  // with its text from before the last save
+  | edited_copy(Edit)
+  | pause
+
+type Day = List<(Event, Touch?)> where 1 <= it.size <= 8
+
+test "touching the score makes no difference to when a copy is merged, or how" (day: Day)
+    with scenarios {
+  set_time_limit(120s)
+  with_agreed_version(() => {
+    write_file("q/ravel.txt", agreed)
+    look(is_watched: false)
+    var older: Text = agreed
+    for number, (event, touch) in day {
+      (now, ending) = (original_text(), " (conflicted copy {number}).txt")
+      for piece in ["q/haydn", "q/ravel"] {
+        match event {
+          :save(change) => {
+            saved = change.made_in(now, "ann {number}")
+            if saved != now { write_file("{piece}.txt", saved) }
+          }
+          :same_copy => write_file(piece + ending, now)
+          :older_copy => write_file(piece + ending, older)
+          :edited_copy(change) => write_file(piece + ending, change.made_in(now, "ben {number}"))
+          :pause => wait(70s)
+        }
+      }
+
+      if event is :save(_) { older = now }
+      wait(1s)
+      if touch is some(kind) { kind.apply() }
+      look(is_watched: false)
+      expect files_below("q/haydn").values() == files_below("q/ravel").values()
+    }
+  })
+}
+
 // The rest is a plain model of settling one file, from the tickets' words.
 data Line { place: Place, label: Label, value: Value }
 
