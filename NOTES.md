@@ -17,7 +17,7 @@
 11. Whenever settling is stopped, each score has all of its accepted decisions or none, and running the sheet again finishes the job.
 12. A merged copy that comes again under its own name never undoes a settlement.
 13. `(keep)` never changes a marking, and is never written into a score.
-14. A marking that one of us added isn't lost just because the score was moved aside.
+14. A marking that one of us added isn't lost just because the score was moved aside or touched.
 
 ## Other rules
 - The starting point is a guess that leans to older versions, which can list a bar that needed no discussion, or reopen a settled one if the other file still has the disagreement. It can still overrule a player in these cases, where both files are in .pencil/put-away and a tempo is listed as dropped:
@@ -25,7 +25,7 @@
   - The real starting point was never seen, or both sides made some of the same changes, and one side then saved again. That side's earlier save can be taken for the starting point, and then either side's different values win over the ones in that save.
   - The original has had exactly the copy's markings since the copy was made. The copy is taken for that later version, so it can seem to have settled a disagreement that it never saw.
 - A version that was one side of a conflict is never a starting point. So when a copy's patience runs out, it's merged from the version before the original.
-- An original looks out of date if it came before the copy, and the copy either seems to come from it or would add nothing to it.
+- An original looks out of date if its text came before the copy, and the copy either seems to come from it or would add nothing to it. That goes by the file's times when pencil first saw that text. For a copy with the very same text, it's enough that the original's time of modification was before the copy came.
 - With no older version to start from, nothing is erased, and a marking that the two files give differently is a disagreement.
 - A file that has erased more markings than it kept has no starting point either, since it may have been cut short. What it lacks of the first version is a disagreement with `(erased)`, unless it has no markings at all, or mostly new ones.
 - A file with only remarks has no last bar. If it keeps enough of them to have a starting point, it stops before every bar, and each marking that it lacks is a disagreement.

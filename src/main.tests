@@ -140,13 +140,15 @@ test "a copy that's the same as its original only waits if its name is new" with
   })
 }
 
-test "a copy doesn't wait once an original has arrived after it" with scenarios {
+test "a copy doesn't wait once a different text has arrived after it" with scenarios {
   with_agreed_version(() => {
     write_file(bens_copy, agreed + "  # breathe\n")
+    if each(false, true) { _ = merge() }
     wait(1s)
-    write_file(original, agreed)
+    (text, ending) = each((agreed + "\n", "\n"), (agreed + "  # breathe\n", ""))
+    write_file(original, text)
     _ = merge()
-    expect read_file(original) == agreed + "  # breathe\n"
+    expect read_file(original) == agreed + "  # breathe\n{ending}" and read_file(bens_copy) is none
   })
 }
 
@@ -2167,6 +2169,32 @@ test "a copy goes on waiting when the score is touched, and meets the newer one"
     look(is_watched)
     expect_markings("{with_bens_tempo} / >tempo: 72")
     expect listed() == list_of(["bar 1, tempo: 60  OR  72"])
+  })
+}
+
+test "a copy with the score's text waits, even if a chmod came before pencil saw either"
+    with scenarios {
+  with_agreed_version(() => {
+    for path in [original, bens_copy] { write_file(path, bens) }
+    for touch in Touch.all {
+      wait(1s)
+      touch.apply()
+      expect merge().stderr.contains("it's the same as its original")
+    }
+
+    write_file(original, anns)
+    expect merge().exit_code == 0 and read_file(original) == merged
+  })
+}
+
+test "a touched score doesn't make a copy wait any longer" with scenarios {
+  with_agreed_version(() => {
+    write_file(bens_copy, agreed + "  # breathe\n")
+    wait(110s)
+    each(Touch.all).apply()
+    expect merge().stderr.contains("a newer original may be on its way")
+    wait(15s)
+    expect merge().exit_code == 0 and read_file(original) == agreed + "  # breathe\n"
   })
 }
 

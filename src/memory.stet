@@ -4,12 +4,14 @@ import ./history { History, VersionId }
 import ./marks { Marks, Slot, fingerprint, says }
 import ./merge
 import ./score { Score }
+import ./shared_folder { Times, digest }
 
 pub type Memory {
   history: History = History.new(),
   original: VersionId = 0,  // the version that the original had when it was last seen
   receipts: List<Receipt> = [],
   pending: Pending? = none,
+  sighting: Sighting? = none,
 }
   // No save, settlement or merge makes it forget a copy.
   claim every method { @keeps_receipts_of(old self) }
@@ -36,6 +38,9 @@ data Receipt {
 // A merge that has been worked out. It counts as made once the original is seen with this
 // fingerprint, so it doesn't matter which side of the write a crash comes.
 data Pending { receipt: Receipt, fingerprint: Text }
+
+// The original's latest text, and the file's times when it was first seen with that text.
+data Sighting { digest: Text, times: Times }
 
 // Whether this receipt is for a copy with these contents, whatever its name.
 spec fn Memory.covers(self, receipt: Receipt, print: Text, settled: Set<Slot>) -> Bool {
@@ -97,6 +102,27 @@ pub fn Memory.see_original(edit self, seen: Marks) -> ignorable Bool {
   parent = if follows_original { @original } else { @history.closest(seen) }
   @original = @history.add(seen, parent, is_merge)
   true
+}
+
+// Records the original's text and times. Returns false if the text is as it was, and then keeps the
+// earlier times, since the file has only been touched.
+pub fn Memory.see_text(edit self, text: Str, times: Times) -> ignorable Bool {
+  claim result == ((old @sighting)?.digest != digest(text))
+  claim if result {
+    @sighting == Sighting { digest: digest(text), times }
+  } else {
+    identical(self, old self)
+  }
+
+  seen = Sighting { digest: digest(text), times }
+  if @sighting?.digest == seen.digest { return false }
+  @sighting = seen
+  true
+}
+
+// Returns the times of the text that `see_text` was last given.
+pub fn Memory.text_times(self) -> Times {
+  @sighting?.times else panic("the original's text has been seen")
 }
 
 // If this copy was merged as a legacy version, gives it a receipt for its markings as they're read

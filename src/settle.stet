@@ -100,6 +100,7 @@ fn Sweeper.settle_file(
     if text != ours.text {
       {
         @folder.replace(original, ours.text, text)
+        remembered.see_text(text, @folder.times(original))
         remembered.see_original(score.parse(text).marks())
         @record(original, remembered)
       } catch e {

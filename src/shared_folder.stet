@@ -34,7 +34,7 @@ pub fn SharedFolder.take_turn(self) -> io.Lock {
   @files.subfolder(own_folder).lock()
 }
 
-fn digest(contents: [u8]) -> Text { codec.hex(sha256.sha256(contents)[..8]) }
+pub fn digest(contents: [u8]) -> Text { codec.hex(sha256.sha256(contents)[..8]) }
 
 fn folder_of(path: Str) -> Str { names.split_path(path).0.trim_suffix("/") }
 
@@ -123,10 +123,13 @@ fn SharedFolder.release(self, held: Str, digests: Str, path: Str) {
   @files.rename(held, target)
 }
 
-// Returns when a file was last written or moved into place. A sync tool sets the time of
-// modification to the sender's, but can't set this one.
-pub fn SharedFolder.arrival(self, path: Str) -> system.FileTime {
-  (file_details.metadata_in(@files, path) else fail @files.error(path, :missing)).changed
+// `arrived` is when a file was last written, moved into place or touched in any way. A sync tool
+// sets `modified` to the sender's time, but can't set that one.
+pub data Times { arrived: system.FileTime, modified: system.FileTime }
+
+pub fn SharedFolder.times(self, path: Str) -> Times {
+  found = file_details.metadata_in(@files, path) else fail @files.error(path, :missing)
+  Times { arrived: found.changed, modified: found.modified }
 }
 
 // Returns the paths of the files that may hold markings, each original with its conflict copies.

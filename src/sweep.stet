@@ -9,7 +9,7 @@ import ./marks { fingerprint }
 import ./memory { ConflictCopy, Memory }
 import ./memory_store { MemoryStore }
 import ./score { Score }
-import ./shared_folder { SharedFolder }
+import ./shared_folder { SharedFolder, Times }
 
 pub data Sweeper {
   folder: SharedFolder,
@@ -37,8 +37,8 @@ fn Wait.reason(self) -> Str {
   }
 }
 
-// A file's text, and what it says.
-type Reading { text: Text, score: Score }
+// A file's text, what it says, and the file's times just before it was read.
+type Reading { text: Text, score: Score, times: Times }
   claim identical(@score, score.parse(@text))
 
 pub fn Sweeper.sweep(self) -> Leftovers {
@@ -80,8 +80,10 @@ fn Sweeper.sweep_in_turn(self) -> Leftovers {
 }
 
 fn Sweeper.read(self, path: Str) -> Reading? {
+  // This comes first, so that a later file isn't taken for the one that was read.
+  times = @folder.times(path) catch io.Error { reason: :missing, .. } { return none }
   text = try @folder.read_finished(path)
-  Reading { score: score.parse(text), text }
+  Reading { score: score.parse(text), text, times }
 }
 
 fn Sweeper.remember(self, original: Str) {
@@ -93,7 +95,8 @@ fn Sweeper.remember(self, original: Str) {
 // Returns an original's memory, brought up to date.
 fn Sweeper.memory_with(self, original: Str, ours: Reading) -> Memory {
   var remembered = @memories.load(original)
-  if remembered.see_original(ours.score.marks()) { @record(original, remembered) }
+  has_new_text = remembered.see_text(ours.text, ours.times)
+  if remembered.see_original(ours.score.marks()) or has_new_text { @record(original, remembered) }
   remembered
 }
 
@@ -125,11 +128,6 @@ fn Sweeper.merge_copy(self, original: Str, conflict_copy: Str) -> Wait? {
     }
   }
 
-  // This comes first, so that a later original isn't taken for the one that was read.
-  our_arrival = @folder.arrival(original) catch io.Error { reason: :missing, .. } {
-    return :no_original
-  }
-
   ours = @read(original) else return :no_original
   theirs = @read(conflict_copy) else return :unfinished
   if not ours.score.has_bars() and not theirs.score.has_bars() { return :no_bars }
@@ -137,12 +135,18 @@ fn Sweeper.merge_copy(self, original: Str, conflict_copy: Str) -> Wait? {
   var remembered = @memory_with(original, ours)
   remembered.renew_receipt(conflict_copy, theirs.text)
   arrived = ConflictCopy.of(conflict_copy, theirs.score)
-  their_arrival = @folder.arrival(conflict_copy)
-  if @patience > 0s and our_arrival <= their_arrival {
+  their_arrival = @folder.times(conflict_copy).arrived
+
+  // The original may have been touched before we first saw its text. A chmod leaves `modified`
+  // alone, so the copy's very text gets the benefit of that doubt.
+  (our_times, is_same_text) = (remembered.text_times(), ours.text == theirs.text)
+  came_first =
+    our_times.arrived <= their_arrival or (is_same_text and our_times.modified <= their_arrival)
+  if @patience > 0s and came_first {
     is_at_risk = remembered.relies_on_original(ours.score.marks(), arrived)
 
     // A file doesn't conflict with itself, so there's a newer original however long it takes.
-    if is_at_risk and ours.text == theirs.text { return :same_text }
+    if is_at_risk and is_same_text { return :same_text }
 
     time_left = @patience - (Clock.now() - their_arrival.moment()).abs()
     if time_left > 0s and (is_at_risk or remembered.is_ahead_of_original(arrived.marks)) {
@@ -205,7 +209,9 @@ fn Sweeper.write_merge(
 
   // A file that already has the markings isn't written, so the sync tool has nothing to send.
   if our_marks != merged {
-    @folder.replace(original, ours.text, ours.score.rewritten(merged, theirs.score))
+    text = ours.score.rewritten(merged, theirs.score)
+    @folder.replace(original, ours.text, text)
+    remembered.see_text(text, @folder.times(original))
   }
 
   remembered.see_original(merged)
