@@ -2238,6 +2238,56 @@ test "touching the score makes no difference to when a copy is merged, or how" (
   })
 }
 
+const all_additions = "bar 1 / >x: 1 / >a: 1 / >c: 1 / >b: 1 / >d: 1"
+
+// Runs a scene just after two opposite settlements of a bowing have been merged.
+fn with_reopened_bowing(anns_more: Str, beas_more: Str, scene: fn()) {
+  with_remembered("bar 1 / >x: 1", () => {
+    save_and_merge(original, "bar 1 / >x: 1 / >a: 1 / >c: 1 / >bowing: up")
+    save_and_merge(bens_copy, "bar 1 / >x: 1 / >b: 1 / >d: 1 / >bowing: down")
+    if anns_more.is_empty() {
+      expect settle_by("haydn.txt / >bar 1, bowing: down  OR  up / => up") == summary(1)
+    } else {
+      save_and_merge(original, "{all_additions} / >? bowing: up{anns_more}")
+    }
+
+    save_and_merge(dees_copy, "{all_additions} / >? bowing: down{beas_more}")
+    expect listed() == list_of(["bar 1, bowing: down  OR  up"])
+    scene()
+  })
+}
+
+test "a third settlement doesn't overrule two that it never saw" with scenarios {
+  with_reopened_bowing(each(" / >p: 1", ""), " / >q: 1", () => {
+    (cats_lines, values) = each(
+      ("bowing: slurred", "down  OR  slurred  OR  up"),
+      ("? bowing: down / >r: 1", "down  OR  up"),
+    )
+    save_and_merge(cats_copy, "{all_additions} / >{cats_lines}")
+    expect listed() == list_of(["bar 1, bowing: {values}"])
+  })
+}
+
+test "a settlement holds if it has what both sides of the reopened disagreement added"
+    with scenarios {
+  with_reopened_bowing(" / >p: 1", " / >q: 1", () => {
+    (seen, later) = ("{all_additions} / >p: 1 / >q: 1", each(" / >z: 1", ""))
+    save_and_merge(original, original_text().trim_end() + later)
+    choice = each("bowing: slurred", "? bowing: up", "? bowing: down")
+    save_and_merge(cats_copy, "{seen} / >{choice}")
+    expect_markings("{seen}{later} / >{choice}")
+    expect listed() == "None.\n"
+  })
+}
+
+test "a disagreement stays if nothing shows that its settler saw it reopened" with scenarios {
+  with_reopened_bowing("", "", () => {
+    save_and_merge(original, original_text() + ">z: 1")
+    save_and_merge(cats_copy, "{all_additions} / >bowing: slurred")
+    expect listed() == list_of(["bar 1, bowing: down  OR  slurred  OR  up"])
+  })
+}
+
 // The rest is a plain model of settling one file, from the tickets' words.
 data Line { place: Place, label: Label, value: Value }
 
