@@ -403,3 +403,126 @@ test "wherever a file is cut before the last bar, all that the other has is kept
     }
   }
 }
+
+// A model of players who settle one bowing. It knows whose choices each of them had seen.
+type Pick = first | last | new_value | erasure
+type Additions = Int where 0 <= it <= 2
+
+// A save that's made from one of the originals in which the bowing was open. It either arrives as a
+// copy, or takes the original's place and has that moved aside.
+data Attempt { start: u8, pick: Pick?, additions: Additions, displaces: Bool }
+
+type Attempts = List<Attempt> where 1 <= it.size <= 4
+
+// A file, and the choices that have gone into it, each by the number of its attempt.
+data Known { marks: Marks, choices: Set<Int> = Set() }
+
+const bowing = Slot { bar: "1", kind: :marking, name: "bowing" }
+
+fn added(count: Additions, by: Str) -> Text {
+  List.filled_by(count, at => "; {by} {at}: 1").join("")
+}
+
+fn Attempt.made_from(self, start: Known, number: Int) -> Known {
+  var file = Known {
+    ..start,
+    marks: marks.with_changes(start.marks, bar(added(@additions, "{number}"))),
+  }
+
+  pick = @pick else return file
+  sides = start.marks[bowing].keys().sorted()
+  file.choices.add(number)
+  match pick {
+    :first => file.marks[bowing] = Set.of([sides[0]])
+    :last => file.marks[bowing] = Set.of([sides[sides.size - 1]])
+    :new_value => file.marks[bowing] = Set.of(["new {number}"])
+    :erasure => _ = file.marks.swap_remove(bowing)
+  }
+
+  file
+}
+
+fn bowings_in(file: Marks) -> Set<Text> { file.get(bowing) else Set.of([merge.erased]) }
+
+fn check_choices(was_bowed: Bool, anns: Additions, bens: Additions, attempts: [Attempt]) {
+  first = if was_bowed { "x: 1; y: 1; bowing: hooked" } else { "x: 1; y: 1" }
+  var memory = memory_of([first, "x: 1; y: 1; bowing: up{added(anns, "ann")}"])
+  var original = Known {
+    marks: memory.receive("ben", bar("x: 1; y: 1; bowing: down{added(bens, "ben")}")),
+  }
+
+  var open: List<Known> = [original], standing = Map<Int, Set<Text>>()
+  for number, attempt in attempts {
+    start = open[Int(attempt.start) % open.size]
+    file = attempt.made_from(start, number)
+    if file == start { continue }
+    if attempt.pick is not none {
+      standing.retain((earlier, _) => not start.choices.has(earlier))
+
+      // NOTES.md: erasing what an earlier version lacked can look like never having seen it.
+      if was_bowed or file.marks.has(bowing) { standing[number] = bowings_in(file.marks) }
+    }
+
+    var merged = copy file.marks
+    if attempt.displaces { memory.see_original(file.marks) }
+    if not attempt.displaces or start != original {
+      (ours, theirs) = if attempt.displaces {
+        (file.marks, original.marks)
+      } else {
+        (original.marks, file.marks)
+      }
+
+      settled = if theirs.get(bowing)?.size == 1 { Set.of([bowing]) } else { Set<Slot>() }
+      arrived = ConflictCopy { name: "copy {number}", marks: theirs, settled }
+
+      // README.md: a settlement that's just like a merged copy is taken for a repeat of it.
+      if not attempt.displaces and memory.is_repeat(arrived) { _ = standing.swap_remove(number) }
+      merged = memory.begin_merge(ours, arrived)
+      memory.see_original(merged)
+    }
+
+    original = Known { marks: merged, choices: original.choices.union(file.choices) }
+    if bowings_in(merged).size > 1 { open.push(original) }
+    for _, chosen in standing { expect bowings_in(merged).has_all(chosen) }
+  }
+}
+
+test "a choice stays in the file until someone who has seen it chooses" (
+  was_bowed: Bool,
+  anns: Additions,
+  bens: Additions,
+  attempts: Attempts,
+) {
+  check_choices(was_bowed, anns, bens, attempts)
+}
+
+test "so do two opposite choices, whoever comes after them" (
+  was_bowed: Bool,
+  additions: [Additions; 4],
+  second_displaces: Bool,
+  attempts: Attempts,
+) {
+  opposite = [
+    Attempt { start: 0, pick: :first, additions: additions[2], displaces: true },
+    Attempt { start: 0, pick: :last, additions: additions[3], displaces: second_displaces },
+  ]
+
+  check_choices(was_bowed, additions[0], additions[1], opposite + attempts)
+}
+
+test "a choice is kept even if the merge that took it in had to leave the bowing open" {
+  check_choices(false, 1, 2, [
+    Attempt { start: 0, pick: none, additions: 1, displaces: true },
+    Attempt { start: 0, pick: :first, additions: 0, displaces: false },
+    Attempt { start: 0, pick: :last, additions: 0, displaces: false },
+  ])
+}
+
+test "opposite choices are kept even if the merge that reopened them was moved aside" {
+  check_choices(false, 0, 1, [
+    Attempt { start: 0, pick: :first, additions: 0, displaces: true },
+    Attempt { start: 0, pick: :last, additions: 1, displaces: false },
+    Attempt { start: 0, pick: none, additions: 1, displaces: true },
+    Attempt { start: 0, pick: :new_value, additions: 0, displaces: false },
+  ])
+}

@@ -236,6 +236,24 @@ fn Quartet.was_disputed_since(self, meeting: Meeting, slot: Slot) -> Bool {
   @versions_since(meeting).any(version => settles(start, values_at(version, slot)))
 }
 
+// README.md: a file that's older than a merge which reopened a disagreement, or kept it open though
+// its copy had taken a side, doesn't settle it.
+fn Quartet.has_unseen_choice(self, meeting: Meeting, slot: Slot) -> Bool {
+  open = values_at(meeting.start.marks, slot)
+  open.size > 1 and values_at(meeting.ours, slot) == open and @meetings.any(other => {
+    chosen = other.theirs.get(slot) else only("(erased)")
+    meeting.start.earlier.size <= other.versions_seen < meeting.versions_seen
+      and values_at(other.merged, slot) == open
+      and (values_at(other.ours, slot) != open or (chosen != open and open.has_all(chosen)))
+  })
+}
+
+// NOTES.md: that can also go for a disagreement that a player has put back by hand.
+fn Meeting.is_reopened_by_hand(self, slot: Slot) -> Bool {
+  open = values_at(@start.marks, slot)
+  open.size > 1 and @changes.any(change => change.slot == slot and change.values == open)
+}
+
 fn Quartet.versions_since(self, meeting: Meeting) -> List<Marks> {
   (from, to) = (meeting.start.earlier.size, meeting.versions_seen)
   copies = @meetings.filter(other => from <= other.versions_seen <= to).map(other => other.theirs)
@@ -290,9 +308,11 @@ test "where each save's origin is plain, a merge is the one that the players wou
       kept = values_at(meeting.merged, slot)
       if kept == both and quartet.was_disputed_since(meeting, slot) { continue }
       if kept == both and quartet.may_be_settled_apart(meeting, slot) { continue }
+      if kept == both and meeting.is_reopened_by_hand(slot) { continue }
 
       is_dispute = (ours != start and theirs != start)
         or quartet.may_be_unseen(meeting, slot)
+        or quartet.has_unseen_choice(meeting, slot)
         or meeting.may_be_cut_off(place)
       expect kept == if is_dispute { both } else if ours == start { theirs } else { ours }
     }
