@@ -18,6 +18,7 @@
 12. A merged copy that comes again under its own name never undoes a settlement.
 13. `(keep)` never changes a marking, and is never written into a score.
 14. A marking that one of us added isn't lost just because the score was moved aside or touched.
+15. A choice that one of us made isn't silently overruled by a copy that plainly never saw it.
 
 ## Other rules
 - The starting point is a guess that leans to older versions, which can list a bar that needed no discussion, or reopen a settled one if the other file still has the disagreement. It can still overrule a player in these cases, where both files are in .pencil/put-away and a tempo is listed as dropped:
@@ -33,6 +34,7 @@
 - If one side went back to a whole version that's older than the starting point, whatever it undid is a disagreement too, unless it settled one.
 - If the starting point's value has since been one side of a disagreement, a file that has it may have settled on it. So it's a disagreement again if the other file differs, even if the copy is only late. Where a whole older version has come back, that goes for earlier disagreements too.
 - The same goes for a bar's tempos under different names. If they've disagreed, and the two files are each down to one tempo but not the same one, both are kept. A name that one file lacks may then show as `(erased)`.
+- A disagreement that comes back with the very same values counts as reopened, even if a player put it back by hand.
 - A copy with the same markings as one that was merged is a repeat, whatever its name or layout, unless it may be the original, moved aside, as README.md says. It's also new if the two differ in which markings have a lone `?` line, since that's what a settlement leaves. If it was merged before pencil knew its headings, it needs the same name too.
 - A repeat's name is old if its markings have come under it, with or without their `?` lines. Under a new name, its tempos are compared with the original's name by name, and `(erased)` gets no remark.
 - `(erased)` stays in the file if a player deletes the other side of its disagreement by hand. It isn't a tempo, so it doesn't disagree with the bar's other tempos. A merge that drops it from a tempo's line does remark on it, and that's listed.

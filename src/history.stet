@@ -27,6 +27,9 @@ pub data Version {
   was_in_conflict: Bool = false,
   // Saved by a pencil that read "bar 40 (coda)" as a line of the bar before, and lacked this field.
   is_legacy: Bool = true,
+  // The `hidden_choices` of the merges that ended in this version, each with the first version that
+  // can have come after its merge.
+  kept_open: Map<Slot, VersionId> = Map(),
 }
 
 pub data History { versions: List<Version> }
@@ -81,12 +84,13 @@ pub fn History.find(self, wanted: Str) -> VersionId? {
   VersionId(try @versions.find_last_where(version => version.fingerprint == wanted))
 }
 
-// Returns the number of slots in which each version differs from `target`.
-fn History.distances(self, target: Marks) -> List<Int> {
-  var distances: List<Int> = [target.size]
+// Returns the number of slots in which each version differs from `target`, apart from `ignored`.
+fn History.distances(self, target: Marks, ignored: Set<Slot> = Set()) -> List<Int> {
+  var distances: List<Int> = [target.count((slot, _) => not ignored.has(slot))]
   for version in @versions[1..] {
     var distance = distances[version.parent]
     for change in version.changes {
+      if ignored.has(change.slot) { continue }
       values = values_at(target, change.slot)
       if values == change.before { distance += 1 }
       if values == change.after { distance -= 1 }
@@ -160,6 +164,8 @@ pub fn History.start_conflict(edit self, ours: VersionId, theirs: VersionId) -> 
   since = if revived.is_empty() { base } else { blank }
   start.doubtful.add_all(@slots_disputed_since(since, start.marks))
   start.doubtful.extend(@rival_tempos(since, start.marks, our_marks, their_marks))
+  start.doubtful.extend(@unseen_choices(start.marks, ours, our_marks, their_marks))
+  start.doubtful.extend(@unseen_choices(start.marks, theirs, their_marks, our_marks))
   if was_tried { start.doubt_disagreements() }
   start
 }
@@ -255,6 +261,70 @@ fn History.slots_disputed_since(self, id: VersionId, start: Marks) -> Set<Slot> 
   }
 
   slots
+}
+
+// A side that has one of `start`'s disagreements may not have left it alone, since opposite
+// settlements are merged back to how they started. Returns those that were reopened or kept open on
+// this side's line, unless `other` shows that it came from there or later.
+fn History.unseen_choices(
+  self,
+  start: Marks,
+  side: VersionId,
+  own: Marks,
+  other: Marks,
+) -> List<Slot> {
+  open = start.filter((slot, values) => values.size > 1 and values_at(own, slot) == values)
+  if open.is_empty() { return [] }
+
+  line = Set.of(@line_of(side))
+  origin = @oldest_origin(other, line)
+  var opened = Set<Slot>(), unseen = List<Slot>()
+  for id, version in @versions {
+    for change in version.changes {
+      if open.get(change.slot) != change.after { continue }
+      is_reopened = not opened.add(change.slot)
+      if is_reopened and id > origin and line.has(id) { unseen.push(change.slot) }
+    }
+
+    for slot, since in version.kept_open {
+      if open.has(slot) and since > origin and line.has(id) { unseen.push(slot) }
+    }
+  }
+
+  unseen
+}
+
+// Returns the original's disagreements that a merge leaves as they were, although the copy had
+// taken a side or had been reopened. Nothing in the merged file shows those choices.
+pub fn History.hidden_choices(
+  self,
+  id: VersionId,
+  theirs: Marks,
+  ours: Marks,
+  merged: Marks,
+) -> List<Slot> {
+  open = merged.filter((slot, sides) => sides.size > 1 and ours.get(slot) == sides)
+  taken = open.filter((slot, sides) => {
+    chosen: Values = theirs.get(slot) else Set.of([erased])
+    chosen != sides and sides.has_all(chosen)
+  })
+
+  taken.keys() + @unseen_choices(open, id, theirs, ours)
+}
+
+// Returns the oldest version that's as close to `target` as any on the line. Two players can settle
+// alike without seeing each other, so a slot that has ever been disputed is no evidence.
+fn History.oldest_origin(self, target: Marks, line: Set<VersionId>) -> VersionId {
+  var disputed = Set<Slot>()
+  for version in @versions {
+    for change in version.changes {
+      if change.after.size > 1 { disputed.add(change.slot) }
+    }
+  }
+
+  distances = @distances(target, ignored: disputed)
+  nearest = line.map(id => distances[id]).min() else panic("a line has a version")
+  distances.find_where(distance => distance <= nearest) else panic("one of them is the nearest")
 }
 
 // A bar's tempos can disagree under different names, so opposite settlements can look like changes

@@ -37,7 +37,7 @@ data Receipt {
 
 // A merge that has been worked out. It counts as made once the original is seen with this
 // fingerprint, so it doesn't matter which side of the write a crash comes.
-data Pending { receipt: Receipt, fingerprint: Text }
+data Pending { receipt: Receipt, fingerprint: Text, kept_open: List<Slot> = [] }
 
 // The original's latest text, and the file's times when it was first seen with that text.
 data Sighting { digest: Text, times: Times }
@@ -94,14 +94,21 @@ pub fn Memory.see_original(edit self, seen: Marks) -> ignorable Bool {
 
   print = fingerprint(seen)
   is_merge = @pending?.fingerprint == print
-  if is_merge and @pending.take() is some(made) { @receipts.push_unique(made.receipt) }
-  if print == @history.versions[@original].fingerprint { return is_merge }
+  is_new = print != @history.versions[@original].fingerprint
+  next = @history.versions.size
+  if is_new {
+    // A return to earlier markings is a change of mind, as when a disagreement is settled.
+    follows_original = is_merge or @history.find(print) is not none
+    parent = if follows_original { @original } else { @history.closest(seen) }
+    @original = @history.add(seen, parent, is_merge)
+  }
 
-  // A return to earlier markings is a change of mind, as when a disagreement is settled.
-  follows_original = is_merge or @history.find(print) is not none
-  parent = if follows_original { @original } else { @history.closest(seen) }
-  @original = @history.add(seen, parent, is_merge)
-  true
+  if is_merge and @pending.take() is some(made) {
+    @receipts.push_unique(made.receipt)
+    for slot in made.kept_open { @history.versions[@original].kept_open[slot] = next }
+  }
+
+  is_new or is_merge
 }
 
 // Records the original's text and times. Returns false if the text is as it was, and then keeps the
@@ -245,7 +252,8 @@ pub fn Memory.begin_merge(edit self, ours: Marks, theirs: ConflictCopy) -> Marks
     and made.receipt.name == theirs.name
     and @covers(made.receipt, fingerprint(theirs.marks), theirs.settled)
 
-  (version, was_original, merged) = if @is_repeat(theirs) {
+  is_repeat = @is_repeat(theirs)
+  (version, was_original, merged) = if is_repeat {
     kept = if @is_resent(theirs) { copy ours } else { merge.remark_on_repeat(ours, theirs.marks) }
 
     // It mustn't vouch for a later version with the same markings, which may yet lose a conflict.
@@ -258,6 +266,12 @@ pub fn Memory.begin_merge(edit self, ours: Marks, theirs: ConflictCopy) -> Marks
   }
 
   receipt = Receipt { name: theirs.name, version, settled: theirs.settled, was_original }
-  @pending = Pending { receipt, fingerprint: fingerprint(merged) }
+  kept_open = if is_repeat {
+    []
+  } else {
+    @history.hidden_choices(version, theirs.marks, ours, merged)
+  }
+
+  @pending = Pending { receipt, fingerprint: fingerprint(merged), kept_open }
   merged
 }
