@@ -2288,6 +2288,28 @@ test "a disagreement stays if nothing shows that its settler saw it reopened" wi
   })
 }
 
+const slip_for_keep = "it looks like a slip for (keep), which has to be written just so"
+const slip_for_erased = "it looks like a slip for (erased), which has to be written just so"
+
+test "a slip in typing (keep) or (erased) is refused, and changes nothing" with scenarios {
+  with_remembered("bar 2 / >tempo: 96 / ># a merge dropped tempo: 80", () => {
+    before = files_below("")
+    slip = each("keep", "Keep.", "(Keep)", "(keep).", "(keep) agreed", "erased", "(Erased)")
+    reason = if slip.contains("eep") { slip_for_keep } else { slip_for_erased }
+    expect settle_by("haydn.txt / {dropped_80} / => {slip}") == summary(0, refusals: [(3, reason)])
+    expect files_below("").filter((path, _) => path != "sheet.txt") == before
+  })
+}
+
+test "keep is a value if its line shows it, and so is keep with more words" with scenarios {
+  with_remembered("bar 1 / >? mute: keep / >? mute: off", () => {
+    value = each("keep", "keep it on")
+    expect settle_by("haydn.txt / >bar 1, mute: keep  OR  off / => {value}") == summary(1)
+    expect original_text() == file_of("bar 1 / >mute: {value}")
+    expect run_sheet() == summary(0, already: 1)
+  })
+}
+
 // The rest is a plain model of settling one file, from the tickets' words.
 data Line { place: Place, label: Label, value: Value }
 
