@@ -349,6 +349,7 @@ table Value | text: Str {
   fast      | "104"
   slow      | "80"
   walking   | "96"
+  word      | "keep"
 }
 
 data Entry { piece: Piece, place: Place, label: Label, value: Value }
@@ -2313,10 +2314,25 @@ test "keep is a value if its line shows it, and so is keep with more words" with
 // The rest is a plain model of settling one file, from the tickets' words.
 data Line { place: Place, label: Label, value: Value }
 
-type Answer = give(Value) | keep
+// No line of the list shows any of these.
+table Slip     | text: Str   | reason: Str {
+  capital      | "Keep"      | slip_for_keep
+  full_stop    | "keep."     | slip_for_keep
+  in_brackets  | "(KEEP)"    | slip_for_keep
+  with_words   | "(keep) 96" | slip_for_keep
+  bare_erased  | "erased"    | slip_for_erased
+  erased_stop  | "ERASED."   | slip_for_erased
+  erased_words | "(erased)!" | slip_for_erased
+}
+
+type Answer = give(Value) | keep | mistype(Slip)
 
 fn Answer.text(self) -> Str {
-  if self is :give(value) { value.text } else { "(keep)" }
+  match self {
+    :give(value) => value.text
+    :keep => "(keep)"
+    :mistype(slip) => slip.text
+  }
 }
 
 // A decision under the list's line for a marking, or for one dropped tempo.
@@ -2357,8 +2373,16 @@ fn Choice.has_remark(self, entry: Entry) -> Bool {
   entry.place == @place and entry.label is :dropped and @dropped == entry.value
 }
 
+fn Choice.slip_reason(self) -> Str? {
+  match @answer {
+    :mistype(slip) => slip.reason
+    :give(:word) if not @line.contains("keep") => slip_for_keep
+    else => none
+  }
+}
+
 fn Choice.is_contradicted(self, choices: [Choice]) -> Bool {
-  giving = choices.filter(other => other.answer is :give(_))
+  giving = choices.filter(other => other.answer is :give(_) and other.slip_reason() is none)
   @answer is :give(_)
     and giving.any(
       other => other.place == @place and other.label == @label and other.answer != @answer
@@ -2378,7 +2402,9 @@ fn model_settle(edit entries: List<Entry>, choices: [Choice], kept: List<Entry>?
   found = copy entries
   var settled = 0, already = 0, refusals = List<(Int, Str)>()
   for at, choice in choices {
-    if choice.answer is :keep and choice.dropped is none {
+    if choice.slip_reason() is some(reason) {
+      refusals.push((3 + 2 * at, reason))
+    } else if choice.answer is :keep and choice.dropped is none {
       refusals.push((3 + 2 * at, nothing_won))
     } else if choice.is_contradicted(choices) {
       refusals.push((3 + 2 * at, contradicted))
