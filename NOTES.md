@@ -53,12 +53,13 @@
 ### Settling from a sheet
 - `settle` and a sweep take turns, by a lock on FOLDER/.pencil, which either one makes. Each waits for as long as the other takes.
 - A decision's value is single-spaced like any other. A decision just below another has no list line.
+- A line shows its marking's values and its dropped tempo, even if it's out of date or squeezed. For a slip to be a value, it has to match one of those in case too.
 - A decision whose line is out of date still clashes with one that gives its marking another value. Both are refused, even if the marking is already as one of them says.
 - A marking that was settled by hand is already as decided even with a `?` or a lone `(erased)` line, and those stay.
 - A tempo that wasn't decided keeps its `?` when its rival comes to agree with it. As in a merge, it gains one if a decision gives it a rival.
 - A decided line that has the right value and sign stays as it's written. A dropped tempo whose marking has no line gets one at the end of its bar.
 - A `# a merge dropped` remark that doesn't go on to give a marking is listed with `NOW  (erased)`, and takes only `=> (erased)` or `=> (keep)`.
-- Only `(keep)` itself is special, so `keep` and `(Keep)` are values. It leaves a marking's `?` signs alone, and is refused below a disagreement even if that has since been settled.
+- `(keep)` leaves a marking's `?` signs alone, and is refused below a disagreement even if that has since been settled.
 - For `(keep)` below a file's name, the sheet shows a dropped tempo if it has that line under any mention of the name. What follows `NOW` may be out of date, squeezed or missing. The remark goes even if the line's own decision is refused.
 - `(keep)` below the name of a file that has no bars and no dropped tempos is already settled.
 - A copy isn't merged yet for as long as the list says so, even if it's a repeat.

@@ -152,6 +152,16 @@ pub fn slots_named_by(line: Str) -> List<Slot> {
   slots
 }
 
+// Returns true if a line of the list, old or new, has this as a present value or as its dropped
+// tempo.
+pub fn shows_value(line: Str, value: Str) -> Bool {
+  values = (line.cut(':').1 else return false).trim()
+
+  // No value has two spaces in a row, but an editor may have squeezed those between them.
+  gap = if values.contains("  ") { "  " } else { " " }
+  values.replace("{gap}NOW{gap}", "{gap}OR{gap}").split_text("{gap}OR{gap}").has(value)
+}
+
 fn choice_between(values: [Text]) -> Text {
   claim every value in values { result.contains(value) }
 

@@ -1939,7 +1939,7 @@ test "(keep) needs a file, and no other value goes below a file's name" with sce
   with_two_movements(() => {
     write_sheet([("Bars to discuss", "=> (keep)"), ("h.txt", "=> 96"), ("op76/ii.txt", "=> keep")])
     expect run_sheet()
-      == summary(0, refusals: [(2, no_file), (5, no_list_line), (11, no_list_line)])
+      == summary(0, refusals: [(2, no_file), (5, no_list_line), (11, slip_for_keep)])
     expect_movements(first_as_listed, second_as_listed)
   })
 }

@@ -7,6 +7,8 @@ import ./sheet { Decision, keep }
 
 pub table Refusal | reason: Str {
   no_value        | "it has no value"
+  slip_for_keep   | "it looks like a slip for (keep), which has to be written just so"
+  slip_for_erased | "it looks like a slip for (erased), which has to be written just so"
   no_list_line    | "it isn't just below a line of the list"
   no_file         | "it isn't under a file that the list covers"
   own_sheet       | "its file is the sheet itself"
@@ -105,6 +107,11 @@ pub fn settle(all: Marks, has_bars: Bool, decisions: [Decision], shown: [Text]) 
   // `keep` is never written as a value.
   claim every slot: Slot { not says(result.changes, slot, keep) }
 
+  // A slip is refused, so it changes nothing.
+  claim every at, verdict in result.verdicts {
+    if slip_in(decisions[at]) is some(slip) { verdict == :refused(slip) }
+  }
+
   // No remark is added.
   claim every slot: Slot, value: Text {
     if slot.kind is :remark and says(with_changes(all, result.changes), slot, value) {
@@ -154,6 +161,10 @@ fn verdicts_on(all: Marks, has_bars: Bool, decisions: [Decision], shown: [Text])
         and is_under(decisions[at], all, listed)
         and (if decisions[at].value == keep { listed.kind is :remark })
     }
+  }
+
+  claim every at, verdict in result {
+    if slip_in(decisions[at]) is some(slip) { verdict == :refused(slip) }
   }
 
   claim every at, verdict in result {
@@ -245,7 +256,25 @@ fn changes_for(all: Marks, decisions: [Decision], verdicts: [Verdict]) -> Marks 
 // Returns the first thing that a decision lacks, if it has no file to be judged against.
 pub fn refusal_without_file(decision: Decision) -> Refusal {
   if decision.value.is_empty() { return :no_value }
+  if slip_in(decision) is some(slip) { return slip }
   if decision.list_line is none and not decision.keeps_all() { :no_list_line } else { :no_file }
+}
+
+// Returns the refusal for a value that's nearly `keep` or `erased`, unless its own line shows it.
+fn slip_in(decision: Decision) -> Refusal? {
+  value = decision.value
+  if value.is_empty() or value == keep or value == erased { return none }
+
+  lower = value.lower_ascii()
+  slip: Refusal = if lower.trim_suffix(".") == "keep" or lower.starts_with(keep) {
+    :slip_for_keep
+  } else if lower.trim_suffix(".") == "erased" or lower.starts_with(erased) {
+    :slip_for_erased
+  } else {
+    return none
+  }
+
+  if decision.list_line is some(line) and discussion.shows_value(line, value) { none } else { slip }
 }
 
 fn values_for(decided: Text) -> Values {
@@ -277,6 +306,7 @@ fn proposed_values(decisions: [Decision], subjects: [Slot?]) -> Marks {
   claim every at, decision in decisions {
     if not decision.value.is_empty()
         and decision.value != keep
+        and slip_in(decision) is none
         and subjects[at] is some(subject)
         and marking_of(subject) is some(marking) {
       says(result, marking, decision.value)
@@ -287,6 +317,7 @@ fn proposed_values(decisions: [Decision], subjects: [Slot?]) -> Marks {
   for at, decision in decisions {
     if not decision.value.is_empty()
         and decision.value != keep
+        and slip_in(decision) is none
         and subjects[at] is some(subject)
         and marking_of(subject) is some(marking) {
       proposed.get_or_insert(marking, Set()).add(decision.value)
@@ -309,8 +340,10 @@ fn Judge.verdict_on(self, decision: Decision, about: Slot?, proposed: Marks) -> 
   }
 
   claim result is not :all_kept
+  claim if slip_in(decision) is some(slip) { result == :refused(slip) }
 
   if decision.value.is_empty() { return :refused(:no_value) }
+  if slip_in(decision) is some(slip) { return :refused(slip) }
   subject = about else return :refused(:no_list_line)
   if not @has_bars and subject.kind is not :remark { return :refused(:no_file) }
 

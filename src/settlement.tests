@@ -106,6 +106,32 @@ test "(keep) clashes with no other decision" {
     == ["contradicted", "contradicted", "settled"]
 }
 
+test "a word that's nearly (keep) is a value only if its own line shows just that" {
+  (line, value, verdict) = each(
+    ("mute: keep  OR  off", "keep", "already"),
+    ("mute: off  OR  keep", "keep", "already"),
+    ("mute: keep OR off", "keep", "already"),
+    ("mute: keep  OR  off", "Keep", "slip_for_keep"),
+    ("mute: keep it on  OR  off", "keep", "slip_for_keep"),
+    ("mute: keep OR not  OR  off", "keep", "slip_for_keep"),
+    ("mute: a: keep  OR  off", "keep", "slip_for_keep"),
+    ("keep: off  OR  on", "keep", "slip_for_keep"),
+    ("mute: (erased)  OR  off", "erased", "slip_for_erased"),
+    ("mute: (keep) on  OR  off", "(keep) on", "out_of_date"),
+    ("mute: off  OR  on", "keep..", "out_of_date"),
+    ("mute: off  OR  on", "keeper", "out_of_date"),
+    ("a merge dropped tempo: keep  NOW  96", "keep", "out_of_date"),
+    ("a merge dropped tempo: 80  NOW  Erased.", "Erased.", "out_of_date"),
+  )
+  expect judged("bar 1; mute: keep", ["bar 1, {line} => {value}"]) == [verdict]
+}
+
+test "a slip clashes with no other decision" {
+  line = "bar 2, a merge dropped tempo: 80  NOW  96"
+  expect judged("bar 2; tempo 96; # a merge dropped tempo: 80", ["{line} => keep", "{line} => 80"])
+    == ["slip_for_keep", "settled"]
+}
+
 const keep_all = Decision {
   line_number: 1,
   file: "a.txt",
@@ -166,7 +192,9 @@ test "however odd a listed line is, it can be settled, and settling it again cha
 ) {
   lines = names.map(name => name.map(piece => piece.text).join(""))
   before = score.parse(lines.map(line => "  {line}: 1\n  {line}: 2\n").join("") + "bar 9")
-  value = "{value_pieces.map(piece => piece.text).join("").replace("\n", "")}{erased}"
+  words = value_pieces.map(piece => piece.text).join("").replace("\n", "")
+  is_slip = words.trim().starts_with(erased)
+  value = if is_slip { "{words} unlisted" } else { "{words}{erased}" }
   list = discussion.describe("a.txt", before.marks(), has_bars: true).lines()
   decisions = sheet.parse(
     list
@@ -176,7 +204,14 @@ test "however odd a listed line is, it can be settled, and settling it again cha
   ).decisions
 
   first = settle(before.marks(), true, decisions, [])
-  expect first.verdicts.all(verdict => verdict is :accepted(_) | :refused(:no_marking))
+  expect first.verdicts.all(verdict => {
+    if is_slip {
+      verdict is :refused(:slip_for_erased)
+    } else {
+      verdict is :accepted(_) | :refused(:no_marking)
+    }
+  })
+
   after = score.parse(before.settled(first.changes)).marks()
   expect with_changes(after, settle(after, true, decisions, []).changes) == after
 }
