@@ -2311,6 +2311,28 @@ test "keep is a value if its line shows it, and so is keep with more words" with
   })
 }
 
+test "a merge leaves a link and a time as they were written" with scenarios {
+  with_remembered("bar 1 / >x: 1", () => {
+    added = ">https://example.org/take2 / >listen at 3:45"
+    save_and_merge(original, "bar 1 / >x: 2")
+    save_and_merge(bens_copy, "bar 1 / >x: 1 / {added}")
+    expect original_text() == file_of("bar 1 / >x: 2 / {added}")
+  })
+}
+
+test "a time gains and loses its question mark, and is never given a space" with scenarios {
+  with_remembered("bar 1 / >x: 1", () => {
+    save_and_merge(original, "bar 1 / >x: 1 / >listen at 3:50")
+    save_and_merge(bens_copy, "bar 1 / >x: 1 / >listen at 3:45")
+    expect original_text() == file_of("bar 1 / >x: 1 / >? listen at 3:45 / >? listen at 3:50")
+    expect listed() == list_of(["bar 1, listen at 3: 45  OR  50"])
+
+    seconds = each("45", "55")
+    expect settle_by("haydn.txt / >bar 1, listen at 3: 45  OR  50 / => {seconds}") == summary(1)
+    expect original_text() == file_of("bar 1 / >x: 1 / >listen at 3:{seconds}")
+  })
+}
+
 // The rest is a plain model of settling one file, from the tickets' words.
 data Line { place: Place, label: Label, value: Value }
 
