@@ -227,3 +227,54 @@ test "a settlement leaves a bar its heading, and never leaves a file empty" {
   expect settle("bar 1: tempo 96\n  tempo: 80\n", "", "bar 1; tempo: 80") == "bar 1\n"
   expect settle("# a\n", "", "# a") == "\n"
 }
+
+table Name    | text: Str {
+  link        | "https"
+  time        | "listen at 3"
+  tempo       | "tempo"
+  cello_tempo | "cello tempo"
+}
+
+type Number = Int where 45 <= it <= 47
+
+data Written { name: Name, value: Number, has_space: Bool }
+
+fn Written.text(self) -> Text { "{@name.text}:{if @has_space { " " } else { "" }}{@value}" }
+
+fn bar_with(lines: [Written]) -> Score {
+  parse("bar 1\n" + lines.map(line => "  {line.text()}\n").join(""))
+}
+
+// Each line has to be spaced as one of the given lines with its value is, or else with its name.
+fn expect_spacing_from(given: [Str], text: Str) {
+  for line in marking_lines(text) {
+    name = line.cut(':').0
+    named = given.filter(other => other.cut(':').0 == name)
+    alike = named.filter(other => other.replace(": ", ":") == line.replace(": ", ":"))
+    models = if alike.is_empty() { named } else { alike }
+    expect models.any(other => other.contains(": ") == line.contains(": "))
+  }
+}
+
+fn marking_lines(text: Str) -> List<Str> {
+  text.lines()[1..]
+    .map(line => line.trim().trim_prefix("? "))
+    .filter(line => not line.starts_with("#"))
+}
+
+test "neither a merge nor a decision changes whether a space follows a player's colon" (
+  start: List<Written>,
+  ours: List<Written>,
+  theirs: List<Written>,
+  decided: Number,
+) {
+  (mine, other) = (bar_with(ours), bar_with(theirs))
+  wanted = merge.merge(merge.Start { marks: bar_with(start).marks() }, mine.marks(), other.marks())
+  merged = mine.rewritten(wanted, other)
+  expect_spacing_from(marking_lines(mine.text()) + marking_lines(other.text()), merged)
+
+  for slot, _ in wanted {
+    if slot.kind is :remark { continue }
+    expect_spacing_from(marking_lines(merged), settle(merged, "bar 1; {slot.name}: {decided}"))
+  }
+}
