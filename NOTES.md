@@ -39,6 +39,7 @@
 - A repeat's name is old if its markings have come under it, with or without their `?` lines. Under a new name, its tempos are compared with the original's name by name, and `(erased)` gets no remark.
 - `(erased)` stays in the file if a player deletes the other side of its disagreement by hand. It isn't a tempo, so it doesn't disagree with the bar's other tempos. A merge that drops it from a tempo's line does remark on it, and that's listed.
 - A merge changes only the lines whose markings change or become a disagreement, and doesn't write a file that already has them all.
+- A rewritten line has a space after its colon unless the first line with that value had none, looking in the original and then in the copy. A value that no line has, such as a decision's or `(erased)`, follows its marking's first line. A dropped tempo's remark always has the space.
 - A save that lands just as a file is replaced or put away comes back as a new conflict copy, for the next sweep to merge. On a disk that can't swap two files, such as NFS, such a save of the original can be lost, and the replaced original isn't kept.
 - A file that's empty or open for writing hasn't arrived yet. Linux only says who's writing for the user's own files on a local disk.
 - Hidden names and symbolic links are ignored. A copy is left alone if neither it nor its original has a bar, or if either isn't UTF-8 or has a zero byte.

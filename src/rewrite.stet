@@ -12,7 +12,10 @@ Unwritable is Shown {
 
 // How new lines are written. Those of a disputed slot get a sign, even if its rival has another
 // name, since the sign is all that tells a settlement from a repeat.
-type Wording { labels: Map<Slot, Text>, disputed: Set<Slot> }
+type Wording { spellings: Map<Slot, Spelling>, disputed: Set<Slot> }
+
+// How a slot's first line was written. `tight_values` has the same for each value's first line.
+type Spelling { label: Text, is_tight: Bool = false, tight_values: Map<Text, Bool> = Map() }
 
 // Returns this file's text with `wanted` as its markings. Only the slots that differ or have
 // become a disagreement are rewritten, so the players' own layout stays. New names and headings are
@@ -22,18 +25,17 @@ pub fn Score.rewritten(self, wanted: Marks, other: Score, decided: Set<Slot> = S
   claim if succeeds { parse(result).marks() == wanted }
 
   current = @marks()
-  wording = Wording {
-    labels: labels_in(@sections + other.sections),
-    disputed: Set.of(discussion.disputed_slots(wanted)),
-  }
-
-  var changed = wording.disputed.difference(Set.of(discussion.disputed_slots(current)))
+  disputed = Set.of(discussion.disputed_slots(wanted))
+  var changed = disputed.difference(Set.of(discussion.disputed_slots(current)))
   for slot, values in current {
     if values_at(wanted, slot) != values { changed.add(slot) }
   }
 
-  if not decided.is_empty() { changed.add_all(@wrongly_signed(decided, wording.disputed)) }
+  if not decided.is_empty() { changed.add_all(@wrongly_signed(decided, disputed)) }
 
+  spellings =
+    spellings_in(@sections + other.sections, slot => changed.has(slot) or not current.has(slot))
+  wording = Wording { spellings, disputed }
   var score = copy self
   score.replace_changed(changed, wanted, wording)
 
@@ -72,26 +74,35 @@ fn Score.wrongly_signed(self, slots: Set<Slot>, disputed: Set<Slot>) -> Set<Slot
   wrong
 }
 
-// Returns the first spelling of each slot's name.
-fn labels_in(sections: [Section]) -> Map<Slot, Text> {
-  var labels = Map<Slot, Text>()
+fn spellings_in(sections: [Section], is_wanted: fn(Slot) -> Bool) -> Map<Slot, Spelling> {
+  var spellings = Map<Slot, Spelling>()
   for section in sections {
     section.each_mark(mark => {
-      if not labels.has(mark.slot) { labels[mark.slot] = mark.label }
+      if not is_wanted(mark.slot) { return }
+      Mark { slot, label, value, is_tight, .. } = mark
+      edit spelling = spellings.get_or_insert(slot, Spelling { label, is_tight })
+      if not spelling.tight_values.has(value) { spelling.tight_values[value] = is_tight }
     })
   }
 
-  labels
+  spellings
 }
 
 // The values are sorted, so that two machines that make the same merge write the same lines.
 fn lines_of(slot: Slot, wanted: Marks, wording: Wording) -> List<Line> {
   values = values_at(wanted, slot).keys().sorted()
-  label = wording.labels.get(slot) else slot.name
+  spelling = wording.spellings.get(slot) else Spelling { label: slot.name }
   sign = if wording.disputed.has(slot) { dispute_sign } else { "" }
-  values.map(value => Line {
-    text: placed_in(slot.bar, if slot.kind is :remark { label } else { "{sign}{label}: {value}" }),
-    mark: Mark { slot, label, value, has_sign: not sign.is_empty() },
+  values.map(value => {
+    (label, is_tight) = (spelling.label, spelling.tight_values.get(value) else spelling.is_tight)
+    colon = if is_tight { ":" } else { ": " }
+    Line {
+      text: placed_in(
+        slot.bar,
+        if slot.kind is :remark { label } else { "{sign}{label}{colon}{value}" },
+      ),
+      mark: Mark { slot, label, value, has_sign: not sign.is_empty(), is_tight },
+    }
   })
 }
 

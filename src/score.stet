@@ -15,8 +15,9 @@ type Section { bar: Text, heading: Line?, lines: List<Line> = [] }
 // A blank line has no mark, and nor has a heading with nothing after its bar.
 type Line { text: Text, mark: Mark? }
 
-// `label` is the slot's name as it was spelled.
-type Mark { slot: Slot, label: Text, value: Text, has_sign: Bool = false }
+// `label` is the slot's name as it was spelled. A tight mark has no space after its colon, which
+// may really be part of a link or a time.
+type Mark { slot: Slot, label: Text, value: Text, has_sign: Bool = false, is_tight: Bool = false }
 
 const byte_order_mark = "\u{feff}"
 
@@ -64,12 +65,13 @@ pub fn is_indented(line: Str) -> Bool {
 
 fn parse_mark(bar: Str, words: Str) -> Mark? {
   if words.is_empty() { return none }
-  (label, value) = split_marking(words)
+  (label, value, is_tight) = split_marking(words)
     else return Mark { slot: Slot { bar, kind: :remark, name: words }, label: words, value: "" }
 
   name = unicode.name_key(label)
   kind: Kind = if name == "tempo" or name.ends_with(" tempo") { :tempo } else { :marking }
-  Mark { slot: Slot { bar, kind, name }, label, value, has_sign: words.starts_with(dispute_sign) }
+  has_sign = words.starts_with(dispute_sign)
+  Mark { slot: Slot { bar, kind, name }, label, value, has_sign, is_tight }
 }
 
 // Returns the slot that these words would give a value to, or none if they're only a remark.
@@ -80,21 +82,22 @@ pub fn marking_in(bar: Str, words: Str) -> Slot? {
   if slot.kind is :remark { none } else { slot }
 }
 
-// Returns the label and the value of "cello bowing: down". A tempo needs no colon.
-fn split_marking(words: Str) -> (Str, Str)? {
+// Returns the label and the value of "cello bowing: down", and whether it's tight. A tempo needs no
+// colon.
+fn split_marking(words: Str) -> (Str, Str, Bool)? {
   var line = words
   while line.strip_prefix(dispute_sign) is some(rest) { line = rest }
   if line.starts_with("#") { return none }
   if line.lower_ascii().starts_with("tempo") and line.get(5) is some(' ' | '=') {
     value = line[5..].trim().trim_prefix("=").trim()
     if value.get(0) is some(first) and (first.is_digit() or not value.has(':')) {
-      return (line[..5], value)
+      return (line[..5], value, false)
     }
   }
 
   (label, some(value)) = line.cut(':') else return none
   if label.is_blank() or value.is_blank() { return none }
-  (label.trim(), value.trim())
+  (label.trim(), value.trim(), not value.starts_with(" "))
 }
 
 // Other text files may share the folder, and they aren't ours to merge.
