@@ -1,7 +1,7 @@
 # Notes
 
 ## Open questions
-- Should `(keep)` below a file's name also delete a dropped tempo that the sheet doesn't show, such as one that was merged after the rehearsal? The ticket says all of the file's, but rule 10 forbids it, and nobody would have discussed that tempo. So for now that `(keep)` is refused, and deletes nothing.
+- How far does rule 14 go? Say that Ben's copy is merged, the score is saved again, and only then is it moved aside for Anna's file, which made most of Ben's changes too. That looks just like Anna having seen the merge and erased the rest, so they're erased with nothing listed, as they would be if hers were the copy. Preventing it would mean listing every erasure of what a merge has just brought in. For now it's one of the wrong guesses below.
 
 ## Rules that must always hold
 1. If we changed different instruments or different bars, both changes are in the merged file, each under the bar where it was written. Where rule 9 applies, the short file's change is one side of a disagreement, and a remark that it deleted comes back.
