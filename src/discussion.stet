@@ -225,6 +225,9 @@ pub fn describe(file: Str, all: Marks, has_bars: Bool) -> Text {
     }
   } by {
     spell_out_remark(all, slot, tempo)
+
+    // The remark is a listed slot, so it has its line. Without these, the proof needs a long
+    // search.
     if all.has(tempo_remark(slot, tempo)) {
       prove slots.has(tempo_remark(slot, tempo))
       prove text.contains("  {line_for(all, tempo_remark(slot, tempo))}\n")
