@@ -23,19 +23,20 @@ const merged =
 
 fn merge() -> CommandResult { run_command("merge q") }
 
-// Runs a scene in which the agreed version is remembered.
-fn with_agreed_version(scene: fn()) {
-  scenarios.run(
-    main,
-    autostart: false,
-    settings: ["HOME=home"],
-    files: [(original, agreed)],
-    () => {
-      expect merge() == CommandResult {}
-      scene()
-    },
-  )
+// Runs a scene on a new machine that has pencil. Each file is a path and its contents.
+fn with_machine(settings: [Str] = [], files: [(Str, [u8])] = [], scene: fn()) {
+  scenarios.run(main, autostart: false, settings: settings, files: files, scene)
 }
+
+// Runs a scene in which the original has this text, and pencil has seen it.
+fn with_original(text: Str, scene: fn()) {
+  with_machine(settings: ["HOME=home"], files: [(original, text)], () => {
+    expect merge() == CommandResult {} and files_below("q/haydn").size == 1
+    scene()
+  })
+}
+
+fn with_agreed_version(scene: fn()) { with_original(agreed, scene) }
 
 fn with_conflict(scene: fn()) {
   with_agreed_version(() => {
@@ -202,7 +203,7 @@ test "once its patience is over, a copy is merged without overruling anything" w
 }
 
 test "copies that were there before the first run keep all their markings" with scenarios {
-  scenarios.run(main, autostart: false, () => {
+  with_machine(() => {
     write_file("q/sub/a.txt", "bar 1\n  a: 1\n  b: 1\n  c: 1\n")
     write_file("q/sub/a (conflicted copy 1).txt", "bar 1\na: 1\nb: 1\nd: 1\n")
     write_file("q/sub/a (conflicted copy 2).txt", "bar 1\na: 1\nb: 1\ne: 1\n")
@@ -425,19 +426,12 @@ const opening = "bar 1\n  cello bowing: down\n"
 
 // Runs a scene just after two files that both started from `opening` have been merged.
 fn with_merge_of(ours: Str, theirs: Str, scene: fn()) {
-  scenarios.run(
-    main,
-    autostart: false,
-    settings: ["HOME=home"],
-    files: [(original, opening)],
-    () => {
-      expect merge() == CommandResult {}
-      write_file(original, ours)
-      write_file(bens_copy, theirs)
-      expect run_command("merge q --patience 0s").exit_code == 0 and read_file(bens_copy) is none
-      scene()
-    },
-  )
+  with_original(opening, () => {
+    write_file(original, ours)
+    write_file(bens_copy, theirs)
+    merge_everything()
+    scene()
+  })
 }
 
 fn listed() -> Text { run_command("list q").stdout.trim_prefix(list_heading) }
@@ -737,11 +731,15 @@ test "an original that already has the markings is synced before the copy goes" 
 // This is more than a merge has, so that none is left out.
 const file_operations = 400
 
-// Runs a merge, and does something just before one of its file operations. Returns false if the
-// merge was over by then.
-fn merge_interrupted_by(interruption: concurrent fn(), operations: Int = file_operations) -> Bool {
+// Runs a command, and does something just before one of its file operations. Returns false if the
+// command was over by then.
+fn interrupt(
+  command: concurrent fn() -> CommandResult,
+  interruption: concurrent fn(),
+  operations: Int = file_operations,
+) -> Bool {
   operation = each(1..=operations)
-  (_, done) = sim.pause_at_file_operation(operation, 1m, merge, _ => interruption())
+  (_, done) = sim.pause_at_file_operation(operation, 1m, command, _ => interruption())
   if operation == operations { expect done is none }
   done is not none
 }
@@ -749,7 +747,7 @@ fn merge_interrupted_by(interruption: concurrent fn(), operations: Int = file_op
 test "a run that follows a killed one makes its work safe from a power cut" with scenarios {
   set_time_limit(120s)
   with_conflict(() => {
-    _ = merge_interrupted_by(() => scenarios.kill())
+    _ = interrupt(merge, () => scenarios.kill())
     expect merge().exit_code == 0
     scenarios.power_loss()
     expect read_file(original) == merged and read_file(bens_copy) is none
@@ -760,7 +758,7 @@ test "a save at any moment of a merge isn't lost" with scenarios {
   set_time_limit(120s)
   with_conflict(() => {
     path = each(original, bens_copy)
-    is_saved = merge_interrupted_by(() => {
+    is_saved = interrupt(merge, () => {
       write_file(path, ((read_file(path) else bens).bytes) + "bar 3\n  violin bowing: up\n")
     })
 
@@ -854,7 +852,7 @@ test "a second copy that comes after a killed run is merged, even if it goes fir
   with_agreed_version(() => {
     write_file(original, anns)
     write_file(cats_copy, cats)
-    _ = merge_interrupted_by(() => scenarios.kill())
+    _ = interrupt(merge, () => scenarios.kill())
     write_file(bens_copy, bens)
     expect_both_merged_for_good()
   })
@@ -864,7 +862,8 @@ test "a save at any moment of two merges isn't lost" with scenarios {
   set_time_limit(120s)
   with_two_copies(() => {
     added = "bar 4\n  violin bowing: down\n"
-    is_saved = merge_interrupted_by(
+    is_saved = interrupt(
+      merge,
       () => write_file(original, ((read_file(original) else "").bytes) + added),
       operations: 2 * file_operations,
     )
@@ -1166,13 +1165,7 @@ test "a copy that's stuck makes no difference to how the others are merged" (
 // " / " separates lines, and ">" is an indent.
 fn file_of(lines: Str) -> Text { lines.replace(" / ", "\n").replace(">", "  ") + "\n" }
 
-fn with_remembered(lines: Str, scene: fn()) {
-  text = file_of(lines)
-  scenarios.run(main, autostart: false, settings: ["HOME=home"], files: [(original, text)], () => {
-    merge_everything()
-    scene()
-  })
-}
+fn with_remembered(lines: Str, scene: fn()) { with_original(file_of(lines), scene) }
 
 fn save_and_merge(path: Str, lines: Str) {
   write_file(path, file_of(lines))
@@ -1428,7 +1421,7 @@ test "a merge waits for its turn" with scenarios {
 }
 
 test "saves are remembered even where there's no turn to take" with scenarios {
-  scenarios.run(main, autostart: false, files: [(original, agreed), ("q/.pencil", "mine")], () => {
+  with_machine(files: [(original, agreed), ("q/.pencil", "mine")], () => {
     _ = run_command("merge q --memory m")
     expect files_below("m/").size == 1 and read_file(list_file) is not none
   })
@@ -1715,19 +1708,10 @@ test "whatever fails, a score has all its decisions or none, and the sheet then 
   })
 }
 
-// Runs the sheet, and does something just before one of its file operations. Returns false if the
-// run was over by then.
-fn sheet_interrupted_by(interruption: concurrent fn(), operations: Int = file_operations) -> Bool {
-  operation = each(1..=operations)
-  (_, done) = sim.pause_at_file_operation(operation, 1m, run_sheet, _ => interruption())
-  if operation == operations { expect done is none }
-  done is not none
-}
-
 test "a sheet that follows a killed one finishes its work, and remembers it" with scenarios {
   set_time_limit(120s)
   check_stopped_settlement(() => {
-    _ = sheet_interrupted_by(() => scenarios.kill(), operations: 2 * file_operations)
+    _ = interrupt(run_sheet, () => scenarios.kill(), operations: 2 * file_operations)
   })
 }
 
@@ -1735,7 +1719,7 @@ test "a value and a remark that are saved at any moment of settling aren't lost"
   set_time_limit(120s)
   with_two_disagreements(() => {
     write_file("sheet.txt", sheet_of(usual_sheet))
-    is_saved = sheet_interrupted_by(() => {
+    is_saved = interrupt(run_sheet, () => {
       write_file(original, original_text() + "  cello bowing: slurred\n  # calm\n")
     })
 
@@ -1765,7 +1749,7 @@ test "a copy that the watcher gets at any moment of settling keeps its tempo and
     write_file("sheet.txt", sheet_of(usual_sheet))
     watching = start_command("watch q --patience 0s")
     wait(2s)
-    if not sheet_interrupted_by(() => write_file(cats_copy, file_of(third_tempo))) { return }
+    if not interrupt(run_sheet, () => write_file(cats_copy, file_of(third_tempo))) { return }
 
     wait(5s)
     expect Marking.tempo.has_value("112") and watching.exit_code() is none
@@ -1796,7 +1780,7 @@ test "wherever its merge was killed, a copy that comes again doesn't undo a sett
     write_file(original, file_of(walking_and_up))
     write_file(bens_copy, file_of(fast_and_hooked))
     wait(3m)
-    _ = merge_interrupted_by(() => scenarios.kill())
+    _ = interrupt(merge, () => scenarios.kill())
     if original_text() == file_of(walking_and_up) { merge_everything() }
 
     // A player sees that it's merged, and tidies it away before pencil can.
@@ -1816,7 +1800,7 @@ const second_as_kept = "bar 10 / >viola bowing: up"
 const second_as_listed = "{second_as_kept} / ># a merge dropped cello tempo: 60"
 
 fn with_two_movements(scene: fn()) {
-  scenarios.run(main, autostart: false, settings: ["HOME=home"], () => {
+  with_machine(settings: ["HOME=home"], () => {
     write_file(first_movement, file_of(first_as_listed))
     write_file(second_movement, file_of(second_as_listed))
     expect merge() == CommandResult {}
@@ -1999,7 +1983,7 @@ test "a dropped tempo that's saved at any moment of (keep) stays on the list" wi
   set_time_limit(120s)
   with_remembered(two_dropped, () => {
     write_sheet([("haydn.txt", "=> (keep)")])
-    is_saved = sheet_interrupted_by(() => {
+    is_saved = interrupt(run_sheet, () => {
       write_file(original, original_text() + "  # a merge dropped tempo: 72\n")
     })
 
