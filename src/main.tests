@@ -1162,13 +1162,18 @@ test "a copy that's stuck makes no difference to how the others are merged" (
   })
 }
 
-// " / " separates lines, and ">" is an indent.
-fn file_of(lines: Str) -> Text { lines.replace(" / ", "\n").replace(">", "  ") + "\n" }
+// Returns the text of a file or a sheet that's written on one line. " / " separates its lines, and
+// a ">" that begins one is an indent. No other helper takes this shorthand.
+fn file_of(shorthand: Str) -> Text {
+  lines = shorthand.split_text(" / ").map(line => {
+    if line.strip_prefix(">") is some(indented) { "  {indented}\n" } else { "{line}\n" }
+  })
 
-fn with_remembered(lines: Str, scene: fn()) { with_original(file_of(lines), scene) }
+  lines.join("")
+}
 
-fn save_and_merge(path: Str, lines: Str) {
-  write_file(path, file_of(lines))
+fn save_and_merge(path: Str, text: Str) {
+  write_file(path, text)
   merge_everything()
 }
 
@@ -1176,17 +1181,17 @@ fn list_of(lines: [Str]) -> Text { "haydn.txt\n" + lines.map(line => "  {line}\n
 
 test "a tempo that a wrong guess overrules is listed until its remark is deleted" with scenarios {
   start = "bar 1 / >cello bowing: down"
-  with_remembered(start, () => {
+  with_original(file_of(start), () => {
     typed = "{start} / bar 2 / >viola fingering: 3"
-    save_and_merge(original, "{typed} / >tempo: 96")
-    save_and_merge(original, "{typed} / >tempo: 96 / >viola bowing: up")
-    save_and_merge(bens_copy, "{typed} / >tempo: 104")
+    save_and_merge(original, file_of("{typed} / >tempo: 96"))
+    save_and_merge(original, file_of("{typed} / >tempo: 96 / >viola bowing: up"))
+    save_and_merge(bens_copy, file_of("{typed} / >tempo: 104"))
     guess = "{typed} / >tempo: 104 / >viola bowing: up"
     expect original_text() == file_of("{guess} / ># a merge dropped tempo: 96")
     expect listed() == list_of(["bar 2, a merge dropped tempo: 96  NOW  104"])
     expect (read_file(list_file) else "").contains("delete its \"# a merge dropped\" remark")
 
-    save_and_merge(original, guess)
+    save_and_merge(original, file_of(guess))
     expect listed() == "None.\n"
     expect_no_change_from(bens_copy, file_of("{typed} / >tempo: 104"))
   })
@@ -1195,19 +1200,22 @@ test "a tempo that a wrong guess overrules is listed until its remark is deleted
 test "old remarks on dropped tempos are listed, after their bar's disagreements" with scenarios {
   second = "bar 2 / ># a merge dropped tempo: 80 / ># watch the tempo: it drags"
   bowings = ">viola bowing: up / >viola bowing: down"
-  with_remembered("{second} / {bowings} / bar 10 / ># a merge dropped cello tempo: 60", () => {
-    expect listed() == list_of([
-      "bar 2, viola bowing: down  OR  up",
-      "bar 2, a merge dropped tempo: 80  NOW  (erased)",
-      "bar 10, a merge dropped cello tempo: 60  NOW  (erased)",
-    ])
-  })
+  with_original(
+    file_of("{second} / {bowings} / bar 10 / ># a merge dropped cello tempo: 60"),
+    () => {
+      expect listed() == list_of([
+        "bar 2, viola bowing: down  OR  up",
+        "bar 2, a merge dropped tempo: 80  NOW  (erased)",
+        "bar 10, a merge dropped cello tempo: 60  NOW  (erased)",
+      ])
+    },
+  )
 }
 
 test "a dropped tempo is listed even if the merged file has no bar left" with scenarios {
-  with_remembered("Haydn / tempo: 80 / bar 1", () => {
+  with_original(file_of("Haydn / tempo: 80 / bar 1"), () => {
     write_file(original, file_of("Haydn / tempo: 96"))
-    save_and_merge(bens_copy, "Haydn / tempo: 80 / # calm / bar 1")
+    save_and_merge(bens_copy, file_of("Haydn / tempo: 80 / # calm / bar 1"))
     expect listed() == list_of(["at the top, a merge dropped tempo: 80  NOW  96"])
   })
 }
@@ -1251,13 +1259,13 @@ test "whatever was saved along the way, each file's tempos are in the merge or o
   })
 }
 
-const slow_and_down = "bar 1 / >tempo: 80 / >cello bowing: down"
-const walking_and_up = "bar 1 / >tempo: 96 / >cello bowing: up"
-const fast_and_hooked = "bar 1 / >tempo: 104 / >cello bowing: hooked"
+const slow_and_down = file_of("bar 1 / >tempo: 80 / >cello bowing: down")
+const walking_and_up = file_of("bar 1 / >tempo: 96 / >cello bowing: up")
+const fast_and_hooked = file_of("bar 1 / >tempo: 104 / >cello bowing: hooked")
 
 fn with_two_disagreements(scene: fn()) {
-  with_remembered(slow_and_down, () => {
-    write_file(original, file_of(walking_and_up))
+  with_original(slow_and_down, () => {
+    write_file(original, walking_and_up)
     save_and_merge(bens_copy, fast_and_hooked)
     scene()
   })
@@ -1267,11 +1275,11 @@ test "a settlement that looks like a repeat has its tempo listed, once" with sce
   with_two_disagreements(() => {
     save_and_merge(original, walking_and_up)
     save_and_merge(cats_copy, fast_and_hooked)
-    expect original_text() == file_of("{walking_and_up} / ># a merge dropped tempo: 104")
+    expect original_text() == walking_and_up + file_of("># a merge dropped tempo: 104")
     expect listed() == list_of(["bar 1, a merge dropped tempo: 104  NOW  96"])
 
     save_and_merge(original, walking_and_up)
-    for path in [bens_copy, cats_copy] { expect_no_change_from(path, file_of(fast_and_hooked)) }
+    for path in [bens_copy, cats_copy] { expect_no_change_from(path, fast_and_hooked) }
   })
 }
 
@@ -1280,27 +1288,27 @@ test "whatever fails, such a settlement is put away only once its tempo is remar
   set_time_limit(120s)
   with_two_disagreements(() => {
     save_and_merge(original, walking_and_up)
-    remarked = file_of("{walking_and_up} / ># a merge dropped tempo: 104")
-    write_file(cats_copy, file_of(fast_and_hooked))
+    remarked = walking_and_up + file_of("># a merge dropped tempo: 104")
+    write_file(cats_copy, fast_and_hooked)
     simulate(() => { _ = merge() })
     scenarios.power_loss()
     expect original_text() == remarked
-      or (original_text() == file_of(walking_and_up) and read_file(cats_copy) is not none)
+      or (original_text() == walking_and_up and read_file(cats_copy) is not none)
 
     merge_everything()
     expect original_text() == remarked
     save_and_merge(original, walking_and_up)
-    expect_no_change_from(cats_copy, file_of(fast_and_hooked))
+    expect_no_change_from(cats_copy, fast_and_hooked)
   })
 }
 
 test "a repeat under a new name changes nothing while the original has its tempos" with scenarios {
   with_two_disagreements(() => {
     if each(false, true) {
-      save_and_merge(original, "bar 1 / >tempo: 104 / >cello bowing: up")
+      save_and_merge(original, file_of("bar 1 / >tempo: 104 / >cello bowing: up"))
     }
 
-    expect_no_change_from(cats_copy, file_of(fast_and_hooked))
+    expect_no_change_from(cats_copy, fast_and_hooked)
   })
 }
 
@@ -1353,7 +1361,7 @@ fn merge_with_changes(ours: Str, theirs: Str, sees_ours_first: Bool = false) {
 }
 
 test "a copy that's cut short erases nothing, and its end is on the list" with scenarios {
-  with_remembered(four_bars, () => {
+  with_original(four_bars, () => {
     merge_with_changes(four_bars, four_bars.trim_suffix("4\n{fourth_bar}"))
     expect listed()
       == list_of(["bar 3, tempo: 10  OR  104", "bar 4, cello bowing: (erased)  OR  up"])
@@ -1365,7 +1373,7 @@ test "a copy that's cut short erases nothing, and its end is on the list" with s
 }
 
 test "an original that's cut short erases nothing, whenever it was seen" with scenarios {
-  with_remembered(four_bars, () => {
+  with_original(four_bars, () => {
     merge_with_changes(four_bars.trim_suffix(fourth_bar), four_bars, each(false, true))
     expect listed() == list_of(["bar 4, cello bowing: (erased)  OR  up"])
   })
@@ -1379,7 +1387,7 @@ test "an erasure isn't listed if the file goes on past it, or if both files make
     (four_bars, three_bars + "bar 5\n  viola bowing: up\n", "cello bowing: up"),
     (three_bars, copy three_bars, "cello bowing: up"),
   )
-  with_remembered(four_bars, () => {
+  with_original(four_bars, () => {
     merge_with_changes(ours, theirs)
     expect not original_text().contains(gone) and listed() == "None.\n"
   })
@@ -1390,10 +1398,10 @@ test "a copy with a number after its tag is merged" with scenarios {
     "q/haydn (conflicted copy 2027-01-07) (1).txt",
     "q/haydn.sync-conflict-20270107-101500-ABC (2).txt",
   )
-  with_remembered(slow_and_down, () => {
-    write_file(original, file_of(slow_and_down.replace("80", "96")))
+  with_original(slow_and_down, () => {
+    write_file(original, slow_and_down.replace("80", "96"))
     save_and_merge(path, slow_and_down.replace("80", "104"))
-    expect is_put_away(file_of(slow_and_down.replace("80", "104")))
+    expect is_put_away(slow_and_down.replace("80", "104"))
     expect listed() == list_of(["bar 1, tempo: 104  OR  96"])
   })
 }
@@ -1427,13 +1435,10 @@ test "saves are remembered even where there's no turn to take" with scenarios {
   })
 }
 
-// In a sheet, only a ">" that begins a line is an indent.
-fn sheet_of(lines: Str) -> Text { lines.replace(" / >", "\n  ").replace(" / ", "\n") + "\n" }
-
 fn run_sheet() -> CommandResult { run_command("settle q sheet.txt") }
 
-fn settle_by(lines: Str) -> CommandResult {
-  write_file("sheet.txt", sheet_of(lines))
+fn settle_by(sheet: Str) -> CommandResult {
+  write_file("sheet.txt", sheet)
   run_sheet()
 }
 
@@ -1450,10 +1455,11 @@ fn expect_saved_list(list: Str) {
   expect (read_file(list_file) else "").starts_with("{list_heading}{list}\nTo settle one")
 }
 
+// These lines of the list are in `file_of`'s shorthand.
 const tempo_line = ">bar 1, tempo: 104  OR  96"
 const bowing_line = ">bar 1, cello bowing: hooked  OR  up"
-const usual_sheet = "haydn.txt / {tempo_line} / => 100 / {bowing_line} / => up"
-const as_decided = "bar 1 / >tempo: 100 / >cello bowing: up"
+const usual_sheet = file_of("haydn.txt / {tempo_line} / => 100 / {bowing_line} / => up")
+const as_decided = file_of("bar 1 / >tempo: 100 / >cello bowing: up")
 
 test "a sheet is carried out once, with or without a watcher, and its old text is kept"
     with scenarios {
@@ -1463,19 +1469,19 @@ test "a sheet is carried out once, with or without a watcher, and its old text i
     wait(1s)
     (open, began) = (original_text(), Clock.monotonic())
     expect settle_by(usual_sheet) == summary(2) and Clock.monotonic() - began < 10s
-    expect original_text() == file_of(as_decided) and is_put_away(open)
+    expect original_text() == as_decided and is_put_away(open)
     expect_saved_list("None.\n")
 
     before = files_below("")
     expect run_sheet() == summary(0, already: 2) and files_below("") == before
-    write_file(bens_copy, file_of(fast_and_hooked))
+    write_file(bens_copy, fast_and_hooked)
     wait(2s)
     expect merge().exit_code == if is_watched { 1 } else { 0 }
-    expect original_text() == file_of(as_decided) and read_file(bens_copy) is none
+    expect original_text() == as_decided and read_file(bens_copy) is none
 
-    write_file(cats_copy, file_of("{as_decided} / ># calm"))
+    write_file(cats_copy, as_decided + file_of("># calm"))
     if is_watched { wait(2s) } else { merge_everything() }
-    expect original_text() == file_of("{as_decided} / ># calm")
+    expect original_text() == as_decided + file_of("># calm")
   })
 }
 
@@ -1488,7 +1494,7 @@ test "a sheet can be the whole saved list, from Windows, in the shared folder" w
     expect text.contains("pencil settle FOLDER SHEET")
     write_file("q/tuesday.txt", text)
     expect run_command("settle q q/tuesday.txt") == summary(2)
-    expect original_text() == file_of(as_decided) and read_file("q/tuesday.txt") == text
+    expect original_text() == as_decided and read_file("q/tuesday.txt") == text
     expect_saved_list("None.\n")
   })
 }
@@ -1497,9 +1503,9 @@ test "a sheet that can't be read, has no decisions or is the saved list changes 
     with scenarios {
   with_two_disagreements(() => {
     write_file("blank.txt", read_file(list_file) else "")
-    write_file("latin.txt", concat([sheet_of(usual_sheet), [0xe9]]))
-    write_file("torn.txt", sheet_of("{usual_sheet}\u{0}"))
-    write_file(list_file, list_heading + sheet_of(usual_sheet))
+    write_file("latin.txt", concat([usual_sheet, [0xe9]]))
+    write_file("torn.txt", "{usual_sheet.trim_end()}\u{0}\n")
+    write_file(list_file, list_heading + usual_sheet)
     before = files_below("")
 
     path = each(
@@ -1524,18 +1530,20 @@ const contradicted = "another decision gives that marking a different value"
 const out_of_date = "its line isn't on today's list"
 
 const two_dropped =
-  "bar 2 / >tempo: 96 / ># a merge dropped tempo: 80 / ># a merge dropped tempo: 88"
+  file_of("bar 2 / >tempo: 96 / ># a merge dropped tempo: 80 / ># a merge dropped tempo: 88")
 
+// These are in `file_of`'s shorthand too.
 const dropped_80 = ">bar 2, a merge dropped tempo: 80  NOW  96"
 const dropped_88 = ">bar 2, a merge dropped tempo: 88  NOW  96"
 
 test "deciding a dropped tempo deletes its remark, and no other" with scenarios {
-  with_remembered(two_dropped, () => {
+  with_original(two_dropped, () => {
     (value, added) = each(("(erased)", ""), ("60", " / >cello tempo: 60"))
     second = "bar 10 / >viola bowing: up"
     write_file("q/op76/ii.txt", file_of("{second} / ># a merge dropped cello tempo: 60"))
     cello = "op76/ii.txt / >bar 10, a merge dropped cello tempo: 60  NOW  (erased) / => {value}"
-    expect settle_by("haydn.txt / {dropped_80} / => 80 / {dropped_88} / {cello}") == summary(2)
+    expect settle_by(file_of("haydn.txt / {dropped_80} / => 80 / {dropped_88} / {cello}"))
+      == summary(2)
     expect original_text() == file_of("bar 2 / >tempo: 80 / ># a merge dropped tempo: 88")
     expect read_file("q/op76/ii.txt") == file_of(second + added)
     expect_saved_list(list_of(["bar 2, a merge dropped tempo: 88  NOW  80"]))
@@ -1544,17 +1552,17 @@ test "deciding a dropped tempo deletes its remark, and no other" with scenarios 
 
 test "a bar's tempos keep their signs until they're decided alike" with scenarios {
   bowings = ">? viola bowing: (erased) / >? viola bowing: up"
-  with_remembered(
-    "bar 3 (coda) / >? Cello Tempo: 60 / >? tempo: 72 / {bowings} / ># breathe",
+  with_original(
+    file_of("bar 3 (coda) / >? Cello Tempo: 60 / >? tempo: 72 / {bowings} / ># breathe"),
     () => {
       tempos = "haydn.txt / >bar 3, cello tempo: 60 / => 66 / >bar 3, tempo: 72"
       bowing = ">bar 3, viola bowing: (erased)  OR  up / => (erased)"
       if each(true, false) {
-        expect settle_by("{tempos} / => 66 / {bowing}") == summary(3)
+        expect settle_by(file_of("{tempos} / => 66 / {bowing}")) == summary(3)
         expect original_text()
           == file_of("bar 3 (coda) / >Cello Tempo: 66 / >tempo: 66 / ># breathe")
       } else {
-        expect settle_by("{tempos} / {bowing}") == summary(2)
+        expect settle_by(file_of("{tempos} / {bowing}")) == summary(2)
         expect original_text()
           == file_of("bar 3 (coda) / >? Cello Tempo: 66 / >? tempo: 72 / ># breathe")
         expect_saved_list(list_of(["bar 3, cello tempo: 66", "bar 3, tempo: 72"]))
@@ -1563,7 +1571,7 @@ test "a bar's tempos keep their signs until they're decided alike" with scenario
   )
 }
 
-const third_tempo = "bar 1 / >tempo: 112 / >cello bowing: down"
+const third_tempo = file_of("bar 1 / >tempo: 112 / >cello bowing: down")
 
 test "a decision is refused if its marking has gained a value, and the rest go ahead"
     with scenarios {
@@ -1579,23 +1587,23 @@ test "a file with a copy that isn't merged yet isn't settled, even if the copy w
     with scenarios {
   with_two_disagreements(() => {
     open = original_text()
-    write_file(each(cats_copy, "q/.pencil/holding/00-11/haydn.txt"), file_of(third_tempo))
+    write_file(each(cats_copy, "q/.pencil/holding/00-11/haydn.txt"), third_tempo)
     reason = "its file has a copy that isn't merged yet"
     expect settle_by(usual_sheet) == summary(0, refusals: [(3, reason), (5, reason)])
     expect original_text() == open
-      and files_below("q/haydn (").values() == [file_of(third_tempo).into_bytes()]
+      and files_below("q/haydn (").values() == [third_tempo.into_bytes()]
     expect (read_file(list_file) else "").contains("Not merged yet")
   })
 }
 
 test "two decisions on one marking have to agree" with scenarios {
-  with_remembered(two_dropped, () => {
+  with_original(two_dropped, () => {
     second = "{each("", "haydn.txt / ")}{dropped_88} / => 96"
-    expect settle_by("haydn.txt / {dropped_80} / => 80 / {second}")
+    expect settle_by(file_of("haydn.txt / {dropped_80} / => 80 / {second}"))
       == summary(0, refusals: [(3, contradicted), (4 + second.count(" / "), contradicted)])
-    expect original_text() == file_of(two_dropped)
+    expect original_text() == two_dropped
 
-    expect settle_by("haydn.txt / {dropped_80} / => 96 / {second}") == summary(2)
+    expect settle_by(file_of("haydn.txt / {dropped_80} / => 96 / {second}")) == summary(2)
     expect original_text() == file_of("bar 2 / >tempo: 96")
   })
 }
@@ -1606,7 +1614,7 @@ test "a decision needs a value, a list line and a file in the folder" with scena
     open = original_text()
     write_file(path, open)
     inside = "=> 90 / haydn.txt / {tempo_line} / => / {bowing_line} / => up => down"
-    expect settle_by("{inside} / {name} / {tempo_line} / => 96")
+    expect settle_by(file_of("{inside} / {name} / {tempo_line} / => 96"))
       == summary(1, refusals: [(1, no_list_line), (4, no_value), (9, no_file)])
     expect original_text()
       == file_of("bar 1 / >? tempo: 104 / >? tempo: 96") + "  cello bowing: up => down\n"
@@ -1617,14 +1625,15 @@ test "a decision needs a value, a list line and a file in the folder" with scena
 test "a settlement is remembered, so it isn't taken for a repeat if it loses a conflict"
     with scenarios {
   with_two_disagreements(() => {
-    expect settle_by("haydn.txt / {tempo_line} / => 104 / {bowing_line} / => hooked") == summary(2)
+    expect settle_by(file_of("haydn.txt / {tempo_line} / => 104 / {bowing_line} / => hooked"))
+      == summary(2)
     expect_settlement_to_meet_one_by_hand(each(original, cats_copy))
   })
 }
 
 fn expect_settlement_to_meet_one_by_hand(by_hand: Str) {
   write_file(cats_copy, original_text())
-  save_and_merge(by_hand, "bar 1 / >tempo: 104 / >? cello bowing: up")
+  save_and_merge(by_hand, file_of("bar 1 / >tempo: 104 / >? cello bowing: up"))
   expect listed() == list_of(["bar 1, cello bowing: hooked  OR  up"])
 }
 
@@ -1638,8 +1647,8 @@ test "a file that can't be settled is left alone, and doesn't hold up the rest" 
     }
 
     before = files_below(original)
-    write_file("q/ravel.txt", file_of(two_dropped))
-    result = settle_by("{usual_sheet} / ravel.txt / {dropped_80} / => 80")
+    write_file("q/ravel.txt", two_dropped)
+    result = settle_by(usual_sheet + file_of("ravel.txt / {dropped_80} / => 80"))
     expect result.exit_code == 1 and result.stdout == "1 settled, 0 already settled, 2 refused\n"
     expect result.stderr.count(reason) == 2 and files_below(original) == before
   })
@@ -1647,7 +1656,7 @@ test "a file that can't be settled is left alone, and doesn't hold up the rest" 
 
 test "a sheet that's also a score doesn't settle itself" with scenarios {
   with_agreed_version(() => {
-    text = sheet_of("{two_dropped} / haydn.txt / {dropped_80} / => 80")
+    text = two_dropped + file_of("haydn.txt / {dropped_80} / => 80")
     write_file(original, text)
     expect run_command("settle q {original}")
       == summary(0, refusals: [(7, "its file is the sheet itself")])
@@ -1673,29 +1682,31 @@ test "settling doesn't overwrite a player's own file with the list, and says so"
   })
 }
 
-const two_file_sheet = "haydn.txt / {tempo_line} / => 104 / {bowing_line} / => hooked / op76/ii.txt / {dropped_80} / => 80 / {dropped_88} / => 80"
+const two_file_sheet = file_of(
+  "haydn.txt / {tempo_line} / => 104 / {bowing_line} / => hooked / op76/ii.txt / {dropped_80} / => 80 / {dropped_88} / => 80"
+)
 
 // Checks what's left after `stopped_run` has begun on a sheet for two files.
 fn check_stopped_settlement(stopped_run: fn()) {
   with_two_disagreements(() => {
     (open, second, slow) = (original_text(), "q/op76/ii.txt", file_of("bar 2 / >tempo: 80"))
-    write_file(second, file_of(two_dropped))
-    write_file("sheet.txt", sheet_of(two_file_sheet))
+    write_file(second, two_dropped)
+    write_file("sheet.txt", two_file_sheet)
     stopped_run()
 
-    is_done = [original_text() == file_of(fast_and_hooked), read_file(second) == slow]
+    is_done = [original_text() == fast_and_hooked, read_file(second) == slow]
     expect is_done[0] or original_text() == open
-    expect is_done[1] or read_file(second) == file_of(two_dropped)
+    expect is_done[1] or read_file(second) == two_dropped
 
     already = 2 * is_done.count(done => done)
     expect run_sheet() == summary(4 - already, already)
     scenarios.power_loss()
-    expect original_text() == file_of(fast_and_hooked) and read_file(second) == slow
-    expect is_put_away(open) and is_put_away(file_of(two_dropped))
+    expect original_text() == fast_and_hooked and read_file(second) == slow
+    expect is_put_away(open) and is_put_away(two_dropped)
     expect files_below("q/.pencil/holding").is_empty()
     expect_saved_list("None.\n")
     expect_settlement_to_meet_one_by_hand(original)
-    expect_no_change_from(bens_copy, file_of(fast_and_hooked))
+    expect_no_change_from(bens_copy, fast_and_hooked)
   })
 }
 
@@ -1718,7 +1729,7 @@ test "a sheet that follows a killed one finishes its work, and remembers it" wit
 test "a value and a remark that are saved at any moment of settling aren't lost" with scenarios {
   set_time_limit(120s)
   with_two_disagreements(() => {
-    write_file("sheet.txt", sheet_of(usual_sheet))
+    write_file("sheet.txt", usual_sheet)
     is_saved = interrupt(run_sheet, () => {
       write_file(original, original_text() + "  cello bowing: slurred\n  # calm\n")
     })
@@ -1737,7 +1748,7 @@ test "a value and a remark that are saved at any moment of settling aren't lost"
       expect run_sheet().stderr == "line 5 is refused: {out_of_date}\n"
       expect Marking.bowing.has_value("slurred") and Marking.tempo.has_value("100")
     } else {
-      expect original_text() == file_of(as_decided)
+      expect original_text() == as_decided
     }
   })
 }
@@ -1746,29 +1757,29 @@ test "a copy that the watcher gets at any moment of settling keeps its tempo and
     with scenarios {
   set_time_limit(120s)
   with_two_disagreements(() => {
-    write_file("sheet.txt", sheet_of(usual_sheet))
+    write_file("sheet.txt", usual_sheet)
     watching = start_command("watch q --patience 0s")
     wait(2s)
-    if not interrupt(run_sheet, () => write_file(cats_copy, file_of(third_tempo))) { return }
+    if not interrupt(run_sheet, () => write_file(cats_copy, third_tempo)) { return }
 
     wait(5s)
     expect Marking.tempo.has_value("112") and watching.exit_code() is none
-    write_file(original, file_of(as_decided))
-    write_file(cats_copy, file_of(third_tempo))
+    write_file(original, as_decided)
+    write_file(cats_copy, third_tempo)
     wait(5s)
-    expect original_text() == file_of(as_decided) and read_file(cats_copy) is none
+    expect original_text() == as_decided and read_file(cats_copy) is none
   })
 }
 
 test "a sheet and a merge, or two sheets, act as if one ran after the other" with scenarios {
   set_time_limit(120s)
   with_two_disagreements(() => {
-    write_file("sheet.txt", sheet_of(usual_sheet))
-    write_file("other.txt", sheet_of(usual_sheet.replace("100", "88")))
+    write_file("sheet.txt", usual_sheet)
+    write_file("other.txt", usual_sheet.replace("100", "88"))
     (settling, merging) = ("settle q sheet.txt", "merge q --patience 0s")
     (first, second) =
       each((settling, merging), (merging, settling), (settling, "settle q other.txt"))
-    if [first, second].has(merging) { write_file(cats_copy, file_of(third_tempo)) }
+    if [first, second].has(merging) { write_file(cats_copy, third_tempo) }
     scenarios.check_concurrent(first, second, reads: ["list q"])
   })
 }
@@ -1776,17 +1787,17 @@ test "a sheet and a merge, or two sheets, act as if one ran after the other" wit
 test "wherever its merge was killed, a copy that comes again doesn't undo a settlement"
     with scenarios {
   set_time_limit(120s)
-  with_remembered(slow_and_down, () => {
-    write_file(original, file_of(walking_and_up))
-    write_file(bens_copy, file_of(fast_and_hooked))
+  with_original(slow_and_down, () => {
+    write_file(original, walking_and_up)
+    write_file(bens_copy, fast_and_hooked)
     wait(3m)
     _ = interrupt(merge, () => scenarios.kill())
-    if original_text() == file_of(walking_and_up) { merge_everything() }
+    if original_text() == walking_and_up { merge_everything() }
 
     // A player sees that it's merged, and tidies it away before pencil can.
     if read_file(bens_copy) is not none { scenarios.remove_file(bens_copy) }
     expect settle_by(usual_sheet) == summary(2)
-    expect_no_change_from(bens_copy, file_of(fast_and_hooked))
+    expect_no_change_from(bens_copy, fast_and_hooked)
   })
 }
 
@@ -1794,15 +1805,15 @@ const nothing_won = "its line is a disagreement, so no tempo has won"
 
 const first_movement = "q/h.txt"
 const second_movement = "q/op76/ii.txt"
-const open_bar_5 = "bar 5 / >? viola bowing: down / >? viola bowing: up"
-const first_as_listed = "{two_dropped} / ># breathe / {open_bar_5}"
-const second_as_kept = "bar 10 / >viola bowing: up"
-const second_as_listed = "{second_as_kept} / ># a merge dropped cello tempo: 60"
+const open_bar_5 = file_of("bar 5 / >? viola bowing: down / >? viola bowing: up")
+const first_as_listed = two_dropped + file_of("># breathe") + open_bar_5
+const second_as_kept = file_of("bar 10 / >viola bowing: up")
+const second_as_listed = second_as_kept + file_of("># a merge dropped cello tempo: 60")
 
 fn with_two_movements(scene: fn()) {
   with_machine(settings: ["HOME=home"], () => {
-    write_file(first_movement, file_of(first_as_listed))
-    write_file(second_movement, file_of(second_as_listed))
+    write_file(first_movement, first_as_listed)
+    write_file(second_movement, second_as_listed)
     expect merge() == CommandResult {}
     scene()
   })
@@ -1822,8 +1833,8 @@ fn write_sheet(decisions: [(Str, Str)]) {
 }
 
 fn expect_movements(first: Str, second: Str) {
-  expect read_file(first_movement) == file_of(first)
-  expect read_file(second_movement) == file_of(second)
+  expect read_file(first_movement) == first
+  expect read_file(second_movement) == second
 }
 
 test "(keep) deletes just its line's remark, and is refused below a disagreement" with scenarios {
@@ -1831,7 +1842,7 @@ test "(keep) deletes just its line's remark, and is refused below a disagreement
     write_sheet([("tempo: 88", "=> (keep)"), ("bar 5", "=> (keep)")])
     expect run_sheet() == summary(1, refusals: [(8, nothing_won)])
     expect_movements(
-      "bar 2 / >tempo: 96 / ># a merge dropped tempo: 80 / ># breathe / {open_bar_5}",
+      file_of("bar 2 / >tempo: 96 / ># a merge dropped tempo: 80 / ># breathe") + open_bar_5,
       second_as_listed,
     )
     expect run_sheet() == summary(0, already: 1, refusals: [(8, nothing_won)])
@@ -1840,13 +1851,13 @@ test "(keep) deletes just its line's remark, and is refused below a disagreement
 
 test "(keep) leaves its marking's lines as they're written, and adds none" with scenarios {
   lines = each("bar 1", "bar 1 / >? Tempo : 96", "bar 1 / >? tempo: (erased)", "bar 1 tempo 96")
-  with_remembered("{lines} / ># a merge dropped tempo: 80", () => {
+  with_original(file_of("{lines} / ># a merge dropped tempo: 80"), () => {
     write_sheet([("tempo: 80", "=> (keep)")])
     expect run_sheet() == summary(1) and original_text() == file_of(lines)
   })
 }
 
-const first_as_kept = "bar 2 / >tempo: 96 / ># breathe / {open_bar_5}"
+const first_as_kept = file_of("bar 2 / >tempo: 96 / ># breathe") + open_bar_5
 const not_shown = "its file has a dropped tempo that the sheet doesn't show"
 
 test "(keep) below a file's name clears its dropped tempos, once" with scenarios {
@@ -1854,8 +1865,8 @@ test "(keep) below a file's name clears its dropped tempos, once" with scenarios
     write_sheet([("h.txt", "=> (keep)")])
     expect run_sheet() == summary(1)
     expect_movements(first_as_kept, second_as_listed)
-    bar_5 = sheet_of("h.txt / >bar 5, viola bowing: down  OR  up")
-    bar_10 = sheet_of("op76/ii.txt / >bar 10, a merge dropped cello tempo: 60  NOW  (erased)")
+    bar_5 = file_of("h.txt / >bar 5, viola bowing: down  OR  up")
+    bar_10 = file_of("op76/ii.txt / >bar 10, a merge dropped cello tempo: 60  NOW  (erased)")
     expect_saved_list("{bar_5}\n{bar_10}")
 
     before = files_below("")
@@ -1867,22 +1878,22 @@ test "(keep) below a name is refused if a tempo has been dropped since the sheet
     with scenarios {
   with_two_movements(() => {
     write_sheet([(".txt", "=> (keep)"), ("bar 5", "=> up")])
-    write_file(first_movement, file_of("{first_as_listed} / ># calm"))
-    write_file("q/h (conflicted copy).txt", file_of(first_as_listed.replace("96", "104")))
+    write_file(first_movement, first_as_listed + file_of("># calm"))
+    write_file("q/h (conflicted copy).txt", first_as_listed.replace("96", "104"))
     expect run_command("merge q --patience 0s").exit_code == 0
     open = read_file(first_movement) else panic("it was merged")
     expect open.contains("# a merge dropped tempo: 96")
 
     expect run_sheet() == summary(2, refusals: [(4, not_shown)])
     expect read_file(first_movement) == open.replace("  ? viola bowing: down\n  ? viola", "  viola")
-    expect read_file(second_movement) == file_of(second_as_kept)
+    expect read_file(second_movement) == second_as_kept
   })
 }
 
 test "(keep) below a name is refused unless the dropped tempos are under that name" with scenarios {
   with_two_movements(() => {
     rest = each("", " / {dropped_80}", " / op76/ii.txt / {dropped_80} / {dropped_88}")
-    expect settle_by("h.txt / => (keep){rest}") == summary(0, refusals: [(2, not_shown)])
+    expect settle_by(file_of("h.txt / => (keep){rest}")) == summary(0, refusals: [(2, not_shown)])
     expect_movements(first_as_listed, second_as_listed)
   })
 }
@@ -1895,7 +1906,10 @@ test "(keep) clears the whole list along with other decisions, with or without a
     write_sheet([("h.txt", "=> (keep)"), ("op76/ii.txt", "\n  => (keep)"), ("bar 5", "=> up")])
     expect run_sheet() == summary(3)
     wait(2m)
-    expect_movements("bar 2 / >tempo: 96 / ># breathe / bar 5 / >viola bowing: up", second_as_kept)
+    expect_movements(
+      file_of("bar 2 / >tempo: 96 / ># breathe / bar 5 / >viola bowing: up"),
+      second_as_kept,
+    )
     expect_saved_list("None.\n")
   })
 }
@@ -1914,7 +1928,7 @@ test "a dropped tempo can be brought back while the rest are cleared" with scena
   with_two_movements(() => {
     write_sheet([("h.txt", "=> (keep)"), ("tempo: 80", "=> 80")])
     expect run_sheet() == summary(2)
-    expect_movements("bar 2 / >tempo: 80 / ># breathe / {open_bar_5}", second_as_listed)
+    expect_movements(file_of("bar 2 / >tempo: 80 / ># breathe") + open_bar_5, second_as_listed)
     expect run_sheet() == summary(0, already: 2)
   })
 }
@@ -1950,14 +1964,14 @@ test "(keep) leaves a marking that has several values on the list" with scenario
     open = "bar 1 / >? tempo: 104 / >? tempo: 96"
     write_file(first_movement, file_of("{open} / ># a merge dropped tempo: 80"))
     dropped = ">bar 1, a merge dropped tempo: 80  NOW  104  OR  96"
-    expect settle_by("h.txt / => (keep) / {tempo_line} / {dropped}") == summary(1)
-    expect_movements(open, second_as_listed)
-    expect listed().starts_with(sheet_of("h.txt / {tempo_line}") + "\n")
+    expect settle_by(file_of("h.txt / => (keep) / {tempo_line} / {dropped}")) == summary(1)
+    expect_movements(file_of(open), second_as_listed)
+    expect listed().starts_with(file_of("h.txt / {tempo_line}") + "\n")
   })
 }
 
 test "(keep) can be run again on a file that it leaves with nothing" with scenarios {
-  with_remembered("# a merge dropped tempo: 80", () => {
+  with_original(file_of("# a merge dropped tempo: 80"), () => {
     write_sheet([("haydn.txt", "=> (keep)")])
     expect run_sheet() == summary(1) and original_text() == "\n"
     expect run_sheet() == summary(0, already: 1)
@@ -1972,8 +1986,8 @@ test "whatever fails, (keep) clears all of a file's remarks or none, and the she
     simulate(() => { _ = run_sheet() })
     scenarios.power_loss()
 
-    is_done = read_file(first_movement) == file_of(first_as_kept)
-    expect is_done or read_file(first_movement) == file_of(first_as_listed)
+    is_done = read_file(first_movement) == first_as_kept
+    expect is_done or read_file(first_movement) == first_as_listed
     expect run_sheet() == if is_done { summary(0, already: 1) } else { summary(1) }
     expect_movements(first_as_kept, second_as_listed)
   })
@@ -1981,7 +1995,7 @@ test "whatever fails, (keep) clears all of a file's remarks or none, and the she
 
 test "a dropped tempo that's saved at any moment of (keep) stays on the list" with scenarios {
   set_time_limit(120s)
-  with_remembered(two_dropped, () => {
+  with_original(two_dropped, () => {
     write_sheet([("haydn.txt", "=> (keep)")])
     is_saved = interrupt(run_sheet, () => {
       write_file(original, original_text() + "  # a merge dropped tempo: 72\n")
@@ -1997,38 +2011,39 @@ test "a dropped tempo that's saved at any moment of (keep) stays on the list" wi
 const dees_copy = "q/haydn (Dee's conflicted copy).txt"
 
 // The sync tool renames the score as Dee's copy, and puts another file in its place.
-fn move_aside_for(lines: Str) {
+fn move_aside_for(text: Str) {
   write_file(dees_copy, original_text())
-  save_and_merge(original, lines)
+  save_and_merge(original, text)
 }
 
-fn expect_markings(lines: Str) {
-  expect score.parse(original_text()).marks() == score.parse(file_of(lines)).marks()
+fn expect_markings(text: Str) {
+  expect score.parse(original_text()).marks() == score.parse(text).marks()
 }
 
 test "a score that's moved aside is merged, though it has just a merged copy's markings"
     with scenarios {
-  with_remembered("bar 1 / >tempo: 80", () => {
+  with_original(file_of("bar 1 / >tempo: 80"), () => {
     violins = "bar 1 / >tempo: 80 / >violin 1 bowing: up / >violin 2 bowing: up"
     (with_viola, with_cello) = ("{violins} / >viola bowing: up", "{violins} / >cello bowing: up")
-    save_and_merge(bens_copy, with_viola)
-    move_aside_for(with_cello)
-    expect_markings("{with_cello} / >viola bowing: up")
+    save_and_merge(bens_copy, file_of(with_viola))
+    move_aside_for(file_of(with_cello))
+    expect_markings(file_of("{with_cello} / >viola bowing: up"))
     expect listed() == "None.\n"
 
-    save_and_merge(original, with_cello)
+    save_and_merge(original, file_of(with_cello))
     for path in [bens_copy, dees_copy] { expect_no_change_from(path, file_of(with_viola)) }
   })
 }
 
-const hooked = "bar 1 / >tempo: 80 / >viola bowing: hooked"
+const hooked = file_of("bar 1 / >tempo: 80 / >viola bowing: hooked")
 
 // Runs a scene just after a sheet has left the score with the markings of Ben's copy.
 fn with_bens_side_decided(scene: fn()) {
-  with_remembered(hooked.replace("hooked", "down"), () => {
+  with_original(hooked.replace("hooked", "down"), () => {
     save_and_merge(original, hooked.replace("hooked", "up"))
     save_and_merge(bens_copy, hooked)
-    expect settle_by("haydn.txt / >bar 1, viola bowing: hooked  OR  up / => hooked") == summary(1)
+    expect settle_by(file_of("haydn.txt / >bar 1, viola bowing: hooked  OR  up / => hooked"))
+      == summary(1)
     merge_everything()
     scene()
   })
@@ -2036,7 +2051,7 @@ fn with_bens_side_decided(scene: fn()) {
 
 test "a decision that's moved aside meets the settlement that displaced it" with scenarios {
   with_bens_side_decided(() => {
-    move_aside_for("bar 1 / >tempo: 80 / >? viola bowing: up")
+    move_aside_for(file_of("bar 1 / >tempo: 80 / >? viola bowing: up"))
     expect listed() == list_of(["bar 1, viola bowing: hooked  OR  up"])
   })
 }
@@ -2044,8 +2059,8 @@ test "a decision that's moved aside meets the settlement that displaced it" with
 test "a renamed copy changes nothing if its side won, and the score has only gained since"
     with scenarios {
   with_bens_side_decided(() => {
-    save_and_merge(original, "{hooked} / >z: 1")
-    expect_no_change_from(dees_copy, file_of(hooked))
+    save_and_merge(original, hooked + file_of(">z: 1"))
+    expect_no_change_from(dees_copy, hooked)
     expect listed() == "None.\n"
   })
 }
@@ -2130,19 +2145,19 @@ fn look(is_watched: Bool) {
   wait(2s)
 }
 
-const with_bens_tempo = "bar 1 / >x: 1 / >tempo: 60 / >viola bowing: up"
+const with_bens_tempo = file_of("bar 1 / >x: 1 / >tempo: 60 / >viola bowing: up")
 
 test "a copy goes on waiting when the score is touched, and meets the newer one" with scenarios {
-  with_remembered("bar 1 / >x: 1", () => {
+  with_original(file_of("bar 1 / >x: 1"), () => {
     is_watched = each(false, true)
     if is_watched { _ = start_command("watch q") }
-    later_save = each("", " / >b: 1")
-    for (path, lines) in [
+    later_save = each("", "  b: 1\n")
+    for (path, text) in [
       (original, with_bens_tempo),
       (original, with_bens_tempo + later_save),
       (bens_copy, with_bens_tempo),
     ] {
-      write_file(path, file_of(lines))
+      write_file(path, text)
       look(is_watched)
     }
 
@@ -2152,7 +2167,7 @@ test "a copy goes on waiting when the score is touched, and meets the newer one"
 
     write_file(original, file_of("bar 1 / >x: 1 / >tempo: 72"))
     look(is_watched)
-    expect_markings("{with_bens_tempo} / >tempo: 72")
+    expect_markings(with_bens_tempo + file_of(">tempo: 72"))
     expect listed() == list_of(["bar 1, tempo: 60  OR  72"])
   })
 }
@@ -2223,52 +2238,52 @@ test "touching the score makes no difference to when a copy is merged, or how" (
   })
 }
 
-const all_additions = "bar 1 / >x: 1 / >a: 1 / >c: 1 / >b: 1 / >d: 1"
+const all_additions = file_of("bar 1 / >x: 1 / >a: 1 / >c: 1 / >b: 1 / >d: 1")
 
 // Runs a scene just after two opposite settlements of a bowing have been merged.
-fn with_reopened_bowing(anns_more: Str, beas_more: Str, scene: fn()) {
-  with_remembered("bar 1 / >x: 1", () => {
-    save_and_merge(original, "bar 1 / >x: 1 / >a: 1 / >c: 1 / >bowing: up")
-    save_and_merge(bens_copy, "bar 1 / >x: 1 / >b: 1 / >d: 1 / >bowing: down")
+fn with_reopened_bowing(anns_more: Str, dees_more: Str, scene: fn()) {
+  with_original(file_of("bar 1 / >x: 1"), () => {
+    save_and_merge(original, file_of("bar 1 / >x: 1 / >a: 1 / >c: 1 / >bowing: up"))
+    save_and_merge(bens_copy, file_of("bar 1 / >x: 1 / >b: 1 / >d: 1 / >bowing: down"))
     if anns_more.is_empty() {
-      expect settle_by("haydn.txt / >bar 1, bowing: down  OR  up / => up") == summary(1)
+      expect settle_by(file_of("haydn.txt / >bar 1, bowing: down  OR  up / => up")) == summary(1)
     } else {
-      save_and_merge(original, "{all_additions} / >? bowing: up{anns_more}")
+      save_and_merge(original, "{all_additions}  ? bowing: up\n{anns_more}")
     }
 
-    save_and_merge(dees_copy, "{all_additions} / >? bowing: down{beas_more}")
+    save_and_merge(dees_copy, "{all_additions}  ? bowing: down\n{dees_more}")
     expect listed() == list_of(["bar 1, bowing: down  OR  up"])
     scene()
   })
 }
 
 test "a third settlement doesn't overrule two that it never saw" with scenarios {
-  with_reopened_bowing(each(" / >p: 1", ""), " / >q: 1", () => {
+  with_reopened_bowing(each("  p: 1\n", ""), "  q: 1\n", () => {
     (cats_lines, values) = each(
       ("bowing: slurred", "down  OR  slurred  OR  up"),
       ("? bowing: down / >r: 1", "down  OR  up"),
     )
-    save_and_merge(cats_copy, "{all_additions} / >{cats_lines}")
+    save_and_merge(cats_copy, all_additions + file_of(">{cats_lines}"))
     expect listed() == list_of(["bar 1, bowing: {values}"])
   })
 }
 
 test "a settlement holds if it has what both sides of the reopened disagreement added"
     with scenarios {
-  with_reopened_bowing(" / >p: 1", " / >q: 1", () => {
-    (seen, later) = ("{all_additions} / >p: 1 / >q: 1", each(" / >z: 1", ""))
-    save_and_merge(original, original_text().trim_end() + later)
+  with_reopened_bowing("  p: 1\n", "  q: 1\n", () => {
+    (seen, later) = (all_additions + "  p: 1\n  q: 1\n", each("  z: 1\n", ""))
+    save_and_merge(original, original_text() + later)
     choice = each("bowing: slurred", "? bowing: up", "? bowing: down")
-    save_and_merge(cats_copy, "{seen} / >{choice}")
-    expect_markings("{seen}{later} / >{choice}")
+    save_and_merge(cats_copy, "{seen}  {choice}\n")
+    expect_markings("{seen}{later}  {choice}\n")
     expect listed() == "None.\n"
   })
 }
 
 test "a disagreement stays if nothing shows that its settler saw it reopened" with scenarios {
   with_reopened_bowing("", "", () => {
-    save_and_merge(original, original_text() + ">z: 1")
-    save_and_merge(cats_copy, "{all_additions} / >bowing: slurred")
+    save_and_merge(original, original_text() + "  z: 1\n")
+    save_and_merge(cats_copy, all_additions + file_of(">bowing: slurred"))
     expect listed() == list_of(["bar 1, bowing: down  OR  slurred  OR  up"])
   })
 }
@@ -2277,42 +2292,44 @@ const slip_for_keep = "it looks like a slip for (keep), which has to be written 
 const slip_for_erased = "it looks like a slip for (erased), which has to be written just so"
 
 test "a slip in typing (keep) or (erased) is refused, and changes nothing" with scenarios {
-  with_remembered("bar 2 / >tempo: 96 / ># a merge dropped tempo: 80", () => {
+  with_original(file_of("bar 2 / >tempo: 96 / ># a merge dropped tempo: 80"), () => {
     before = files_below("")
     slip = each("keep", "Keep.", "(Keep)", "(keep).", "(keep) agreed", "erased", "(Erased)")
     reason = if slip.contains("eep") { slip_for_keep } else { slip_for_erased }
-    expect settle_by("haydn.txt / {dropped_80} / => {slip}") == summary(0, refusals: [(3, reason)])
+    expect settle_by(file_of("haydn.txt / {dropped_80} / => {slip}"))
+      == summary(0, refusals: [(3, reason)])
     expect files_below("").filter((path, _) => path != "sheet.txt") == before
   })
 }
 
 test "keep is a value if its line shows it, and so is keep with more words" with scenarios {
-  with_remembered("bar 1 / >? mute: keep / >? mute: off", () => {
+  with_original(file_of("bar 1 / >? mute: keep / >? mute: off"), () => {
     value = each("keep", "keep it on")
-    expect settle_by("haydn.txt / >bar 1, mute: keep  OR  off / => {value}") == summary(1)
+    expect settle_by(file_of("haydn.txt / >bar 1, mute: keep  OR  off / => {value}")) == summary(1)
     expect original_text() == file_of("bar 1 / >mute: {value}")
     expect run_sheet() == summary(0, already: 1)
   })
 }
 
 test "a merge leaves a link and a time as they were written" with scenarios {
-  with_remembered("bar 1 / >x: 1", () => {
+  with_original(file_of("bar 1 / >x: 1"), () => {
     added = ">https://example.org/take2 / >listen at 3:45"
-    save_and_merge(original, "bar 1 / >x: 2")
-    save_and_merge(bens_copy, "bar 1 / >x: 1 / {added}")
+    save_and_merge(original, file_of("bar 1 / >x: 2"))
+    save_and_merge(bens_copy, file_of("bar 1 / >x: 1 / {added}"))
     expect original_text() == file_of("bar 1 / >x: 2 / {added}")
   })
 }
 
 test "a time gains and loses its question mark, and is never given a space" with scenarios {
-  with_remembered("bar 1 / >x: 1", () => {
-    save_and_merge(original, "bar 1 / >x: 1 / >listen at 3:50")
-    save_and_merge(bens_copy, "bar 1 / >x: 1 / >listen at 3:45")
+  with_original(file_of("bar 1 / >x: 1"), () => {
+    save_and_merge(original, file_of("bar 1 / >x: 1 / >listen at 3:50"))
+    save_and_merge(bens_copy, file_of("bar 1 / >x: 1 / >listen at 3:45"))
     expect original_text() == file_of("bar 1 / >x: 1 / >? listen at 3:45 / >? listen at 3:50")
     expect listed() == list_of(["bar 1, listen at 3: 45  OR  50"])
 
     seconds = each("45", "55")
-    expect settle_by("haydn.txt / >bar 1, listen at 3: 45  OR  50 / => {seconds}") == summary(1)
+    expect settle_by(file_of("haydn.txt / >bar 1, listen at 3: 45  OR  50 / => {seconds}"))
+      == summary(1)
     expect original_text() == file_of("bar 1 / >x: 1 / >listen at 3:{seconds}")
   })
 }
