@@ -1,7 +1,6 @@
-// These tests run the real main on a simulated machine.
+// The command line. The other tests that run the real main are in scenes/, a file for each subject.
 import file_details
 import io
-import sim
 import system
 import server/scenarios {
   CommandResult, main_host, read_file, run_command, start_command, wait, write_file,
@@ -9,49 +8,25 @@ import server/scenarios {
 import ./marks { values_at }
 import ./samples { SampleLine, text_of, with_remarks_on }
 import ./score
-
-const original = "q/haydn.txt"
-const bens_copy = "q/haydn (Ben's conflicted copy).txt"
-const list_file = "q/bars-to-discuss.txt"
-
-const agreed = "bar 1\n  tempo: 80\n  cello bowing: down\nbar 2\n  viola fingering: 1\n"
-const anns = "bar 1\n  tempo: 96\n  cello bowing: up\nbar 2\n  viola fingering: 1\n"
-const bens = "bar 1\n  tempo: 104\n  cello bowing: down\nbar 2\n  viola fingering: 3\n"
-
-const merged =
-  "bar 1\n  ? tempo: 104\n  ? tempo: 96\n  cello bowing: up\nbar 2\n  viola fingering: 3\n"
-
-fn merge() -> CommandResult { run_command("merge q") }
+import ./scenes/helpers {
+  RemarkCount, agreed, anns, bens, bens_copy, cats, cats_copy, dees_copy, expect_markings,
+  expect_no_change_from, expect_saved_list, fast_and_hooked, file_of, file_operations, files_below,
+  interrupt, is_put_away, list_file, list_heading, list_of, listed, merge, merge_everything, merged,
+  opening, original, original_text, remarks, save_and_merge, slow_and_down, walking_and_up,
+  with_agreed_version, with_conflict, with_merge_of, with_original, with_two_disagreements,
+  without_lines,
+}
+import ./scenes/season_helpers { Edit, Marking, Saves, Season }
+import ./scenes/sheet_helpers {
+  as_decided, bowing_line, contradicted, dropped_80, dropped_88,
+  expect_settlement_to_meet_one_by_hand, no_file, no_list_line, no_value, not_shown, nothing_won,
+  out_of_date, run_sheet, settle_by, slip_for_erased, slip_for_keep, summary, tempo_line,
+  third_tempo, two_dropped, usual_sheet,
+}
 
 // Runs a scene on a new machine that has pencil. Each file is a path and its contents.
-fn with_machine(settings: [Str] = [], files: [(Str, [u8])] = [], scene: fn()) {
+pub fn with_machine(settings: [Str] = [], files: [(Str, [u8])] = [], scene: fn()) {
   scenarios.run(main, autostart: false, settings: settings, files: files, scene)
-}
-
-// Runs a scene in which the original has this text, and pencil has seen it.
-fn with_original(text: Str, scene: fn()) {
-  with_machine(settings: ["HOME=home"], files: [(original, text)], () => {
-    expect merge() == CommandResult {} and files_below("q/haydn").size == 1
-    scene()
-  })
-}
-
-fn with_agreed_version(scene: fn()) { with_original(agreed, scene) }
-
-fn with_conflict(scene: fn()) {
-  with_agreed_version(() => {
-    write_file(original, anns)
-    write_file(bens_copy, bens)
-    scene()
-  })
-}
-
-fn files_below(folder: Str) -> Map<Text, List<u8>> {
-  main_host().edit_disk(disk => disk.files.filter((path, _) => path.starts_with(folder)))
-}
-
-fn is_put_away(text: Str) -> Bool {
-  files_below("q/.pencil/put-away/").any((_, contents) => contents == text.bytes)
 }
 
 test "a conflict copy is merged, and both files are put away" with scenarios {
@@ -305,8 +280,6 @@ test "a wrong command line or a missing folder is reported" with scenarios {
   })
 }
 
-const list_heading = "Bars to discuss at the next rehearsal\n\n"
-
 test "a disagreement is on the list until someone settles it" with scenarios {
   with_conflict(() => {
     expect run_command("list q").stdout
@@ -422,20 +395,6 @@ test "a tempo that's settled as erased leaves the list, though its bar has anoth
   })
 }
 
-const opening = "bar 1\n  cello bowing: down\n"
-
-// Runs a scene just after two files that both started from `opening` have been merged.
-fn with_merge_of(ours: Str, theirs: Str, scene: fn()) {
-  with_original(opening, () => {
-    write_file(original, ours)
-    write_file(bens_copy, theirs)
-    merge_everything()
-    scene()
-  })
-}
-
-fn listed() -> Text { run_command("list q").stdout.trim_prefix(list_heading) }
-
 test "the same bowing in two new bars is kept in both, however they're headed" with scenarios {
   (first, second) = each(
     ("bar 12 (letter A)", "bar 40 (coda)"),
@@ -468,10 +427,6 @@ test "a settlement isn't taken for a repeat of the copy that it agrees with" wit
     write_file(bens_copy, each(bens_choice, opening + "  tempo: 104\n"))
     expect merge().stderr.contains("was merged before") and read_file(original) == anns_choice
   })
-}
-
-fn without_lines(text: Str, word: Str) -> Text {
-  text.lines().filter(line => not line.contains(word)).map(line => "{line}\n").join("")
 }
 
 test "opposite settlements of two instruments' tempos leave the bar on the list" with scenarios {
@@ -728,22 +683,6 @@ test "an original that already has the markings is synced before the copy goes" 
   })
 }
 
-// This is more than a merge has, so that none is left out.
-const file_operations = 400
-
-// Runs a command, and does something just before one of its file operations. Returns false if the
-// command was over by then.
-fn interrupt(
-  command: concurrent fn() -> CommandResult,
-  interruption: concurrent fn(),
-  operations: Int = file_operations,
-) -> Bool {
-  operation = each(1..=operations)
-  (_, done) = sim.pause_at_file_operation(operation, 1m, command, _ => interruption())
-  if operation == operations { expect done is none }
-  done is not none
-}
-
 test "a run that follows a killed one makes its work safe from a power cut" with scenarios {
   set_time_limit(120s)
   with_conflict(() => {
@@ -775,10 +714,6 @@ test "two commands at once act as if one ran after the other" with scenarios {
     "another pencil",
   ]))
 }
-
-// This copy's name comes after Ben's, so it's merged second.
-const cats_copy = "q/haydn (Cat's conflicted copy).txt"
-const cats = "bar 1\n  tempo: 88\n  cello bowing: down\nbar 3\n  violin bowing: up\n"
 
 const merged_with_cats = """
   bar 1
@@ -895,95 +830,6 @@ test "whatever fails, a repeat doesn't touch a settlement, or hold up a new copy
   })
 }
 
-// The test below plays a season through the files themselves, so unlike the model in quartet.tests
-// it has the question marks that a merge writes and a settlement leaves.
-table Marking | bar: Int | label: Str {
-  tempo       | 1        | "tempo"
-  bowing      | 1        | "cello bowing"
-  fingering   | 2        | "viola fingering"
-}
-
-type Edit =
-  | write(Marking)  // a value that was never used before
-  | reuse(Marking)
-  | erase(Marking)
-  | settle(keeps_first: Bool)
-
-// The original is saved, and perhaps another player's save loses to it.
-data Turn { ours: Edit, theirs: Edit? }
-
-type Season = List<Turn> where 1 <= it.size <= 8
-
-fn Marking.is_on(self, line: Str) -> Bool {
-  line.trim_start().trim_prefix("? ").starts_with("{@label}:")
-}
-
-fn Marking.erased_from(self, text: Str) -> Text {
-  text.lines().filter(line => not @is_on(line)).map(line => "{line}\n").join("")
-}
-
-fn Marking.written_in(self, text: Str, value: Str) -> Text {
-  "{@erased_from(text)}bar {@bar}\n  {@label}: {value}\n"
-}
-
-fn with_losers_deleted(text: Str, keeps_first: Bool) -> Text {
-  var lines = text.lines()
-  for marking in Marking.all {
-    sides = text.lines().filter(line => marking.is_on(line))
-    winner = (if keeps_first { sides.first() } else { sides.last() }) else continue
-    lines.retain(line => line == winner or not marking.is_on(line))
-  }
-
-  lines.map(line => "{line}\n").join("")
-}
-
-fn Edit.made_in(self, text: Str, unused: Str) -> Text {
-  match self {
-    :write(marking) => marking.written_in(text, unused)
-    :reuse(marking) => marking.written_in(text, "104")
-    :erase(marking) => marking.erased_from(text)
-    :settle(keeps_first) => with_losers_deleted(text, keeps_first)
-  }
-}
-
-fn original_text() -> Text { read_file(original) else panic("the original is there") }
-
-fn Marking.has_value(self, value: Str) -> Bool {
-  original_text().lines().any(line => @is_on(line) and line.ends_with(": {value}"))
-}
-
-fn merge_everything() {
-  expect run_command("merge q --patience 0s").exit_code == 0 and files_below("q/haydn").size == 1
-}
-
-// Returns the text of the turn's conflict copy, once it's merged.
-fn Turn.play(self, number: Int, copy_path: Str, edit originals: List<Text>) -> Text? {
-  (start, our_word, their_word) = (original_text(), "ann {number}", "ben {number}")
-  theirs = @theirs.map(change => change.made_in(start, their_word))
-  if theirs is some(text) { write_file(copy_path, text) }
-  write_file(original, @ours.made_in(start, our_word))
-  originals.push(original_text())
-  merge_everything()
-  originals.push(original_text())
-
-  if @ours is :write(marking) { expect marking.has_value(our_word) }
-  if @theirs is some(:write(marking)) {
-    expect marking.has_value(their_word)
-    if @ours == :write(marking) {
-      expect listed().contains("bar {marking.bar}, {marking.label}: {our_word}  OR  {their_word}\n")
-    }
-  }
-
-  theirs
-}
-
-fn expect_no_change_from(path: Str, text: Str) {
-  before = (read_file(original), read_file(list_file))
-  write_file(path, text)
-  merge_everything()
-  expect (read_file(original), read_file(list_file)) == before and is_put_away(text)
-}
-
 fn expect_only_remarks_from(new_path: Str, text: Str) {
   before = score.parse(original_text()).marks()
   remarked = with_remarks_on(score.parse(text).marks(), before)
@@ -1036,8 +882,6 @@ fn deliver_winner(winner: Str, last_delivered: Str) {
   write_file(original, winner)
 }
 
-type Saves = List<Edit> where 1 <= it.size <= 3
-
 test "both players' new markings survive a copy that comes first, whichever saves came before it" (
   bens_saves: Saves,
   saves_delivered: u8,
@@ -1077,15 +921,9 @@ table TempoName | text: Str {
   viola         | "viola tempo"
 }
 
-type RemarkCount = Int where 0 <= it <= 2
-
 // One player's side of a disagreement about a tempo. Other changes come with writing that tempo and
 // with settling on it, and they decide which versions look closest.
 data Side { name: TempoName, with_tempo: RemarkCount, with_settlement: RemarkCount }
-
-fn remarks(count: RemarkCount, about: Str) -> Text {
-  List.filled_by(count, number => "  # {about} {number}\n").join("")
-}
 
 test "if each player deletes the other's tempo, both tempos are on the list again" (
   ann: Side,
@@ -1161,23 +999,6 @@ test "a copy that's stuck makes no difference to how the others are merged" (
     }
   })
 }
-
-// Returns the text of a file or a sheet that's written on one line. " / " separates its lines, and
-// a ">" that begins one is an indent. No other helper takes this shorthand.
-fn file_of(shorthand: Str) -> Text {
-  lines = shorthand.split_text(" / ").map(line => {
-    if line.strip_prefix(">") is some(indented) { "  {indented}\n" } else { "{line}\n" }
-  })
-
-  lines.join("")
-}
-
-fn save_and_merge(path: Str, text: Str) {
-  write_file(path, text)
-  merge_everything()
-}
-
-fn list_of(lines: [Str]) -> Text { "haydn.txt\n" + lines.map(line => "  {line}\n").join("") }
 
 test "a tempo that a wrong guess overrules is listed until its remark is deleted" with scenarios {
   start = "bar 1 / >cello bowing: down"
@@ -1256,18 +1077,6 @@ test "whatever was saved along the way, each file's tempos are in the merge or o
 
     for number, save in bens_saves { theirs = save.made_in(theirs, "ben {number}") }
     expect_tempos_kept_or_listed(bens_copy, theirs)
-  })
-}
-
-const slow_and_down = file_of("bar 1 / >tempo: 80 / >cello bowing: down")
-const walking_and_up = file_of("bar 1 / >tempo: 96 / >cello bowing: up")
-const fast_and_hooked = file_of("bar 1 / >tempo: 104 / >cello bowing: hooked")
-
-fn with_two_disagreements(scene: fn()) {
-  with_original(slow_and_down, () => {
-    write_file(original, walking_and_up)
-    save_and_merge(bens_copy, fast_and_hooked)
-    scene()
   })
 }
 
@@ -1435,32 +1244,6 @@ test "saves are remembered even where there's no turn to take" with scenarios {
   })
 }
 
-fn run_sheet() -> CommandResult { run_command("settle q sheet.txt") }
-
-fn settle_by(sheet: Str) -> CommandResult {
-  write_file("sheet.txt", sheet)
-  run_sheet()
-}
-
-// Each refusal is a line number and a reason.
-fn summary(settled: Int, already: Int = 0, refusals: [(Int, Str)] = []) -> CommandResult {
-  CommandResult {
-    exit_code: if refusals.is_empty() { 0 } else { 1 },
-    stdout: "{settled} settled, {already} already settled, {refusals.size} refused\n",
-    stderr: refusals.map(((number, reason)) => "line {number} is refused: {reason}\n").join(""),
-  }
-}
-
-fn expect_saved_list(list: Str) {
-  expect (read_file(list_file) else "").starts_with("{list_heading}{list}\nTo settle one")
-}
-
-// These lines of the list are in `file_of`'s shorthand.
-const tempo_line = ">bar 1, tempo: 104  OR  96"
-const bowing_line = ">bar 1, cello bowing: hooked  OR  up"
-const usual_sheet = file_of("haydn.txt / {tempo_line} / => 100 / {bowing_line} / => up")
-const as_decided = file_of("bar 1 / >tempo: 100 / >cello bowing: up")
-
 test "a sheet is carried out once, with or without a watcher, and its old text is kept"
     with scenarios {
   with_two_disagreements(() => {
@@ -1523,19 +1306,6 @@ test "a sheet that can't be read, has no decisions or is the saved list changes 
   })
 }
 
-const no_value = "it has no value"
-const no_list_line = "it isn't just below a line of the list"
-const no_file = "it isn't under a file that the list covers"
-const contradicted = "another decision gives that marking a different value"
-const out_of_date = "its line isn't on today's list"
-
-const two_dropped =
-  file_of("bar 2 / >tempo: 96 / ># a merge dropped tempo: 80 / ># a merge dropped tempo: 88")
-
-// These are in `file_of`'s shorthand too.
-const dropped_80 = ">bar 2, a merge dropped tempo: 80  NOW  96"
-const dropped_88 = ">bar 2, a merge dropped tempo: 88  NOW  96"
-
 test "deciding a dropped tempo deletes its remark, and no other" with scenarios {
   with_original(two_dropped, () => {
     (value, added) = each(("(erased)", ""), ("60", " / >cello tempo: 60"))
@@ -1570,8 +1340,6 @@ test "a bar's tempos keep their signs until they're decided alike" with scenario
     },
   )
 }
-
-const third_tempo = file_of("bar 1 / >tempo: 112 / >cello bowing: down")
 
 test "a decision is refused if its marking has gained a value, and the rest go ahead"
     with scenarios {
@@ -1629,12 +1397,6 @@ test "a settlement is remembered, so it isn't taken for a repeat if it loses a c
       == summary(2)
     expect_settlement_to_meet_one_by_hand(each(original, cats_copy))
   })
-}
-
-fn expect_settlement_to_meet_one_by_hand(by_hand: Str) {
-  write_file(cats_copy, original_text())
-  save_and_merge(by_hand, file_of("bar 1 / >tempo: 104 / >? cello bowing: up"))
-  expect listed() == list_of(["bar 1, cello bowing: hooked  OR  up"])
 }
 
 test "a file that can't be settled is left alone, and doesn't hold up the rest" with scenarios {
@@ -1801,8 +1563,6 @@ test "wherever its merge was killed, a copy that comes again doesn't undo a sett
   })
 }
 
-const nothing_won = "its line is a disagreement, so no tempo has won"
-
 const first_movement = "q/h.txt"
 const second_movement = "q/op76/ii.txt"
 const open_bar_5 = file_of("bar 5 / >? viola bowing: down / >? viola bowing: up")
@@ -1858,7 +1618,6 @@ test "(keep) leaves its marking's lines as they're written, and adds none" with 
 }
 
 const first_as_kept = file_of("bar 2 / >tempo: 96 / ># breathe") + open_bar_5
-const not_shown = "its file has a dropped tempo that the sheet doesn't show"
 
 test "(keep) below a file's name clears its dropped tempos, once" with scenarios {
   with_two_movements(() => {
@@ -2008,16 +1767,10 @@ test "a dropped tempo that's saved at any moment of (keep) stays on the list" wi
   })
 }
 
-const dees_copy = "q/haydn (Dee's conflicted copy).txt"
-
 // The sync tool renames the score as Dee's copy, and puts another file in its place.
 fn move_aside_for(text: Str) {
   write_file(dees_copy, original_text())
   save_and_merge(original, text)
-}
-
-fn expect_markings(text: Str) {
-  expect score.parse(original_text()).marks() == score.parse(text).marks()
 }
 
 test "a score that's moved aside is merged, though it has just a merged copy's markings"
@@ -2287,9 +2040,6 @@ test "a disagreement stays if nothing shows that its settler saw it reopened" wi
     expect listed() == list_of(["bar 1, bowing: down  OR  slurred  OR  up"])
   })
 }
-
-const slip_for_keep = "it looks like a slip for (keep), which has to be written just so"
-const slip_for_erased = "it looks like a slip for (erased), which has to be written just so"
 
 test "a slip in typing (keep) or (erased) is refused, and changes nothing" with scenarios {
   with_original(file_of("bar 2 / >tempo: 96 / ># a merge dropped tempo: 80"), () => {
