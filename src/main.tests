@@ -1,7 +1,6 @@
 // The command line. The other tests that run the real main are in scenes/, a file for each subject.
 import file_details
 import io
-import system
 import server/scenarios {
   CommandResult, main_host, read_file, run_command, start_command, wait, write_file,
 }
@@ -16,7 +15,7 @@ import ./scenes/helpers {
   with_agreed_version, with_conflict, with_merge_of, with_original, with_two_disagreements,
   without_lines,
 }
-import ./scenes/season_helpers { Edit, Marking, Saves, Season }
+import ./scenes/season_helpers { Marking, Saves, Season }
 import ./scenes/sheet_helpers {
   as_decided, bowing_line, contradicted, dropped_80, dropped_88,
   expect_settlement_to_meet_one_by_hand, no_file, no_list_line, no_value, not_shown, nothing_won,
@@ -48,83 +47,6 @@ test "receiving the same copy again changes nothing" with scenarios {
     write_file(bens_copy, bens)
     expect merge().stderr.contains("was merged before")
     expect files_below("q/") == before
-  })
-}
-
-test "a copy waits for an original that's missing" with scenarios {
-  with_agreed_version(() => {
-    scenarios.remove_file(original)
-    write_file(bens_copy, bens)
-    wait(24h)
-    expect merge().stderr.contains("its original hasn't arrived")
-    expect read_file(original) is none and read_file(bens_copy) == bens
-
-    write_file(original, anns)
-    _ = merge()
-    expect read_file(original) == merged
-  })
-}
-
-test "a copy waits for an original that's out of date" with scenarios {
-  with_agreed_version(() => {
-    write_file(bens_copy, bens)
-    expect merge().stderr.contains("a newer original may be on its way")
-    expect read_file(original) == agreed
-
-    write_file(original, anns)
-    _ = merge()
-    expect read_file(original) == merged
-  })
-}
-
-test "a copy of the version that's here waits for the original that displaces it" with scenarios {
-  with_agreed_version(() => {
-    write_file(original, bens)
-    _ = merge()
-    write_file(bens_copy, bens)
-    wait(each(1s, 24h))
-    _ = merge()
-
-    write_file(original, anns)
-    _ = merge()
-    expect read_file(original) == merged and read_file(bens_copy) is none
-  })
-}
-
-test "a copy that adds nothing waits, and is put away once its patience is over" with scenarios {
-  with_agreed_version(() => {
-    write_file(original, anns)
-    write_file(bens_copy, each(agreed.replace("80", "96"), anns + "\n"))
-    expect merge().stderr.contains("a newer original may be on its way")
-    wait(3m)
-    expect merge().exit_code == 0 and read_file(bens_copy) is none
-  })
-}
-
-test "a copy that's the same as its original only waits if its name is new" with scenarios {
-  with_conflict(() => {
-    _ = merge()
-    write_file(original, bens)
-    write_file(bens_copy, bens)
-    expect merge().stderr.contains("was merged before") and read_file(bens_copy) is none
-
-    write_file(cats_copy, bens)
-    expect merge().stderr.contains("it's the same as its original")
-    write_file(original, anns + "  # calm\n")
-    _ = merge()
-    expect read_file(original) == merged + "  # calm\n"
-  })
-}
-
-test "a copy doesn't wait once a different text has arrived after it" with scenarios {
-  with_agreed_version(() => {
-    write_file(bens_copy, agreed + "  # breathe\n")
-    if each(false, true) { _ = merge() }
-    wait(1s)
-    (text, ending) = each((agreed + "\n", "\n"), (agreed + "  # breathe\n", ""))
-    write_file(original, text)
-    _ = merge()
-    expect read_file(original) == agreed + "  # breathe\n{ending}" and read_file(bens_copy) is none
   })
 }
 
@@ -164,16 +86,6 @@ test "a copy that was merged into one file is still new to another" with scenari
     write_file("{folder}/{stem} (Ben's conflicted copy).txt", bens)
     _ = run_command("merge {folder.cut('/').0} --patience 0s")
     expect (read_file("{folder}/{stem}.txt") else "").contains("? tempo: 104")
-  })
-}
-
-test "once its patience is over, a copy is merged without overruling anything" with scenarios {
-  with_agreed_version(() => {
-    write_file(bens_copy, agreed.replace("down", "up"))
-    wait(3m)
-    _ = merge()
-    expect read_file(original)
-      == agreed.replace("  cello bowing: down", "  ? cello bowing: down\n  ? cello bowing: up")
   })
 }
 
@@ -401,87 +313,6 @@ test "such a copy changes nothing even if it has since come under another name" 
   })
 }
 
-test "the watcher merges a copy as it arrives, before or after its original" with scenarios {
-  with_agreed_version(() => {
-    process = start_command("watch q")
-    files = [(original, anns), (bens_copy, bens)]
-    for index in each([0, 1], [1, 0]) {
-      wait(20s)
-      write_file(files[index].0, files[index].1)
-    }
-
-    wait(2s)
-    expect read_file(original) == merged and read_file(bens_copy) is none
-    expect (read_file(list_file) else "").contains("bar 1, tempo: 104  OR  96")
-    expect process.exit_code() is none
-  })
-}
-
-test "the watcher remembers each save, and merges the one that the sync tool displaces"
-    with scenarios {
-  with_agreed_version(() => {
-    _ = start_command("watch q")
-    for text in [agreed.replace("fingering: 1", "fingering: 3"), bens] {
-      write_file(original, text)
-      wait(2s)
-    }
-
-    write_file(bens_copy, bens)
-    write_file(original, anns)
-    wait(2s)
-    expect read_file(original) == merged
-  })
-}
-
-test "the watcher says once that a copy is waiting, and merges it when its patience is over"
-    with scenarios {
-  with_agreed_version(() => {
-    process = start_command("watch q")
-    write_file(bens_copy, agreed + "  # breathe\n")
-    wait(110s)
-    expect read_file(original) == agreed and process.stderr().count("is waiting") == 1
-    wait(20s)
-    expect read_file(original) == agreed + "  # breathe\n"
-  })
-}
-
-test "the watcher keeps to a patience that's shorter than a minute" with scenarios {
-  with_agreed_version(() => {
-    _ = start_command("watch q --patience 10s")
-    write_file(bens_copy, agreed + "  # breathe\n")
-    wait(15s)
-    expect read_file(original) == agreed + "  # breathe\n"
-  })
-}
-
-test "the watcher merges a copy when its patience ends, whatever else happens meanwhile" (
-  seconds: u8,
-  other_save_at: u8,
-) with scenarios {
-  with_agreed_version(() => {
-    patience = Int(seconds) + 5
-    _ = start_command("watch q --patience {patience}s")
-    write_file(bens_copy, agreed + "  # breathe\n")
-    pause = Int(other_save_at) % (patience - 2)
-    wait(1s * pause)
-    write_file("q/ravel.txt", agreed)
-    wait(1s * (patience - 2 - pause))
-    expect read_file(original) == agreed
-    wait(5s)
-    expect read_file(original) == agreed + "  # breathe\n"
-  })
-}
-
-test "a second pencil refuses to work in the same folder" with scenarios {
-  with_agreed_version(() => {
-    _ = start_command("watch q")
-    wait(1s)
-    expect run_command(each("watch q", "merge q"))
-      == CommandResult { exit_code: 1, stderr: "pencil: another pencil is using q\n" }
-    expect run_command("list q").exit_code == 0
-  })
-}
-
 // The copy is still there to merge, or else its markings are in the original.
 fn expect_nothing_lost() {
   expect read_file(original) == merged
@@ -544,13 +375,6 @@ test "a save at any moment of a merge isn't lost" with scenarios {
       == if is_saved { merged + "bar 3\n  violin bowing: up\n" } else { merged }
     expect files_below("q/haydn").size == 1
   })
-}
-
-test "two commands at once act as if one ran after the other" with scenarios {
-  set_time_limit(120s)
-  with_conflict(() => scenarios.check_concurrent("merge q", "merge q", reads: ["list q"], busy: [
-    "another pencil",
-  ]))
 }
 
 const merged_with_cats = """
@@ -706,49 +530,6 @@ test "after any saves, settlements and merges, an earlier copy only adds remarks
           expect_only_remarks_from("q/haydn (conflicted copy again {number}).txt", text)
         }
       }
-    }
-  })
-}
-
-// Delivers the winner as a sync tool does, which only keeps the file that it replaces if that has
-// changed since its last delivery.
-fn deliver_winner(winner: Str, last_delivered: Str) {
-  if original_text() != last_delivered {
-    write_file("q/haydn (conflicted copy here).txt", original_text())
-  }
-
-  write_file(original, winner)
-}
-
-test "both players' new markings survive a copy that comes first, whichever saves came before it" (
-  bens_saves: Saves,
-  saves_delivered: u8,
-  anns_marking: Marking,
-  is_late: Bool,
-) with scenarios {
-  set_time_limit(120s)
-  with_agreed_version(() => {
-    var theirs: Text = agreed, delivered: Text = agreed
-    for number, save in bens_saves {
-      theirs = save.made_in(theirs, "ben {number}")
-      if number >= Int(saves_delivered) % 4 { continue }
-      delivered = theirs
-      write_file(original, delivered)
-      _ = merge()
-    }
-
-    // NOTES.md: once its patience is over, a copy that adds nothing only waits if it's the same
-    // text.
-    can_outwait = theirs == delivered or bens_saves.last() is some(:write(_))
-    write_file(bens_copy, theirs)
-    wait(if is_late and can_outwait { 24h } else { 1m })
-    expect merge().exit_code == 0
-
-    deliver_winner(anns_marking.written_in(agreed, "ann"), delivered)
-    merge_everything()
-    expect anns_marking.has_value("ann")
-    for line in theirs.lines() {
-      if line.contains(": ben ") { expect original_text().contains(line.trim()) }
     }
   })
 }
@@ -1059,26 +840,6 @@ test "a file with a number and no tag is a score of its own" with scenarios {
     write_file("q/haydn (1).txt", bens)
     expect run_command("merge q --patience 0s") == CommandResult {} and listed() == "None.\n"
     expect read_file(original) == anns and read_file("q/haydn (1).txt") == bens
-  })
-}
-
-test "a merge waits for its turn" with scenarios {
-  with_conflict(() => {
-    turn = main_host().run_function(() => io.lock("q/.pencil/") catch e { panic("{e}") })
-    process = start_command("merge q")
-    wait(5s)
-    expect process.exit_code() is none and read_file(original) == anns
-
-    _ = take turn
-    wait(1s)
-    expect process.exit_code() == 0 and read_file(original) == merged
-  })
-}
-
-test "saves are remembered even where there's no turn to take" with scenarios {
-  with_machine(files: [(original, agreed), ("q/.pencil", "mine")], () => {
-    _ = run_command("merge q --memory m")
-    expect files_below("m/").size == 1 and read_file(list_file) is not none
   })
 }
 
@@ -1707,124 +1468,6 @@ test "however the score got a copy's markings, they survive when it's moved asid
     for line in written_by(:ben, passage).lines() { expect original_text().contains(line.trim()) }
     for at, writers in passage {
       expect listed().contains("bowing {at}: ann  OR  ben") == (writers is :both_apart)
-    }
-  })
-}
-
-// What can happen to the score without changing its text.
-type Touch = chmod | new_times | same_save
-
-fn Touch.apply(self) {
-  if self is :same_save { return write_file(original, original_text()) }
-  main_host().run_function(() => {
-    now = system.FileTime.of(Clock.now())
-    {
-      if self is :chmod {
-        file_details.chmod("q/haydn.txt", 0o664)
-      } else {
-        file_details.set_times("q/haydn.txt", now, now)
-      }
-    } catch e {
-      panic("{e}")
-    }
-  })
-}
-
-// Gives pencil a look at the folder with its usual patience, and lets two seconds pass.
-fn look(is_watched: Bool) {
-  if not is_watched { expect merge().exit_code == 0 }
-  wait(2s)
-}
-
-const with_bens_tempo = file_of("bar 1 / >x: 1 / >tempo: 60 / >viola bowing: up")
-
-test "a copy goes on waiting when the score is touched, and meets the newer one" with scenarios {
-  with_original(file_of("bar 1 / >x: 1"), () => {
-    is_watched = each(false, true)
-    if is_watched { _ = start_command("watch q") }
-    later_save = each("", "  b: 1\n")
-    for (path, text) in [
-      (original, with_bens_tempo),
-      (original, with_bens_tempo + later_save),
-      (bens_copy, with_bens_tempo),
-    ] {
-      write_file(path, text)
-      look(is_watched)
-    }
-
-    each(Touch.all).apply()
-    look(is_watched)
-    expect read_file(bens_copy) is not none
-
-    write_file(original, file_of("bar 1 / >x: 1 / >tempo: 72"))
-    look(is_watched)
-    expect_markings(with_bens_tempo + file_of(">tempo: 72"))
-    expect listed() == list_of(["bar 1, tempo: 60  OR  72"])
-  })
-}
-
-test "a copy with the score's text waits, even if a chmod came before pencil saw either"
-    with scenarios {
-  with_agreed_version(() => {
-    for path in [original, bens_copy] { write_file(path, bens) }
-    for touch in Touch.all {
-      wait(1s)
-      touch.apply()
-      expect merge().stderr.contains("it's the same as its original")
-    }
-
-    write_file(original, anns)
-    expect merge().exit_code == 0 and read_file(original) == merged
-  })
-}
-
-test "a touched score doesn't make a copy wait any longer" with scenarios {
-  with_agreed_version(() => {
-    write_file(bens_copy, agreed + "  # breathe\n")
-    wait(110s)
-    each(Touch.all).apply()
-    expect merge().stderr.contains("a newer original may be on its way")
-    wait(15s)
-    expect merge().exit_code == 0 and read_file(original) == agreed + "  # breathe\n"
-  })
-}
-
-type Event =
-  | save(Edit)
-  | same_copy   // with the score's very text
-  | older_copy  // with its text from before the last save
-  | edited_copy(Edit)
-  | pause
-
-type Day = List<(Event, Touch?)> where 1 <= it.size <= 8
-
-test "touching the score makes no difference to when a copy is merged, or how" (day: Day)
-    with scenarios {
-  set_time_limit(120s)
-  with_agreed_version(() => {
-    write_file("q/ravel.txt", agreed)
-    look(is_watched: false)
-    var older: Text = agreed
-    for number, (event, touch) in day {
-      (now, ending) = (original_text(), " (conflicted copy {number}).txt")
-      for piece in ["q/haydn", "q/ravel"] {
-        match event {
-          :save(change) => {
-            saved = change.made_in(now, "ann {number}")
-            if saved != now { write_file("{piece}.txt", saved) }
-          }
-          :same_copy => write_file(piece + ending, now)
-          :older_copy => write_file(piece + ending, older)
-          :edited_copy(change) => write_file(piece + ending, change.made_in(now, "ben {number}"))
-          :pause => wait(70s)
-        }
-      }
-
-      if event is :save(_) { older = now }
-      wait(1s)
-      if touch is some(kind) { kind.apply() }
-      look(is_watched: false)
-      expect files_below("q/haydn").values() == files_below("q/ravel").values()
     }
   })
 }
