@@ -10,7 +10,7 @@ import ./sheet_helpers {
   summary,
 }
 
-// Each of these is in the order of the list.
+// The model of the list comes first. Each of these tables is in the order of the list.
 table Piece | path: Str {
   haydn     | "haydn.txt"
   ravel     | "ravel/1.marks"
@@ -170,7 +170,7 @@ test "the list has every disagreement and dropped tempo under its file and bar, 
   })
 }
 
-// The rest is a plain model of settling one file, from the tickets' words.
+// The rest is the model of settling one file, from the tickets' words.
 data Line { place: Place, label: Label, value: Value }
 
 fn entries_of(lines: [Line]) -> List<Entry> {
