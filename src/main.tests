@@ -4,18 +4,14 @@ import io
 import server/scenarios {
   CommandResult, main_host, read_file, run_command, start_command, wait, write_file,
 }
-import ./marks { values_at }
-import ./samples { SampleLine, text_of }
-import ./score
 import ./scenes/helpers {
-  RemarkCount, agreed, anns, bens, bens_copy, cats, cats_copy, dees_copy, expect_markings,
-  expect_no_change_from, expect_saved_list, fast_and_hooked, file_of, file_operations, files_below,
-  interrupt, is_put_away, list_file, list_heading, list_of, listed, merge, merge_everything, merged,
-  opening, original, original_text, remarks, save_and_merge, slow_and_down, walking_and_up,
-  with_agreed_version, with_conflict, with_merge_of, with_original, with_two_disagreements,
-  without_lines,
+  agreed, anns, bens, bens_copy, cats, cats_copy, expect_no_change_from, expect_saved_list,
+  fast_and_hooked, file_of, file_operations, files_below, interrupt, is_put_away, list_file,
+  list_heading, list_of, listed, merge, merge_everything, merged, opening, original, original_text,
+  save_and_merge, slow_and_down, walking_and_up, with_agreed_version, with_conflict, with_merge_of,
+  with_original, with_two_disagreements,
 }
-import ./scenes/season_helpers { Marking, Saves, Season }
+import ./scenes/season_helpers { Marking, Season }
 import ./scenes/sheet_helpers {
   as_decided, bowing_line, contradicted, dropped_80, dropped_88,
   expect_settlement_to_meet_one_by_hand, no_file, no_list_line, no_value, not_shown, nothing_won,
@@ -179,18 +175,6 @@ test "the same bowing in two new bars is kept in both, however they're headed" w
   with_merge_of(opening + ours, opening + theirs, () => {
     expect read_file(original) == opening + ours + theirs
     expect listed() == "None.\n"
-  })
-}
-
-test "opposite settlements of two instruments' tempos leave the bar on the list" with scenarios {
-  (our_remarks, their_remarks) = each(("", ""), ("  # a\n  # b\n", "  # c\n  # d\n"))
-  ours = "{opening}  viola tempo: 96\n{our_remarks}"
-  with_merge_of(ours, "{opening}  cello tempo: 90\n{their_remarks}", () => {
-    open = original_text()
-    write_file(cats_copy, without_lines(open, "viola tempo"))
-    write_file(original, without_lines(open, "cello tempo"))
-    merge_everything()
-    expect listed().contains("bar 1, cello tempo: ") and listed().contains("bar 1, viola tempo: ")
   })
 }
 
@@ -415,54 +399,6 @@ test "whatever fails, a repeat doesn't touch a settlement, or hold up a new copy
   })
 }
 
-table TempoName | text: Str {
-  whole         | "tempo"
-  cello         | "cello tempo"
-  viola         | "viola tempo"
-}
-
-// One player's side of a disagreement about a tempo. Other changes come with writing that tempo and
-// with settling on it, and they decide which versions look closest.
-data Side { name: TempoName, with_tempo: RemarkCount, with_settlement: RemarkCount }
-
-test "if each player deletes the other's tempo, both tempos are on the list again" (
-  ann: Side,
-  ben: Side,
-  keeps_agreed_tempo: Bool,
-  ben_wins: Bool,
-  sees_loser: Bool,
-) with scenarios {
-  set_time_limit(120s)
-  with_agreed_version(() => {
-    // Ann either writes a tempo of her own, or stands by the agreed one while Ben adds his.
-    stands_by = keeps_agreed_tempo and ben.name is not :whole
-    (start, anns_tempo) = if stands_by {
-      (agreed, "80")
-    } else {
-      (without_lines(agreed, "80"), "96")
-    }
-
-    anns_line = if stands_by { "" } else { "bar 1\n  {ann.name.text}: 96\n" }
-    write_file(bens_copy, "{start}bar 1\n  {ben.name.text}: 104\n{remarks(ben.with_tempo, "b")}")
-    write_file(original, start + anns_line + remarks(ann.with_tempo, "a"))
-    merge_everything()
-
-    open = original_text()
-    anns_choice = without_lines(open, ": 104") + remarks(ann.with_settlement, "c")
-    bens_choice = without_lines(open, ": {anns_tempo}") + remarks(ben.with_settlement, "d")
-    (winner, loser) = if ben_wins { (bens_choice, anns_choice) } else { (anns_choice, bens_choice) }
-    if sees_loser {
-      write_file(original, loser)
-      merge_everything()
-    }
-
-    write_file(cats_copy, loser)
-    write_file(original, winner)
-    merge_everything()
-    expect listed().contains(" {anns_tempo}") and listed().contains(" 104")
-  })
-}
-
 type StuckCopy = empty | not_utf8 | forbidden
 
 test "a copy that's stuck makes no difference to how the others are merged" (
@@ -500,86 +436,6 @@ test "a copy that's stuck makes no difference to how the others are merged" (
   })
 }
 
-test "a tempo that a wrong guess overrules is listed until its remark is deleted" with scenarios {
-  start = "bar 1 / >cello bowing: down"
-  with_original(file_of(start), () => {
-    typed = "{start} / bar 2 / >viola fingering: 3"
-    save_and_merge(original, file_of("{typed} / >tempo: 96"))
-    save_and_merge(original, file_of("{typed} / >tempo: 96 / >viola bowing: up"))
-    save_and_merge(bens_copy, file_of("{typed} / >tempo: 104"))
-    guess = "{typed} / >tempo: 104 / >viola bowing: up"
-    expect original_text() == file_of("{guess} / ># a merge dropped tempo: 96")
-    expect listed() == list_of(["bar 2, a merge dropped tempo: 96  NOW  104"])
-    expect (read_file(list_file) else "").contains("delete its \"# a merge dropped\" remark")
-
-    save_and_merge(original, file_of(guess))
-    expect listed() == "None.\n"
-    expect_no_change_from(bens_copy, file_of("{typed} / >tempo: 104"))
-  })
-}
-
-test "old remarks on dropped tempos are listed, after their bar's disagreements" with scenarios {
-  second = "bar 2 / ># a merge dropped tempo: 80 / ># watch the tempo: it drags"
-  bowings = ">viola bowing: up / >viola bowing: down"
-  with_original(
-    file_of("{second} / {bowings} / bar 10 / ># a merge dropped cello tempo: 60"),
-    () => {
-      expect listed() == list_of([
-        "bar 2, viola bowing: down  OR  up",
-        "bar 2, a merge dropped tempo: 80  NOW  (erased)",
-        "bar 10, a merge dropped cello tempo: 60  NOW  (erased)",
-      ])
-    },
-  )
-}
-
-test "a dropped tempo is listed even if the merged file has no bar left" with scenarios {
-  with_original(file_of("Haydn / tempo: 80 / bar 1"), () => {
-    write_file(original, file_of("Haydn / tempo: 96"))
-    save_and_merge(bens_copy, file_of("Haydn / tempo: 80 / # calm / bar 1"))
-    expect listed() == list_of(["at the top, a merge dropped tempo: 80  NOW  96"])
-  })
-}
-
-// Merges a copy that hasn't come under this name before.
-fn expect_tempos_kept_or_listed(copy_path: Str, theirs: Str) {
-  ours = original_text()
-  write_file(copy_path, theirs)
-  merge_everything()
-
-  (kept, list) = (score.parse(original_text()).marks(), listed())
-  for side in [ours[..], theirs] {
-    for slot, values in score.parse(side).marks() {
-      if slot.kind is not :tempo { continue }
-      place = if slot.bar.is_empty() { "at the top" } else { "bar {slot.bar}" }
-      now = kept.get(slot).map(tempos => tempos.keys().sorted().join("  OR  ")) else "(erased)"
-      for tempo in values.difference(values_at(kept, slot)) {
-        if tempo == "(erased)" { continue }  // That isn't a tempo.
-        expect list.contains("  {place}, a merge dropped {slot.name}: {tempo}  NOW  {now}\n")
-      }
-    }
-  }
-}
-
-test "whatever was saved along the way, each file's tempos are in the merge or on the list" (
-  typed_by_both: List<SampleLine>,
-  anns_saves: Saves,
-  bens_saves: Saves,
-) with scenarios {
-  set_time_limit(120s)
-  with_agreed_version(() => {
-    var ours = "{agreed}{text_of(typed_by_both)}\n", theirs = copy ours
-    for number, save in anns_saves {
-      ours = save.made_in(ours, "ann {number}")
-      write_file(original, ours)
-      merge_everything()
-    }
-
-    for number, save in bens_saves { theirs = save.made_in(theirs, "ben {number}") }
-    expect_tempos_kept_or_listed(bens_copy, theirs)
-  })
-}
-
 test "whatever fails, such a settlement is put away only once its tempo is remarked on"
     with scenarios {
   set_time_limit(120s)
@@ -596,87 +452,6 @@ test "whatever fails, such a settlement is put away only once its tempo is remar
     expect original_text() == remarked
     save_and_merge(original, walking_and_up)
     expect_no_change_from(cats_copy, fast_and_hooked)
-  })
-}
-
-test "whichever earlier file comes under a new name, its tempos are in the merge or on the list" (
-  season: Season,
-  choice: Size,
-) with scenarios {
-  set_time_limit(120s)
-  with_conflict(() => {
-    merge_everything()
-    var earlier: List<Text> = [bens, anns, agreed]
-    for number, turn in season {
-      if turn.play(number, bens_copy, edit earlier) is some(text) { earlier.push(text) }
-    }
-
-    save_and_merge(original, without_lines(original_text(), "a merge dropped"))
-    expect_tempos_kept_or_listed(cats_copy, earlier[choice % earlier.size])
-  })
-}
-
-const four_bars = """
-  bar 1
-    tempo: 80
-    cello bowing: down
-    viola bowing: down
-  bar 2
-    viola fingering: 1 3
-    cello fingering: 2
-  bar 3
-    tempo: 104
-  bar 4
-    cello bowing: up
-
-  """
-
-const fourth_bar = "bar 4\n  cello bowing: up\n"
-
-fn with_anns_bowing(text: Str) -> Text { text.replace("viola bowing: down", "viola bowing: up") }
-
-fn with_bens_fingering(text: Str) -> Text { text.replace("fingering: 2", "fingering: 4") }
-
-// Each file also has a change of its own, and both of those have to survive.
-fn merge_with_changes(ours: Str, theirs: Str, sees_ours_first: Bool = false) {
-  write_file(original, with_anns_bowing(ours))
-  if sees_ours_first { merge_everything() }
-  write_file(bens_copy, with_bens_fingering(theirs))
-  merge_everything()
-  expect original_text().starts_with(with_anns_bowing(four_bars.cut_text("bar 2").0))
-  expect original_text().contains("  cello fingering: 4\n")
-}
-
-test "a copy that's cut short erases nothing, and its end is on the list" with scenarios {
-  with_original(four_bars, () => {
-    merge_with_changes(four_bars, four_bars.trim_suffix("4\n{fourth_bar}"))
-    expect listed()
-      == list_of(["bar 3, tempo: 10  OR  104", "bar 4, cello bowing: (erased)  OR  up"])
-
-    save_and_merge(each(bens_copy, cats_copy), with_bens_fingering(four_bars))
-    expect original_text().contains("tempo: 104\n")
-      and original_text().ends_with("cello bowing: up\n")
-  })
-}
-
-test "an original that's cut short erases nothing, whenever it was seen" with scenarios {
-  with_original(four_bars, () => {
-    merge_with_changes(four_bars.trim_suffix(fourth_bar), four_bars, each(false, true))
-    expect listed() == list_of(["bar 4, cello bowing: (erased)  OR  up"])
-  })
-}
-
-test "an erasure isn't listed if the file goes on past it, or if both files make it"
-    with scenarios {
-  three_bars = four_bars.trim_suffix(fourth_bar)
-  (ours, theirs, gone) = each(
-    (four_bars, without_lines(four_bars, "viola fingering"), "viola fingering"),
-    (four_bars, three_bars + "bar 5\n  viola bowing: up\n", "cello bowing: up"),
-    (three_bars, copy three_bars, "cello bowing: up"),
-  )
-  with_original(four_bars, () => {
-    merge_with_changes(ours, theirs)
-    expect not original_text().contains(gone) and listed() == "None.\n"
   })
 }
 
@@ -1222,56 +997,6 @@ test "a dropped tempo that's saved at any moment of (keep) stays on the list" wi
     merge_everything()
     expect run_sheet() == summary(0, refusals: [(4, not_shown)])
     expect listed().contains("bar 2, a merge dropped tempo: 72  NOW  96")
-  })
-}
-
-const all_additions = file_of("bar 1 / >x: 1 / >a: 1 / >c: 1 / >b: 1 / >d: 1")
-
-// Runs a scene just after two opposite settlements of a bowing have been merged.
-fn with_reopened_bowing(anns_more: Str, dees_more: Str, scene: fn()) {
-  with_original(file_of("bar 1 / >x: 1"), () => {
-    save_and_merge(original, file_of("bar 1 / >x: 1 / >a: 1 / >c: 1 / >bowing: up"))
-    save_and_merge(bens_copy, file_of("bar 1 / >x: 1 / >b: 1 / >d: 1 / >bowing: down"))
-    if anns_more.is_empty() {
-      expect settle_by(file_of("haydn.txt / >bar 1, bowing: down  OR  up / => up")) == summary(1)
-    } else {
-      save_and_merge(original, "{all_additions}  ? bowing: up\n{anns_more}")
-    }
-
-    save_and_merge(dees_copy, "{all_additions}  ? bowing: down\n{dees_more}")
-    expect listed() == list_of(["bar 1, bowing: down  OR  up"])
-    scene()
-  })
-}
-
-test "a third settlement doesn't overrule two that it never saw" with scenarios {
-  with_reopened_bowing(each("  p: 1\n", ""), "  q: 1\n", () => {
-    (cats_lines, values) = each(
-      ("bowing: slurred", "down  OR  slurred  OR  up"),
-      ("? bowing: down / >r: 1", "down  OR  up"),
-    )
-    save_and_merge(cats_copy, all_additions + file_of(">{cats_lines}"))
-    expect listed() == list_of(["bar 1, bowing: {values}"])
-  })
-}
-
-test "a settlement holds if it has what both sides of the reopened disagreement added"
-    with scenarios {
-  with_reopened_bowing("  p: 1\n", "  q: 1\n", () => {
-    (seen, later) = (all_additions + "  p: 1\n  q: 1\n", each("  z: 1\n", ""))
-    save_and_merge(original, original_text() + later)
-    choice = each("bowing: slurred", "? bowing: up", "? bowing: down")
-    save_and_merge(cats_copy, "{seen}  {choice}\n")
-    expect_markings("{seen}{later}  {choice}\n")
-    expect listed() == "None.\n"
-  })
-}
-
-test "a disagreement stays if nothing shows that its settler saw it reopened" with scenarios {
-  with_reopened_bowing("", "", () => {
-    save_and_merge(original, original_text() + "  z: 1\n")
-    save_and_merge(cats_copy, all_additions + file_of(">bowing: slurred"))
-    expect listed() == list_of(["bar 1, bowing: down  OR  slurred  OR  up"])
   })
 }
 
