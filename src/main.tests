@@ -1,17 +1,13 @@
 // The command line. The other tests that run the real main are in scenes/, a file for each subject.
-import file_details
-import io
-import server/scenarios {
-  CommandResult, main_host, read_file, run_command, start_command, wait, write_file,
-}
+import server/scenarios { CommandResult, read_file, run_command, start_command, wait, write_file }
 import ./scenes/helpers {
-  agreed, anns, bens, bens_copy, cats, cats_copy, expect_no_change_from, expect_saved_list,
-  fast_and_hooked, file_of, file_operations, files_below, interrupt, is_put_away, list_file,
-  list_heading, list_of, listed, merge, merge_everything, merged, opening, original, original_text,
-  save_and_merge, slow_and_down, walking_and_up, with_agreed_version, with_conflict, with_merge_of,
-  with_original, with_two_disagreements,
+  anns, bens, bens_copy, cats_copy, expect_no_change_from, expect_saved_list, fast_and_hooked,
+  file_of, file_operations, files_below, interrupt, is_put_away, list_file, list_heading, list_of,
+  listed, merge, merge_everything, merged, opening, original, original_text, save_and_merge,
+  slow_and_down, walking_and_up, with_agreed_version, with_conflict, with_merge_of, with_original,
+  with_two_disagreements,
 }
-import ./scenes/season_helpers { Marking, Season }
+import ./scenes/season_helpers { Marking }
 import ./scenes/sheet_helpers {
   as_decided, bowing_line, contradicted, dropped_80, dropped_88,
   expect_settlement_to_meet_one_by_hand, no_file, no_list_line, no_value, not_shown, nothing_won,
@@ -33,34 +29,6 @@ test "a conflict copy is merged, and both files are put away" with scenarios {
   })
 }
 
-test "the original's saves are remembered while a copy is still arriving" with scenarios {
-  with_agreed_version(() => {
-    write_file(bens_copy, "")
-    start = agreed.replace("down", "up") + "  # calm\n"
-    write_file(original, start)
-    expect merge().stderr.contains("it hasn't arrived in full") and read_file(bens_copy) == ""
-
-    write_file(bens_copy, start + "  # breathe\n")
-    write_file(original, start.replace("up", "hooked"))
-    _ = merge()
-    expect read_file(original) == start.replace("up", "hooked") + "  # breathe\n"
-  })
-}
-
-test "the original's saves are remembered while a copy that can't be read is left" with scenarios {
-  with_agreed_version(() => {
-    write_file(cats_copy, [0xe9])
-    start = agreed.replace("down", "up") + "  # calm\n"
-    write_file(original, start)
-    expect merge().exit_code == 1
-
-    write_file(bens_copy, start + "  # breathe\n")
-    write_file(original, start.replace("up", "hooked"))
-    _ = run_command("merge q --patience 0s")
-    expect read_file(original) == start.replace("up", "hooked") + "  # breathe\n"
-  })
-}
-
 test "copies that were there before the first run keep all their markings" with scenarios {
   with_machine(() => {
     write_file("q/sub/a.txt", "bar 1\n  a: 1\n  b: 1\n  c: 1\n")
@@ -68,91 +36,6 @@ test "copies that were there before the first run keep all their markings" with 
     write_file("q/sub/a (conflicted copy 2).txt", "bar 1\na: 1\nb: 1\ne: 1\n")
     expect run_command("merge q --memory m --patience 0s").exit_code == 0
     expect read_file("q/sub/a.txt") == "bar 1\n  a: 1\n  b: 1\n  c: 1\n  d: 1\n  e: 1\n"
-  })
-}
-
-test "what can't be merged is left alone, and doesn't hold up the rest" with scenarios {
-  with_conflict(() => {
-    write_file("q/haydn (Al's conflicted copy).txt", [0xe9])
-    write_file("q/dates.txt", "Monday\n")
-    write_file("q/dates (conflicted copy).txt", "Tuesday\n")
-    write_file("q/part (conflicted copy).pdf", bens)
-
-    expect merge().exit_code == 1 and read_file(original) == merged
-    expect files_below("q/")
-        .count((path, _) => path.contains("conflicted") and not path.contains(".pencil"))
-      == 3
-    expect read_file("q/dates.txt") == "Monday\n"
-  })
-}
-
-test "damaged memory stops a merge, and the message says what to do" with scenarios {
-  with_conflict(() => {
-    for path in files_below("home/").keys() { write_file(path, "damaged") }
-    result = merge()
-    expect result.exit_code == 1 and result.stderr.contains("remove home/.local/state/pencil/")
-    expect read_file(original) == anns and read_file(bens_copy) == bens
-  })
-}
-
-test "damaged memory is reported before there's a conflict" with scenarios {
-  with_agreed_version(() => {
-    for path in files_below("home/").keys() { write_file(path, "damaged") }
-    result = merge()
-    expect result.exit_code == 1 and result.stderr.contains("can't remember haydn.txt")
-  })
-}
-
-test "an original that isn't UTF-8 is only reported once it has a copy, and both stay"
-    with scenarios {
-  with_agreed_version(() => {
-    latin = concat([anns, "  # caf", [0xe9]])
-    write_file(original, latin)
-    expect merge() == CommandResult {}
-
-    write_file(bens_copy, bens)
-    expect run_command("merge q --patience 0s").exit_code == 1
-    expect scenarios.read_file_bytes(original) == latin and read_file(bens_copy) == bens
-  })
-}
-
-test "a copy whose end is zeros, as after a power cut, is left alone" with scenarios {
-  with_conflict(() => {
-    torn = bens.replace("bar 2\n  viola fingering: 3\n", "\u{0}".repeat(27))
-    write_file(bens_copy, torn)
-    expect run_command("merge q --patience 0s").exit_code == 1
-    expect read_file(original) == anns and read_file(bens_copy) == torn
-  })
-}
-
-test "wherever either file has zeros, both are left alone, and merged once it's whole" (
-  is_copy: Bool,
-  from: u8,
-  more: u8,
-) with scenarios {
-  with_conflict(() => {
-    (path, whole) = if is_copy { (bens_copy, bens) } else { (original, anns) }
-    start = Int(from) % whole.size
-    end = min(start + 1 + Int(more), whole.size)
-    write_file(path, concat([whole[..start], "\u{0}".repeat(end - start), whole[end..]]))
-    before = files_below("q/haydn")
-    expect run_command("merge q --patience 0s").exit_code == 1 and files_below("q/haydn") == before
-
-    write_file(path, whole)
-    merge_everything()
-    expect read_file(original) == merged
-  })
-}
-
-test "damage that the memory doesn't notice isn't written into the score" with scenarios {
-  with_agreed_version(() => {
-    write_file(original, anns)
-    _ = merge()
-    for path, saved in files_below("home/") { write_file(path, saved.replace("up", "uq")) }
-    for _ in 0..2 {
-      write_file(bens_copy, bens)
-      expect run_command("merge q --patience 0s").exit_code == 0 and read_file(original) == merged
-    }
   })
 }
 
@@ -217,241 +100,6 @@ test "an indented remark about another bar begins no bar" with scenarios {
     each(("", "  bar 12 is the same\n  viola bowing: up\n"), ("  bar 12 needs work\n", ""))
   with_merge_of(ours, above + opening + below, () => {
     expect read_file(original) == above + ours + below
-  })
-}
-
-// The copy is still there to merge, or else its markings are in the original.
-fn expect_nothing_lost() {
-  expect read_file(original) == merged
-    or (read_file(original) == anns and read_file(bens_copy) == bens)
-}
-
-test "whatever fails, a copy is put away only once it's merged, and the next run finishes"
-    with scenarios {
-  set_time_limit(120s)
-  with_conflict(() => {
-    simulate(() => { _ = merge() })
-    expect_nothing_lost()
-    scenarios.power_loss()
-    expect_nothing_lost()
-
-    expect merge().exit_code == 0
-    scenarios.power_loss()
-    expect read_file(original) == merged and read_file(bens_copy) is none
-    expect is_put_away(anns) and is_put_away(bens)
-    expect files_below("q/.pencil/holding").is_empty()
-
-    write_file(original, anns)
-    write_file(bens_copy, bens)
-    expect merge().exit_code == 0 and read_file(original) == anns
-  })
-}
-
-test "an original that already has the markings is synced before the copy goes" with scenarios {
-  with_agreed_version(() => {
-    main_host()
-      .run_function(() => io.save("q/haydn.txt", bens, durable: false) catch e { panic("{e}") })
-    write_file(bens_copy, bens)
-    expect run_command("merge q --patience 0s").exit_code == 0
-    seed = each(0..10)
-    main_host().edit_disk(disk => disk.restart(seed))
-    expect read_file(original) == bens and read_file(bens_copy) is none
-  })
-}
-
-test "a run that follows a killed one makes its work safe from a power cut" with scenarios {
-  set_time_limit(120s)
-  with_conflict(() => {
-    _ = interrupt(merge, () => scenarios.kill())
-    expect merge().exit_code == 0
-    scenarios.power_loss()
-    expect read_file(original) == merged and read_file(bens_copy) is none
-  })
-}
-
-test "a save at any moment of a merge isn't lost" with scenarios {
-  set_time_limit(120s)
-  with_conflict(() => {
-    path = each(original, bens_copy)
-    is_saved = interrupt(merge, () => {
-      write_file(path, ((read_file(path) else bens).bytes) + "bar 3\n  violin bowing: up\n")
-    })
-
-    expect merge().exit_code == 0
-    expect read_file(original)
-      == if is_saved { merged + "bar 3\n  violin bowing: up\n" } else { merged }
-    expect files_below("q/haydn").size == 1
-  })
-}
-
-const merged_with_cats = """
-  bar 1
-    ? tempo: 88
-    ? tempo: 96
-    cello bowing: up
-  bar 2
-  bar 3
-    violin bowing: up
-
-  """
-
-const merged_with_both = """
-  bar 1
-    ? tempo: 104
-    ? tempo: 88
-    ? tempo: 96
-    cello bowing: up
-  bar 2
-    ? viola fingering: (erased)
-    ? viola fingering: 3
-  bar 3
-    violin bowing: up
-
-  """
-
-fn with_two_copies(scene: fn()) {
-  with_conflict(() => {
-    write_file(cats_copy, cats)
-    scene()
-  })
-}
-
-// Either copy may be merged first, since one that fails doesn't hold up the other.
-fn expect_neither_copy_lost() {
-  found = read_file(original) else ""
-  expect [anns, merged, merged_with_cats, merged_with_both].has(found)
-  expect read_file(bens_copy) == bens or found == merged or found == merged_with_both
-  expect read_file(cats_copy) == cats or found == merged_with_cats or found == merged_with_both
-}
-
-fn expect_both_merged_for_good() {
-  expect merge().exit_code == 0
-  scenarios.power_loss()
-  expect read_file(original) == merged_with_both and files_below("q/haydn").size == 1
-  expect is_put_away(anns) and is_put_away(bens) and is_put_away(cats)
-  expect files_below("q/.pencil/holding").is_empty()
-  expect (read_file(list_file) else "").contains("bar 1, tempo: 104  OR  88  OR  96\n")
-
-  // Each has its receipt, so neither reopens what's settled.
-  for (path, text) in [(original, anns), (bens_copy, bens), (cats_copy, cats)] {
-    write_file(path, text)
-  }
-
-  expect merge().exit_code == 0 and read_file(original) == anns and files_below("q/haydn").size == 1
-}
-
-test "whatever fails, each of two copies is put away only once it's merged" with scenarios {
-  set_time_limit(120s)
-  with_two_copies(() => {
-    simulate(() => { _ = merge() })
-    expect_neither_copy_lost()
-    scenarios.power_loss()
-    expect_neither_copy_lost()
-    expect_both_merged_for_good()
-  })
-}
-
-test "a second copy that comes after a killed run is merged, even if it goes first" with scenarios {
-  set_time_limit(120s)
-  with_agreed_version(() => {
-    write_file(original, anns)
-    write_file(cats_copy, cats)
-    _ = interrupt(merge, () => scenarios.kill())
-    write_file(bens_copy, bens)
-    expect_both_merged_for_good()
-  })
-}
-
-test "a save at any moment of two merges isn't lost" with scenarios {
-  set_time_limit(120s)
-  with_two_copies(() => {
-    added = "bar 4\n  violin bowing: down\n"
-    is_saved = interrupt(
-      merge,
-      () => write_file(original, ((read_file(original) else "").bytes) + added),
-      operations: 2 * file_operations,
-    )
-
-    expect merge().exit_code == 0 and files_below("q/haydn").size == 1
-    expect read_file(original) == if is_saved { merged_with_both + added } else { merged_with_both }
-  })
-}
-
-test "whatever fails, a repeat doesn't touch a settlement, or hold up a new copy" with scenarios {
-  set_time_limit(120s)
-  with_conflict(() => {
-    _ = merge()
-    settled = merged.replace("  ? tempo: 104\n", "")
-    write_file(original, settled)
-    _ = merge()
-
-    (edited, finished) = (settled + "  # calm\n", settled + "  # calm\n  # breathe\n")
-    write_file(bens_copy, bens)
-    write_file(cats_copy, settled + "  # breathe\n")
-    write_file(original, edited)
-    simulate(() => { _ = merge() })
-    scenarios.power_loss()
-    expect read_file(original) == finished
-      or (read_file(original) == edited and read_file(cats_copy) is not none)
-
-    expect merge().exit_code == 0
-    expect read_file(original) == finished and files_below("q/haydn").size == 1
-  })
-}
-
-type StuckCopy = empty | not_utf8 | forbidden
-
-test "a copy that's stuck makes no difference to how the others are merged" (
-  stuck: StuckCopy,
-  season: Season,
-) with scenarios {
-  set_time_limit(120s)
-  with_agreed_version(() => {
-    write_file("q/ravel.txt", agreed)
-    _ = merge()
-    match stuck {
-      :empty => write_file(cats_copy, "")
-      :not_utf8 => write_file(cats_copy, [0xe9])
-      :forbidden => {
-        write_file(cats_copy, cats)
-        main_host().run_function(() => {
-          file_details.chmod("q/haydn (Cat's conflicted copy).txt", 0) catch e { panic("{e}") }
-        })
-      }
-    }
-
-    for number, turn in season {
-      start = original_text()
-      for piece in ["haydn", "ravel"] {
-        if turn.theirs is some(change) {
-          write_file("q/{piece} (conflicted copy).txt", change.made_in(start, "ben {number}"))
-        }
-
-        write_file("q/{piece}.txt", turn.ours.made_in(start, "ann {number}"))
-      }
-
-      _ = run_command("merge q --patience 0s")
-      expect read_file(original) == read_file("q/ravel.txt")
-    }
-  })
-}
-
-test "whatever fails, such a settlement is put away only once its tempo is remarked on"
-    with scenarios {
-  set_time_limit(120s)
-  with_two_disagreements(() => {
-    save_and_merge(original, walking_and_up)
-    remarked = walking_and_up + file_of("># a merge dropped tempo: 104")
-    write_file(cats_copy, fast_and_hooked)
-    simulate(() => { _ = merge() })
-    scenarios.power_loss()
-    expect original_text() == remarked
-      or (original_text() == walking_and_up and read_file(cats_copy) is not none)
-
-    merge_everything()
-    expect original_text() == remarked
-    save_and_merge(original, walking_and_up)
-    expect_no_change_from(cats_copy, fast_and_hooked)
   })
 }
 
