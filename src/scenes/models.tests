@@ -1,4 +1,4 @@
-// Plain models of the list and of settling, which share no code with pencil's.
+// Plain models of the list and of settling, and the drawn scenes that hold pencil to them.
 import server/scenarios { CommandResult, read_file, write_file }
 import ../score
 import ./helpers {
@@ -81,6 +81,18 @@ fn lines_to_discuss(entries: [Entry]) -> Text {
   }
 
   text
+}
+
+// The rest is the model of settling one file, from the tickets' words.
+data Line { place: Place, label: Label, value: Value }
+
+fn entries_of(lines: [Line]) -> List<Entry> {
+  lines.map(line => Entry {
+    piece: :haydn,
+    place: line.place,
+    label: line.label,
+    value: line.value,
+  })
 }
 
 // No line of the list shows any of these.
@@ -167,18 +179,6 @@ test "the list has every disagreement and dropped tempo under its file and bar, 
     list = if parts.is_empty() { "None.\n" } else { parts.join("\n") }
     expect listed() == list and merge() == CommandResult {}
     expect (read_file(list_file) else "").starts_with("{list_heading}{list}\nTo settle one")
-  })
-}
-
-// The rest is the model of settling one file, from the tickets' words.
-data Line { place: Place, label: Label, value: Value }
-
-fn entries_of(lines: [Line]) -> List<Entry> {
-  lines.map(line => Entry {
-    piece: :haydn,
-    place: line.place,
-    label: line.label,
-    value: line.value,
   })
 }
 
