@@ -272,21 +272,21 @@ test "legacy versions raise no doubts once the players have moved on" {
 type Place = Int where 0 <= it < 6
 type Save = List<Place> where 1 <= it.size <= 3
 type Saves = List<Save> where 1 <= it.size <= 4
-type Sheet = Map<Int, Int>
+type Bowings = Map<Int, Int>
 
-fn marks_of_sheet(sheet: Sheet) -> Marks {
-  marks_of(sheet.map((place, number) => "bar {place}; bowing: {number}").join(";"))
+fn marks_of_bowings(bowings: Bowings) -> Marks {
+  marks_of(bowings.map((place, number) => "bar {place}; bowing: {number}").join(";"))
 }
 
-fn play(start: Sheet, saves: Saves, edit number: Int) -> List<Sheet> {
-  var sheet = copy start, versions = List<Sheet>()
+fn play(start: Bowings, saves: Saves, edit number: Int) -> List<Bowings> {
+  var bowings = copy start, versions = List<Bowings>()
   for save in saves {
     for place in save {
       number += 1
-      sheet[place] = number
+      bowings[place] = number
     }
 
-    versions.push(sheet)
+    versions.push(bowings)
   }
 
   versions
@@ -309,8 +309,8 @@ test "no new marking is lost, on whichever machine the watcher runs" (
   var seen = copy agreed
   if sees_theirs { seen.extend(their_versions) }
   if sees_ours { seen.extend(our_versions) } else { seen.push(ours) }
-  for sheet in seen { memory.see_original(marks_of_sheet(sheet)) }
-  merged = memory.receive("copy", marks_of_sheet(theirs))
+  for bowings in seen { memory.see_original(marks_of_bowings(bowings)) }
+  merged = memory.receive("copy", marks_of_bowings(theirs))
 
   for place in 0..6 {
     kept = values_at(merged, marks.Slot { bar: "{place}", kind: :marking, name: "bowing" })
@@ -334,7 +334,7 @@ test "however many of the first markings one player erases, none comes back with
   is_in_copy: Bool,
   sees_loser: Bool,
 ) {
-  var first: Sheet = Map.of_pairs([(erases.size, 0)]), cleared = copy first
+  var first: Bowings = Map.of_pairs([(erases.size, 0)]), cleared = copy first
   for place, is_erased in erases {
     first[place] = 0
     if not is_erased { cleared[place] = 0 }
@@ -348,12 +348,12 @@ test "however many of the first markings one player erases, none comes back with
     (copy erasing[..], edited)
   }
 
-  memory.see_original(marks_of_sheet(first))
-  for sheet in if sees_loser { losing + winning } else { winning } {
-    memory.see_original(marks_of_sheet(sheet))
+  memory.see_original(marks_of_bowings(first))
+  for bowings in if sees_loser { losing + winning } else { winning } {
+    memory.see_original(marks_of_bowings(bowings))
   }
 
-  merged = memory.receive("copy", marks_of_sheet(losing[losing.size - 1]))
+  merged = memory.receive("copy", marks_of_bowings(losing[losing.size - 1]))
   for place, is_erased in erases {
     kept = values_at(merged, marks.Slot { bar: "{place}", kind: :marking, name: "bowing" })
     if is_erased { expect kept.is_empty() or kept.has("(erased)") }

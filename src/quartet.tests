@@ -84,9 +84,9 @@ fn Quartet.unused_word(edit self) -> Text {
 
 fn only(take value: Text) -> Values { Set.of([value]) }
 
-fn Quartet.sign(edit self, edit sheet: Marks) {
+fn Quartet.sign(edit self, edit score: Marks) {
   for _ in 0..=Place.all.size {
-    sheet[Slot { bar: "3", kind: :remark, name: "# {@unused_word()}" }] = only("")
+    score[Slot { bar: "3", kind: :remark, name: "# {@unused_word()}" }] = only("")
   }
 }
 
@@ -95,36 +95,36 @@ fn Quartet.fork(self) -> Fork {
 }
 
 fn Quartet.saved(edit self, start: Fork, before: Marks, save: [Edit]) -> Marks {
-  var sheet = copy before
+  var score = copy before
   for change in save {
     match change {
-      :write(place) => sheet[place.slot()] = only(@unused_word())
-      :reuse(place, word) => sheet[place.slot()] = only(word.name)
-      :erase(place) => _ = sheet.swap_remove(place.slot())
-      :settle(keeps_first) => for slot in sheet.keys() {
-        values = sheet[slot].keys().sorted()
-        sheet[slot] = only(values[if keeps_first { 0 } else { values.size - 1 }])
+      :write(place) => score[place.slot()] = only(@unused_word())
+      :reuse(place, word) => score[place.slot()] = only(word.name)
+      :erase(place) => _ = score.swap_remove(place.slot())
+      :settle(keeps_first) => for slot in score.keys() {
+        values = score[slot].keys().sorted()
+        score[slot] = only(values[if keeps_first { 0 } else { values.size - 1 }])
       }
       :restore(age) => for place in Place.all {
         values = values_at(start.earlier[max(start.earlier.size - 1 - age, 0)], place.slot())
         if values.is_empty() {
-          _ = sheet.swap_remove(place.slot())
+          _ = score.swap_remove(place.slot())
         } else {
-          sheet[place.slot()] = values
+          score[place.slot()] = values
         }
       }
     }
   }
 
-  if @is_signed { @sign(edit sheet) }
-  sheet
+  if @is_signed { @sign(edit score) }
+  score
 }
 
 // Each sweep loads the memory that the one before it saved.
-fn Quartet.show(edit self, sheet: Marks) {
-  @original = sheet
-  @seen.push(sheet)
-  @memory.see_original(sheet)
+fn Quartet.show(edit self, score: Marks) {
+  @original = score
+  @seen.push(score)
+  @memory.see_original(score)
   @memory = Memory.decode(@memory.encode()) else panic("a saved memory opens")
   if @resends { @resend_all() }
 }
@@ -152,19 +152,19 @@ fn Quartet.resend_all(edit self) {
 
 fn Quartet.branch_off(edit self, start: Fork, branch: Branch) -> Marks {
   author = @unused_word()
-  var sheet = copy start.marks
+  var score = copy start.marks
   for save in branch.saves {
-    before = replace(edit sheet, @saved(start, sheet, save))
+    before = replace(edit score, @saved(start, score, save))
     for place in Place.all {
-      values = values_at(sheet, place.slot())
+      values = values_at(score, place.slot())
       if values == values_at(before, place.slot()) { continue }
       @changes.push(Change { author, slot: place.slot(), values })
     }
 
-    if branch.is_watched { @show(sheet) }
+    if branch.is_watched { @show(score) }
   }
 
-  sheet
+  score
 }
 
 fn Quartet.receive(edit self, arrived: Delivery) {
@@ -260,9 +260,9 @@ fn Quartet.versions_since(self, meeting: Meeting) -> List<Marks> {
   @seen[from..to] + copies
 }
 
-fn tempos_in(sheet: Marks, bar: Str) -> Values {
+fn tempos_in(score: Marks, bar: Str) -> Values {
   places = Place.all.filter(place => place.kind is :tempo and place.bar == bar)
-  Set.of(places.flat_map(place => values_at(sheet, place.slot()).keys()))
+  Set.of(places.flat_map(place => values_at(score, place.slot()).keys()))
     .difference(only("(erased)"))
 }
 
@@ -277,8 +277,8 @@ fn Quartet.may_be_settled_apart(self, meeting: Meeting, slot: Slot) -> Bool {
 }
 
 // Returns 0 if there are no markings.
-fn last_bar(sheet: Marks) -> Int {
-  Place.all.filter(place => sheet.has(place.slot())).map(place => place.number()).max() else 0
+fn last_bar(score: Marks) -> Int {
+  Place.all.filter(place => score.has(place.slot())).map(place => place.number()).max() else 0
 }
 
 fn Place.number(self) -> Int { @bar.to_int() else panic("each place's bar is a number") }
