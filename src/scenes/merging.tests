@@ -1,5 +1,7 @@
 // Merging a copy: which files are paired, and how the merged score is written.
-import server/scenarios { CommandResult, read_file, run_command, write_file }
+import file_details
+import io
+import server/scenarios { CommandResult, main_host, read_file, run_command, write_file }
 import ../main { with_machine }
 import ./helpers {
   anns, bens, bens_copy, file_of, files_below, is_put_away, list_of, listed, merge, merged, opening,
@@ -46,6 +48,56 @@ test "a file with a number and no tag is a score of its own" with scenarios {
     write_file("q/haydn (1).txt", bens)
     expect run_command("merge q --patience 0s") == CommandResult {} and listed() == "None.\n"
     expect read_file(original) == anns and read_file("q/haydn (1).txt") == bens
+  })
+}
+
+test "hidden folders and symbolic links are ignored" with scenarios {
+  start = file_of("bar 1 / >x: 1")
+  with_original(start, () => {
+    hidden = file_of("bar 1 / >tempo: 80 / >tempo: 96")
+    write_file("q/.old/a.txt", hidden)
+    main_host().run_function(() => {
+      {
+        file_details.make_symlink(".old/a.txt", "q/link.txt")
+        file_details.make_symlink(".old/a.txt", "q/haydn (Ben's conflicted copy).txt")
+      } catch e {
+        panic("{e}")
+      }
+    })
+
+    expect run_command("merge q --patience 0s") == CommandResult {}
+    expect original_text() == start and listed() == "None.\n"
+    linked = main_host().run_function(() => {
+      io.read_text("q/haydn (Ben's conflicted copy).txt") catch e { panic("{e}") }
+    })
+
+    expect linked == hidden
+  })
+}
+
+test "a copy is left alone until it or its original has a bar" with scenarios {
+  with_original("Monday\n", () => {
+    write_file(bens_copy, "Tuesday\n")
+    result = run_command("merge q --patience 0s")
+    expect result.exit_code == 0 and result.stderr.contains("it has no bars, so it's left alone")
+    expect listed() == "Not merged yet: haydn (Ben's conflicted copy).txt\n"
+
+    save_and_merge(bens_copy, file_of("Tuesday / bar 1 / >x: 1"))
+    expect original_text() == file_of("Monday / Tuesday / bar 1 / >x: 1") and listed() == "None.\n"
+  })
+}
+
+test "a score that's renamed starts afresh" with scenarios {
+  (stem, expected) = each(
+    ("q/g", file_of("bar 1 / >? a: 1 / >? a: 2 / >? b: 1 / >? b: 2")),
+    ("q/haydn", file_of("bar 1 / >a: 2 / >b: 2")),
+  )
+  with_original(file_of("bar 1 / >a: 1 / >b: 1"), () => {
+    scenarios.remove_file(original)
+    write_file("{stem}.txt", file_of("bar 1 / >a: 2 / >b: 1"))
+    write_file("{stem} (conflicted copy).txt", file_of("bar 1 / >a: 1 / >b: 2"))
+    expect run_command("merge q --patience 0s").exit_code == 0
+      and read_file("{stem}.txt") == expected
   })
 }
 
@@ -125,5 +177,18 @@ test "a time gains and loses its question mark, and is never given a space" with
     expect settle_by(file_of("haydn.txt / >bar 1, listen at 3: 45  OR  50 / => {seconds}"))
       == summary(1)
     expect original_text() == file_of("bar 1 / >x: 1 / >listen at 3:{seconds}")
+  })
+}
+
+test "an erasure is spaced like its marking, but a dropped tempo's remark always has a space"
+    with scenarios {
+  with_original(file_of("bar 1 / >tempo:80 / >bowing:down / >x: 1"), () => {
+    write_file(original, file_of("bar 1 / >tempo:80 / >bowing:up / >x: 1"))
+    save_and_merge(bens_copy, file_of("bar 1 / >tempo:96 / >x: 1"))
+    bowings = ">? bowing:(erased) / >? bowing:up"
+    expect original_text()
+      == file_of("bar 1 / >tempo:96 / {bowings} / >x: 1 / ># a merge dropped tempo: 80")
+    expect listed()
+      == list_of(["bar 1, bowing: (erased)  OR  up", "bar 1, a merge dropped tempo: 80  NOW  96"])
   })
 }

@@ -56,6 +56,23 @@ test "a settlement isn't taken for a repeat of the copy that it agrees with" wit
   })
 }
 
+test "a question mark only tells a settlement from a repeat if it begins its line" with scenarios {
+  with_original(file_of("bar 1 / >bowing: down / >x: 1"), () => {
+    ours = file_of("bar 1 / >bowing: up / >x: 1")
+    write_file(original, ours)
+    save_and_merge(bens_copy, file_of("bar 1 / >bowing: hooked / >x: 1"))
+    save_and_merge(original, ours)
+    if each(true, false) {
+      save_and_merge(cats_copy, file_of("bar 1 / >? bowing: hooked / >x: 1"))
+      expect listed() == list_of(["bar 1, bowing: hooked  OR  up"])
+    } else {
+      write_file(cats_copy, file_of("bar 1: ? bowing: hooked / >x: 1"))
+      expect run_command("merge q --patience 0s").stderr.contains("was merged before")
+      expect original_text() == ours and listed() == "None.\n"
+    }
+  })
+}
+
 test "a settlement that looks like a repeat has its tempo listed, once" with scenarios {
   with_two_disagreements(() => {
     save_and_merge(original, walking_and_up)

@@ -158,6 +158,14 @@ test "a decision needs a value, a list line and a file in the folder" with scena
   })
 }
 
+test "a decision under a missing file is refused for the first thing that it lacks" with scenarios {
+  with_agreed_version(() => {
+    line = ">bar 1, x: 1  OR  2"
+    expect settle_by(file_of("gone.txt / {line} / => / {line} / => Keep / => 1 / {line} / => 1"))
+      == summary(0, refusals: [(3, no_value), (5, slip_for_keep), (6, no_list_line), (8, no_file)])
+  })
+}
+
 test "a settlement is remembered, so it isn't taken for a repeat if it loses a conflict"
     with scenarios {
   with_two_disagreements(() => {
