@@ -59,6 +59,18 @@ test "a marking is settled if it has one value, and still has its question mark"
   expect parse(text).settled_slots().keys() == marks_of("bar 1; a: 1").keys()
 }
 
+test "only a question mark that begins its line, as a merge writes it, shows a settlement" {
+  (text, count) = each(
+    ("bar 1\n\t? a: 1", 1),
+    ("bar 1\n  ? why", 1),
+    ("bar 1\n  ? ", 1),
+    ("bar 1: ? a: 1", 0),
+    ("bar 1\n  ?\ta: 1", 0),
+    ("bar 1\n\u{a0}? a: 1", 0),
+  )
+  expect parse(text).settled_slots().size == count
+}
+
 test "bars are sorted by number" {
   bars: List<Text> = ["12a", "100", "", "12", "9", "12-15"]
   expect bars.sorted_by(bar => bar_order(bar)) == ["", "9", "12", "12-15", "12a", "100"]
@@ -201,6 +213,11 @@ fn settle(text: Str, decided: Str, erased: Str = "") -> Text {
 test "a settled line keeps its place and its spelling, and loses its sign" {
   expect settle("Bar 1:\r\n\t? Tempo: 104\r\n\t# a\r\n\t? tempo: 96\r\n\r\n", "bar 1; tempo: 96")
     == "Bar 1:\r\n  Tempo: 96\r\n\t# a\r\n\r\n"
+}
+
+test "a settled line loses its sign however that's spaced" {
+  line = each("  ?\ta: 1", "\u{a0}? a: 1")
+  expect settle("bar 1\n{line}\n", "bar 1; a: 1") == "bar 1\n  a: 1\n"
 }
 
 test "a decided tempo has a sign just while its bar's tempos differ, even if it's unchanged" {

@@ -51,7 +51,8 @@ test "an old line is already settled only if the marking is just as decided" {
 }
 
 test "a dropped tempo isn't already settled until its remark is gone" {
-  decision = "bar 1, a merge dropped tempo: 80{each("  NOW  90", " NOW 96", "")} => 96"
+  ending = each("  NOW  90", " NOW 96", "\tNOW\t96", " NOW 90  OR  96", "")
+  decision = "bar 1, a merge dropped tempo: 80{ending} => 96"
   expect judged("bar 1; tempo 96; # a merge dropped tempo: 80", [decision]) == ["out_of_date"]
   expect judged("bar 1; tempo 96; # a merge dropped tempo: 88", [decision]) == ["already"]
 }
@@ -122,6 +123,8 @@ test "a word that's nearly (keep) is a value only if its own line shows just tha
     ("mute: off  OR  on", "keeper", "out_of_date"),
     ("a merge dropped tempo: keep  NOW  96", "keep", "out_of_date"),
     ("a merge dropped tempo: 80  NOW  Erased.", "Erased.", "out_of_date"),
+    ("a merge dropped tempo: 80 NOW keep", "keep", "out_of_date"),
+    ("a merge dropped tempo: 80 NOW keep  OR  96", "keep", "slip_for_keep"),
   )
   expect judged("bar 1; mute: keep", ["bar 1, {line} => {value}"]) == [verdict]
 }
@@ -145,7 +148,10 @@ test "(keep) for a whole file needs each remark on the sheet, whatever comes aft
     ("bar 1, a merge dropped tempo: 80  NOW  96", "settled"),
     ("bar 1, a merge dropped tempo: 80  NOW  90  OR  96", "settled"),
     ("bar 1, a merge dropped tempo: 80 NOW 96", "settled"),
+    ("bar 1, a merge dropped tempo: 80 NOW 90  OR  96", "settled"),
     ("bar 1, a merge dropped tempo: 80", "settled"),
+    ("bar 1, a merge dropped tempo: 80 NOW 90  NOW  96", "not_shown"),
+    ("bar 1, a merge dropped tempo: 80\tNOW\t96", "not_shown"),
     ("bar 1, a merge dropped tempo: 800  NOW  96", "not_shown"),
     ("bar 1, a merge dropped tempo: 8  NOW  96", "not_shown"),
     ("bar 1, a merge dropped cello tempo: 80  NOW  96", "not_shown"),

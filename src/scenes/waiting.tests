@@ -4,8 +4,8 @@ import system
 import server/scenarios { main_host, read_file, start_command, wait, write_file }
 import ./helpers {
   agreed, anns, bens, bens_copy, cats_copy, expect_markings, file_of, files_below, list_of, listed,
-  merge, merge_everything, merged, original, original_text, with_agreed_version, with_conflict,
-  with_original,
+  merge, merge_everything, merged, original, original_text, save_and_merge, with_agreed_version,
+  with_conflict, with_original,
 }
 import ./season_helpers { Edit, Marking, Saves }
 
@@ -71,6 +71,20 @@ test "a copy that's the same as its original only waits if its name is new" with
     write_file(original, anns + "  # calm\n")
     _ = merge()
     expect read_file(original) == merged + "  # calm\n"
+  })
+}
+
+test "it also waits if its markings have only had that name with other question marks"
+    with scenarios {
+  with_conflict(() => {
+    merge_everything()
+    signed = bens.replace("tempo", "? tempo")
+    save_and_merge(cats_copy, signed)
+    for path in [original, bens_copy] { write_file(path, signed) }
+    expect merge().stderr.contains("it's the same as its original")
+
+    write_file(original, anns)
+    expect merge().exit_code == 0 and read_file(bens_copy) is none
   })
 }
 
