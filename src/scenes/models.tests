@@ -83,6 +83,25 @@ fn lines_to_discuss(entries: [Entry]) -> Text {
   text
 }
 
+test "the list has every disagreement and dropped tempo under its file and bar, and nothing else" (
+  entries: List<Entry>,
+) with scenarios {
+  with_agreed_version(() => {
+    var parts = List<Text>()
+    for piece in Piece.all {
+      own = entries.filter(entry => entry.piece == piece)
+      write_file("q/{piece.path}", file_with(own))
+      lines =
+        Place.all.map(place => lines_to_discuss(own.filter(entry => entry.place == place))).join("")
+      if not lines.is_empty() { parts.push("{piece.path}\n{lines}") }
+    }
+
+    list = if parts.is_empty() { "None.\n" } else { parts.join("\n") }
+    expect listed() == list and merge() == CommandResult {}
+    expect (read_file(list_file) else "").starts_with("{list_heading}{list}\nTo settle one")
+  })
+}
+
 // The rest is the model of settling one file, from the tickets' words.
 data Line { place: Place, label: Label, value: Value }
 
@@ -93,6 +112,11 @@ fn entries_of(lines: [Line]) -> List<Entry> {
     label: line.label,
     value: line.value,
   })
+}
+
+fn model_list(entries: [Entry]) -> List<Text> {
+  parts = Place.all.map(place => lines_to_discuss(entries.filter(entry => entry.place == place)))
+  parts.join("").lines().map(line => "{line}")
 }
 
 // No line of the list shows any of these.
@@ -161,30 +185,6 @@ fn Choice.is_done_in(self, entries: [Entry]) -> Bool {
   :give(value) = @answer else return true
   own = entries.filter(entry => @has_marking(entry))
   own.all(entry => entry.value == value) and (value is :erased or not own.is_empty())
-}
-
-test "the list has every disagreement and dropped tempo under its file and bar, and nothing else" (
-  entries: List<Entry>,
-) with scenarios {
-  with_agreed_version(() => {
-    var parts = List<Text>()
-    for piece in Piece.all {
-      own = entries.filter(entry => entry.piece == piece)
-      write_file("q/{piece.path}", file_with(own))
-      lines =
-        Place.all.map(place => lines_to_discuss(own.filter(entry => entry.place == place))).join("")
-      if not lines.is_empty() { parts.push("{piece.path}\n{lines}") }
-    }
-
-    list = if parts.is_empty() { "None.\n" } else { parts.join("\n") }
-    expect listed() == list and merge() == CommandResult {}
-    expect (read_file(list_file) else "").starts_with("{list_heading}{list}\nTo settle one")
-  })
-}
-
-fn model_list(entries: [Entry]) -> List<Text> {
-  parts = Place.all.map(place => lines_to_discuss(entries.filter(entry => entry.place == place)))
-  parts.join("").lines().map(line => "{line}")
 }
 
 // If the sheet ends with "(keep)" below the file's name, `kept` is the file that it was copied
