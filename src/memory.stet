@@ -26,6 +26,16 @@ pub fn ConflictCopy.of(name: Str, found: Score) -> ConflictCopy {
   ConflictCopy { name, marks: found.marks(), settled: found.settled_slots() }
 }
 
+// What a copy is to the memory. A renamed or a resent one is a repeat of one that was merged.
+pub type CopyKind =
+  | new              // It has to be merged.
+  | renamed(Repeat)  // Its markings haven't had this name, so a player may have settled on them.
+  | resent(Repeat)   // Its markings have come under this name, with or without their signs.
+
+// `first` is the oldest receipt for the same contents, signs and all. `has_own_receipt` says that
+// one of those has this copy's name too.
+pub type Repeat { first: Receipt, has_own_receipt: Bool }
+
 // Says that the markings of the copy with this name have been merged. `settled` is none if an
 // earlier pencil saved this.
 data Receipt {
@@ -143,57 +153,48 @@ pub fn Memory.renew_receipt(edit self, name: Str, text: Str) {
   }) else return
 
   theirs = ConflictCopy.of(name, score.parse(text))
-  if @is_resent(theirs) { return }
-  version = if @is_repeat(theirs) {
-    @receipts_like(theirs)[0].version
-  } else {
-    @history.add(theirs.marks, legacy.version)
+  version = match @kind_of(theirs) {
+    :new => @history.add(theirs.marks, legacy.version)
+    :renamed(repeat) => repeat.first.version
+    :resent(_) => return
   }
 
   @history.versions[version].was_in_conflict = true
   @receipts.push(Receipt { name, version, settled: theirs.settled })
 }
 
-// Returns the receipts for copies that had the same contents as this one.
-fn Memory.receipts_like(self, theirs: ConflictCopy) -> List<Receipt> {
-  print = fingerprint(theirs.marks)
-  @receipts.filter(receipt => {
-    @history.versions[receipt.version].fingerprint == print
-      and (receipt.settled is none or receipt.settled == theirs.settled)
-  })
-}
+pub fn Memory.kind_of(self, theirs: ConflictCopy) -> CopyKind {
+  claim if @has_receipt(theirs.name, fingerprint(theirs.marks), theirs.settled) {
+    result is :resent(_)
+  }
 
-// Returns true if this copy has been merged before, under this name or another.
-pub fn Memory.is_repeat(self, theirs: ConflictCopy) -> Bool {
-  claim if @has_receipt(theirs.name, fingerprint(theirs.marks), theirs.settled) { result }
-  claim if result {
+  claim if result is :resent(_) { @has_had(theirs.name, fingerprint(theirs.marks)) }
+  claim if result is not :new {
     any receipt in @receipts { @covers(receipt, fingerprint(theirs.marks), theirs.settled) }
   }
 
-  earlier = @receipts_like(theirs)
-  if earlier.is_empty() { return false }
-  if earlier.any(receipt => receipt.name == theirs.name) { return true }
+  print = fingerprint(theirs.marks)
+  same_marks = @receipts.filter(receipt => @history.versions[receipt.version].fingerprint == print)
+  same_contents =
+    same_marks.filter(receipt => receipt.settled is none or receipt.settled == theirs.settled)
+  first = same_contents.first() else return :new
+  has_own_receipt = same_contents.any(receipt => receipt.name == theirs.name)
+  if not has_own_receipt and @may_be_moved_aside(print, same_contents) { return :new }
 
-  // If the original has had just these markings since, this may be the original itself, moved
-  // aside.
-  latest = @history.find(@history.versions[earlier[0].version].fingerprint)
-    else panic("a receipt's version is remembered")
-  earlier.any(receipt => receipt.version == latest and not receipt.was_original)
-    or @history.builds_on(@original, latest)
+  repeat = Repeat { first, has_own_receipt }
+  if same_marks.any(receipt => receipt.name == theirs.name) {
+    :resent(repeat)
+  } else {
+    :renamed(repeat)
+  }
 }
 
-// Returns true for a repeat whose markings have come under this very name. Under any other, it may
-// be the file of a player who settled on them.
-pub fn Memory.is_resent(self, theirs: ConflictCopy) -> Bool {
-  claim if @has_receipt(theirs.name, fingerprint(theirs.marks), theirs.settled) { result }
-  claim if result { @has_had(theirs.name, fingerprint(theirs.marks)) }
-
-  if not @is_repeat(theirs) { return false }
-  print = fingerprint(theirs.marks)
-  @receipts.any(
-    receipt => receipt.name == theirs.name
-      and @history.versions[receipt.version].fingerprint == print
-  )
+// Returns true if the original has had just these markings since they got these receipts, and may
+// have lost some of them. A copy that has them may then be the original itself.
+fn Memory.may_be_moved_aside(self, print: Str, receipts: [Receipt]) -> Bool {
+  latest = @history.find(print) else panic("a receipt's version is remembered")
+  was_only_a_copy = receipts.any(receipt => receipt.version == latest and not receipt.was_original)
+  not was_only_a_copy and not @history.builds_on(@original, latest)
 }
 
 // Returns true if the copy seems to come from the original as it is now. Then the edit that it
@@ -204,29 +205,34 @@ pub fn Memory.is_ahead_of_original(self, theirs: Marks) -> Bool {
 
 // Returns true if the copy's markings would only be kept because the original has them already.
 // A sync tool replaces an original that we haven't changed without keeping a copy of it.
-pub fn Memory.relies_on_original(self, ours: Marks, theirs: ConflictCopy) -> Bool {
-  if @is_repeat(theirs) {
-    // Under a new name, it may be the original itself that has just lost a conflict.
-    return theirs.marks == ours
-      and @receipts_like(theirs).all(receipt => receipt.name != theirs.name)
-  }
+pub fn Memory.relies_on_original(self, ours: Marks, theirs: ConflictCopy, kind: CopyKind) -> Bool {
+  proved require identical(kind, @kind_of(theirs))
 
-  var trial = copy self
-  trial.begin_merge(ours, theirs) == ours
+  match kind {
+    :new => {
+      var trial = copy self
+      trial.begin_merge(ours, theirs, kind) == ours
+    }
+
+    // With no receipt of its own, it may be the original itself that has just lost a conflict.
+    :renamed(repeat) | :resent(repeat) => not repeat.has_own_receipt and theirs.marks == ours
+  }
 }
 
 // Returns what the original should hold with this copy merged into it. The merge is finished by
 // `see_original`. `ours` has to come from the file itself, so that a damaged memory can only spoil
 // the starting point.
-pub fn Memory.begin_merge(edit self, ours: Marks, theirs: ConflictCopy) -> Marks {
+pub fn Memory.begin_merge(edit self, ours: Marks, theirs: ConflictCopy, kind: CopyKind) -> Marks {
+  proved require identical(kind, @kind_of(theirs))
+
   // A repeat changes nothing under a name that it has had before.
-  claim if (old self).is_resent(theirs) { identical(result, ours) }
+  claim if kind is :resent(_) { identical(result, ours) }
 
   // Under a new name, all that it can add is remarks on its own tempos.
-  claim if (old self).is_repeat(theirs) { merge.only_remarks_on(theirs.marks, ours, result) }
+  claim if kind is not :new { merge.only_remarks_on(theirs.marks, ours, result) }
 
   // A copy that isn't a repeat is merged. Whichever start is picked, no tempo goes without a trace.
-  claim if not (old self).is_repeat(theirs) {
+  claim if kind is :new {
     every slot: Slot, tempo: Text {
       if slot.kind is :tempo and (says(ours, slot, tempo) or says(theirs.marks, slot, tempo)) {
         merge.is_traced(result, slot, tempo)
@@ -252,26 +258,28 @@ pub fn Memory.begin_merge(edit self, ours: Marks, theirs: ConflictCopy) -> Marks
     and made.receipt.name == theirs.name
     and @covers(made.receipt, fingerprint(theirs.marks), theirs.settled)
 
-  is_repeat = @is_repeat(theirs)
-  (version, was_original, merged) = if is_repeat {
-    kept = if @is_resent(theirs) { copy ours } else { merge.remark_on_repeat(ours, theirs.marks) }
-
-    // It mustn't vouch for a later version with the same markings, which may yet lose a conflict.
-    first = @receipts_like(theirs)[0]
-    (first.version, first.was_original, kept)
-  } else {
-    id = @history.find(fingerprint(theirs.marks))
-      else @history.add(theirs.marks, @history.closest(theirs.marks))
-    (id, id == @original, merge.merge(@history.start_conflict(@original, id), ours, theirs.marks))
-  }
-
-  receipt = Receipt { name: theirs.name, version, settled: theirs.settled, was_original }
-  kept_open = if is_repeat {
-    []
-  } else {
-    @history.hidden_choices(version, theirs.marks, ours, merged)
+  var kept_open = List<Slot>()
+  (merged, receipt) = match kind {
+    :new => {
+      version = @history.find(fingerprint(theirs.marks))
+        else @history.add(theirs.marks, @history.closest(theirs.marks))
+      both = merge.merge(@history.start_conflict(@original, version), ours, theirs.marks)
+      kept_open = @history.hidden_choices(version, theirs.marks, ours, both)
+      (both, theirs.receipt(version, was_original: version == @original))
+    }
+    :renamed(repeat) => (merge.remark_on_repeat(ours, theirs.marks), repeat.receipt_for(theirs))
+    :resent(repeat) => (copy ours, repeat.receipt_for(theirs))
   }
 
   @pending = Pending { receipt, fingerprint: fingerprint(merged), kept_open }
   merged
+}
+
+fn ConflictCopy.receipt(self, version: VersionId, was_original: Bool) -> Receipt {
+  Receipt { name: @name, version, settled: @settled, was_original }
+}
+
+// A repeat mustn't vouch for a later version with the same markings, which may yet lose a conflict.
+fn Repeat.receipt_for(self, theirs: ConflictCopy) -> Receipt {
+  theirs.receipt(@first.version, @first.was_original)
 }

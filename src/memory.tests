@@ -11,8 +11,13 @@ fn memory_of(texts: [Str]) -> Memory {
 
 fn Memory.original_marks(self) -> Marks { @history.marks_of(@original) }
 
+fn Memory.begin_receiving(edit self, name: Str, theirs: Marks) -> Marks {
+  arrived = ConflictCopy { name, marks: theirs }
+  @begin_merge(@original_marks(), arrived, @kind_of(arrived))
+}
+
 fn Memory.receive(edit self, name: Str, theirs: Marks) -> ignorable Marks {
-  merged = @begin_merge(@original_marks(), ConflictCopy { name, marks: theirs })
+  merged = @begin_receiving(name, theirs)
   @see_original(merged)
   merged
 }
@@ -52,9 +57,9 @@ test "a receipt from an earlier pencil covers its copy, whatever that had settle
   var memory = memory_of(["a: 1", "a: 2"])
   memory.receive("copy", bar("a: 3"))
   again = ConflictCopy.of("copy", score.parse("bar 1\n  ? a: 3"))
-  expect not memory.is_repeat(again)
+  expect memory.kind_of(again) is :new
   memory.receipts[0].settled = none
-  expect memory.is_repeat(again)
+  expect memory.kind_of(again) is :resent(_)
 }
 
 test "all four players' changes survive, whichever copy comes first" {
@@ -163,11 +168,11 @@ test "a renamed copy is merged if the original had its markings and then changed
 
 test "a merge that was edited before it was recorded isn't settled by the second try" {
   var memory = memory_of(["a: 1; a: 2; b: 1", "a: 1; b: 1; c: 1"])
-  theirs = ConflictCopy { name: "copy", marks: bar("a: 2; b: 1; d: 1") }
-  expect memory.begin_merge(memory.original_marks(), theirs) == bar("a: 1; a: 2; b: 1; c: 1; d: 1")
+  theirs = bar("a: 2; b: 1; d: 1")
+  expect memory.begin_receiving("copy", theirs) == bar("a: 1; a: 2; b: 1; c: 1; d: 1")
   edited = bar("a: 1; a: 2; b: 1; c: 1; d: 1; e: 1")
   memory.see_original(edited)
-  expect memory.receive("copy", theirs.marks) == edited
+  expect memory.receive("copy", theirs) == edited
 }
 
 test "a repeat doesn't stop a later version with its markings from being merged" {
@@ -196,11 +201,7 @@ test "two files that were begun separately don't erase each other's markings" {
 
 test "a merge that was never written doesn't count" {
   var memory = memory_of(["a: 1", "a: 1; b: 1"])
-  _ = memory.begin_merge(memory.original_marks(), ConflictCopy {
-    name: "copy",
-    marks: bar("a: 1; c: 1"),
-  })
-
+  _ = memory.begin_receiving("copy", bar("a: 1; c: 1"))
   memory.see_original(bar("a: 1; b: 2"))
   expect memory.receive("copy", bar("a: 1; c: 1")) == bar("a: 1; b: 2; c: 1")
 }
@@ -474,10 +475,11 @@ fn check_choices(was_bowed: Bool, anns: Additions, bens: Additions, attempts: [A
 
       settled = if theirs.get(bowing)?.size == 1 { Set.of([bowing]) } else { Set<Slot>() }
       arrived = ConflictCopy { name: "copy {number}", marks: theirs, settled }
+      kind = memory.kind_of(arrived)
 
       // README.md: a settlement that's just like a merged copy is taken for a repeat of it.
-      if not attempt.displaces and memory.is_repeat(arrived) { _ = standing.swap_remove(number) }
-      merged = memory.begin_merge(ours, arrived)
+      if not attempt.displaces and kind is not :new { _ = standing.swap_remove(number) }
+      merged = memory.begin_merge(ours, arrived, kind)
       memory.see_original(merged)
     }
 

@@ -129,6 +129,12 @@ fn Quartet.show(edit self, score: Marks) {
   if @resends { @resend_all() }
 }
 
+fn merge_repeat(edit remembered: Memory, ours: Marks, repeat: ConflictCopy) -> Marks {
+  kind = remembered.kind_of(repeat)
+  expect kind is not :new
+  remembered.begin_merge(ours, repeat, kind)
+}
+
 fn Quartet.resend_all(edit self) {
   for meeting in @meetings {
     // Under a new name, it could be a later version of the original that has lost a conflict.
@@ -139,13 +145,13 @@ fn Quartet.resend_all(edit self) {
       renamed = ConflictCopy { ..again, name: "again {@seen.size}" }
       remarked = with_remarks_on(meeting.theirs, @original)
       var trial = copy @memory
-      expect trial.is_repeat(renamed) and trial.begin_merge(@original, renamed) == remarked
+      expect merge_repeat(edit trial, @original, renamed) == remarked
 
       // The season only goes on from there if it leaves no remark, so that it can be compared.
       if remarked == @original { again = renamed }
     }
 
-    expect @memory.is_repeat(again) and @memory.begin_merge(@original, again) == @original
+    expect merge_repeat(edit @memory, @original, again) == @original
     @memory.see_original(@original)
   }
 }
@@ -168,8 +174,8 @@ fn Quartet.branch_off(edit self, start: Fork, branch: Branch) -> Marks {
 }
 
 fn Quartet.receive(edit self, arrived: Delivery) {
-  is_repeat = @memory.is_repeat(arrived.file)
-  merged = @memory.begin_merge(@original, arrived.file)
+  kind = @memory.kind_of(arrived.file)
+  merged = @memory.begin_merge(@original, arrived.file, kind)
   @meetings.push(Meeting {
     name: arrived.file.name,
     start: arrived.start,
@@ -178,7 +184,7 @@ fn Quartet.receive(edit self, arrived: Delivery) {
     ours: @original,
     theirs: arrived.file.marks,
     merged,
-    is_repeat,
+    is_repeat: kind is not :new,
     has_later_twin: @seen[arrived.versions_seen..].has(arrived.file.marks),
   })
 

@@ -6,7 +6,7 @@ import io
 import system
 import ./agenda
 import ./marks { fingerprint }
-import ./memory { ConflictCopy, Memory }
+import ./memory { ConflictCopy, CopyKind, Memory }
 import ./memory_store { MemoryStore }
 import ./score { Score }
 import ./shared_folder { SharedFolder, Times }
@@ -116,13 +116,13 @@ fn Sweeper.merge_copy(self, original: Str, conflict_copy: Str) -> Wait? {
   // What's put away is that copy, with the text whose markings were merged.
   claim before SharedFolder.put_away(_, path, was) {
     path == conflict_copy
-      and any Sweeper.write_merge(_, into, _, _, sent, _) returned _ {
+      and any Sweeper.write_merge(_, into, _, _, sent, _, _) returned _ {
         into == original and sent.name == path and identical(sent.marks, score.parse(was).marks())
       }
   }
 
   // Nothing is merged until the original has been read in full.
-  claim before Sweeper.write_merge(_, _, found, _, _, _) {
+  claim before Sweeper.write_merge(_, _, found, _, _, _, _) {
     any SharedFolder.read_finished(_, path) returned text {
       path == original and text == found.text
     }
@@ -135,6 +135,7 @@ fn Sweeper.merge_copy(self, original: Str, conflict_copy: Str) -> Wait? {
   var remembered = @memory_with(original, ours)
   remembered.renew_receipt(conflict_copy, theirs.text)
   arrived = ConflictCopy.of(conflict_copy, theirs.score)
+  kind = remembered.kind_of(arrived)
   their_arrival = @folder.times(conflict_copy).arrived
 
   // The original may have been touched before we first saw its text. A chmod leaves `modified`
@@ -143,7 +144,7 @@ fn Sweeper.merge_copy(self, original: Str, conflict_copy: Str) -> Wait? {
   came_first =
     our_times.arrived <= their_arrival or (is_same_text and our_times.modified <= their_arrival)
   if @patience > 0s and came_first {
-    is_at_risk = remembered.relies_on_original(ours.score.marks(), arrived)
+    is_at_risk = remembered.relies_on_original(ours.score.marks(), arrived, kind)
 
     // A file doesn't conflict with itself, so there's a newer original however long it takes.
     if is_at_risk and is_same_text { return :same_text }
@@ -154,14 +155,12 @@ fn Sweeper.merge_copy(self, original: Str, conflict_copy: Str) -> Wait? {
     }
   }
 
-  is_repeat = remembered.is_repeat(arrived)
-  @write_merge(original, ours, theirs, arrived, edit remembered)
+  @write_merge(original, ours, theirs, arrived, kind, edit remembered)
   @folder.put_away(conflict_copy, theirs.text)
 
-  if is_repeat {
-    Log.line("put away {conflict_copy}, which was merged before")
-  } else {
-    Log.line("merged {conflict_copy} into {original}")
+  match kind {
+    :new => Log.line("merged {conflict_copy} into {original}")
+    :renamed(_) | :resent(_) => Log.line("put away {conflict_copy}, which was merged before")
   }
 
   none
@@ -173,8 +172,11 @@ fn Sweeper.write_merge(
   ours: Reading,
   theirs: Reading,
   arrived: ConflictCopy,
+  kind: CopyKind,
   edit remembered: Memory,
 ) {
+  proved require identical(kind, remembered.kind_of(arrived))
+
   // The original had the merged markings already, or was replaced by a text that has them.
   claim if succeeds {
     last Memory.begin_merge returned merged
@@ -186,14 +188,14 @@ fn Sweeper.write_merge(
 
   // It's these two files that are merged, and the original is only replaced if it's still as it
   // was.
-  claim before Memory.begin_merge(_, mine, sent) {
+  claim before Memory.begin_merge(_, mine, sent, _) {
     identical(mine, score.parse(ours.text).marks()) and identical(sent, arrived)
   }
 
   claim before SharedFolder.replace(_, path, was, _) { path == original and was == ours.text }
 
   // The same copy under the same name doesn't touch the original.
-  claim if (old remembered).is_resent(arrived) { SharedFolder.replace never called }
+  claim if kind is :resent(_) { SharedFolder.replace never called }
 
   // The memory that's recorded has this copy's receipt.
   claim before Sweeper.record(_, _, recorded) {
@@ -204,7 +206,7 @@ fn Sweeper.write_merge(
   claim before SharedFolder.replace(_, _, _, _) { Sweeper.record never called }
 
   our_marks = ours.score.marks()
-  merged = remembered.begin_merge(our_marks, arrived)
+  merged = remembered.begin_merge(our_marks, arrived, kind)
   @memories.save(original, remembered)
 
   // A file that already has the markings isn't written, so the sync tool has nothing to send.
