@@ -1,3 +1,5 @@
+import ./doubt
+import ./merge { Start }
 import ./samples { SampleLine, marks_of, text_of }
 
 // Each text is the lines of bar 1. Version n is the nth.
@@ -9,9 +11,14 @@ fn history_of(texts: [Str]) -> History {
 
 fn bar(text: Str) -> Marks { marks_of("bar 1; {text}") }
 
+fn History.start_for(edit self, ours: VersionId, theirs: VersionId) -> Start {
+  conflict = @start_conflict(ours, theirs)
+  doubt.start_of(self, conflict)
+}
+
 fn start_of(texts: [Str], ours: VersionId, theirs: VersionId) -> Start {
   var history = history_of(texts)
-  history.start_conflict(ours, theirs)
+  history.start_for(ours, theirs)
 }
 
 test "a copy starts from the closest version, and not the latest" {
@@ -44,15 +51,15 @@ test "the original isn't its own starting point, even if both sides made the sam
 
 test "with nothing older to go by, the start is blank, even for a second copy" {
   var history = history_of(["a: 1; b: 1; c: 1", "a: 1; b: 1; d: 1", "a: 1; b: 1; e: 1"])
-  expect history.start_conflict(1, 2) == Start {}
+  expect history.start_for(1, 2) == Start {}
   merged = history.add(bar("a: 1; b: 1; c: 1; d: 1"), 1, is_merge: true)
-  expect history.start_conflict(merged, 3) == Start {}
+  expect history.start_for(merged, 3) == Start {}
 }
 
 test "an old version that comes back in place of the copy doesn't undo it" {
   var history = history_of(["a: 1", "a: 1; b: 1", "a: 1; b: 1; c: 1"])
   back = history.add(bar("a: 1"), 3)
-  expect history.start_conflict(back, 3).marks == bar("a: 1")
+  expect history.start_for(back, 3).marks == bar("a: 1")
 }
 
 test "a marking that the copy may never have seen is doubtful" {

@@ -1,5 +1,6 @@
 // All that's remembered about one original: its versions, and the copies merged into it.
 import bytes { Bytes }
+import ./doubt
 import ./history { History, VersionId }
 import ./marks { Marks, Slot, fingerprint, says }
 import ./merge
@@ -263,8 +264,9 @@ pub fn Memory.begin_merge(edit self, ours: Marks, theirs: ConflictCopy, kind: Co
     :new => {
       version = @history.find(fingerprint(theirs.marks))
         else @history.add(theirs.marks, @history.closest(theirs.marks))
-      both = merge.merge(@history.start_conflict(@original, version), ours, theirs.marks)
-      kept_open = @history.hidden_choices(version, theirs.marks, ours, both)
+      conflict = @history.start_conflict(@original, version)
+      both = merge.merge(doubt.start_of(@history, conflict), ours, theirs.marks)
+      kept_open = doubt.hidden_choices(@history, version, theirs.marks, ours, both)
       (both, theirs.receipt(version, was_original: version == @original))
     }
     :renamed(repeat) => (merge.remark_on_repeat(ours, theirs.marks), repeat.receipt_for(theirs))
