@@ -1,7 +1,7 @@
 // The rules of doubt. A conflict's starting point is a guess, and in a doubtful slot it can't say
 // who changed what, so a merge keeps both sides' values there.
-import ./heading
-import ./history { Conflict, History, Version, VersionId, blank }
+import ./history { Conflict, History, VersionId, blank }
+import ./legacy
 import ./marks { Marks, Slot, Values, values_at }
 import ./merge { Start, erased }
 
@@ -9,7 +9,7 @@ import ./merge { Start, erased }
 pub fn start_of(past: History, take conflict: Conflict) -> Start {
   Conflict { base, ours, theirs, was_tried } = conflict
   var doubtful = unseen_changes(past, conflict)
-  doubtful.add_all(legacy_doubts(past, conflict))
+  doubtful.add_all(legacy.doubts(past, conflict))
   doubtful.extend(cleared_slots(past, ours.id, theirs.id))
   doubtful.extend(cleared_slots(past, theirs.id, ours.id))
   doubtful.extend(unseen_choices(past, base.marks, ours.id, ours.marks, theirs.marks))
@@ -35,16 +35,7 @@ fn unseen_changes(past: History, conflict: Conflict) -> Set<Slot> {
 
   // Nothing comes between a merge and its parent. The first version has to be taken on trust, or
   // none of its markings could be erased.
-  if base.is_merge or base.parent == blank { Set() } else { undone_slots(base, conflict) }
-}
-
-// Returns the slots in which either side lacks this version's change.
-fn undone_slots(version: Version, conflict: Conflict) -> Set<Slot> {
-  Set.of(version.changes.filter_map(change => {
-    is_undone = values_at(conflict.ours.marks, change.slot) == change.before
-      or values_at(conflict.theirs.marks, change.slot) == change.before
-    if is_undone { change.slot } else { none }
-  }))
+  if base.is_merge or base.parent == blank { Set() } else { conflict.undone_slots(base) }
 }
 
 // A file that lacks most of a version's markings is closer to the blank one, so its line begins
@@ -210,51 +201,4 @@ fn tempos_by_bar(all: Marks) -> Map<Text, Values> {
   }
 
   tempos
-}
-
-// Returns what's in doubt because headings were misread in the legacy versions. That's nothing
-// unless the base is one of those, or comes just after them.
-fn legacy_doubts(past: History, conflict: Conflict) -> Set<Slot> {
-  base = past.versions[conflict.base.id]
-  var doubtful = Set<Slot>()
-  if not past.versions[base.parent].is_legacy { return doubtful }
-  misread = misread_bars(past)
-  if misread.is_empty() { return doubtful }
-
-  // A copy no longer looks like the version that it came from, so it may not have seen any change
-  // since the first one. If a change was in a misread bar, only its name says where it is now.
-  var moved_names = Set<Text>()
-  for id, version in past.versions {
-    if id <= 1 or not version.is_legacy { continue }
-    doubtful.add_all(undone_slots(version, conflict))
-    for change in version.changes {
-      if misread.has(change.slot.bar) { moved_names.add(change.slot.name) }
-    }
-  }
-
-  if base.is_legacy {
-    // What a misread bar held may really have been in the next one.
-    doubtful.extend(conflict.base.marks.keys().filter(slot => misread.has(slot.bar)))
-  } else {
-    for change in base.changes {
-      if moved_names.has(change.slot.name) { doubtful.add(change.slot) }
-    }
-  }
-
-  doubtful
-}
-
-// Returns the bars of legacy versions that now have another name, or hold what may be a heading.
-fn misread_bars(past: History) -> Set<Text> {
-  var bars = Set<Text>()
-  for version in past.versions {
-    if not version.is_legacy { break }
-    for change in version.changes {
-      Slot { bar, name, .. } = change.slot
-      is_renamed = (heading.parse("bar {bar}", is_indented: false)?.bar else "") != bar
-      if is_renamed or heading.parse(name, is_indented: false) is not none { bars.add(bar) }
-    }
-  }
-
-  bars
 }

@@ -23,7 +23,7 @@ pub data Version {
   fingerprint: Text,
   is_merge: Bool = false,
   was_in_conflict: Bool = false,
-  // Saved by a pencil that read "bar 40 (coda)" as a line of the bar before, and lacked this field.
+  // Saved by the first build, which lacked this field. legacy.stet has all that depends on it.
   is_legacy: Bool = true,
   // The `hidden_choices` of the merges that ended in this version, each with the first version that
   // can have come after its merge.
@@ -32,6 +32,9 @@ pub data Version {
 
 pub data History { versions: List<Version> }
 
+// The blank version keeps the default for `is_legacy`, so it's the same here as in a memory from
+// the first build. It has no markings that could have been misread, so by itself it raises no
+// doubt.
 pub fn History.new() -> History {
   History { versions: [Version { parent: blank, changes: [], fingerprint: fingerprint(Map()) }] }
 }
@@ -138,6 +141,15 @@ pub data Snapshot { id: VersionId, marks: Marks }
 // Two versions, and the one that they're taken to have started from. `was_tried` says that `theirs`
 // has been in a conflict before, so `ours` may include it already.
 pub data Conflict { base: Snapshot, ours: Snapshot, theirs: Snapshot, was_tried: Bool }
+
+// Returns the slots in which either side lacks this version's change.
+pub fn Conflict.undone_slots(self, version: Version) -> Set<Slot> {
+  Set.of(version.changes.filter_map(change => {
+    is_undone = values_at(@ours.marks, change.slot) == change.before
+      or values_at(@theirs.marks, change.slot) == change.before
+    if is_undone { change.slot } else { none }
+  }))
+}
 
 // Notes that two versions are in conflict, and finds their starting point.
 pub fn History.start_conflict(edit self, ours: VersionId, theirs: VersionId) -> Conflict {

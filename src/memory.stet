@@ -2,6 +2,7 @@
 import bytes { Bytes }
 import ./doubt
 import ./history { History, VersionId }
+import ./legacy
 import ./marks { Marks, Slot, fingerprint, says }
 import ./merge
 import ./score { Score }
@@ -39,7 +40,7 @@ pub type Repeat { first: Receipt, has_own_receipt: Bool }
 
 // Says that the markings of the copy with this name have been merged. `settled` is none if an
 // earlier pencil saved this.
-data Receipt {
+pub data Receipt {
   name: Text,
   version: VersionId,
   settled: Set<Slot>? = none,
@@ -143,25 +144,28 @@ pub fn Memory.text_times(self) -> Times {
   @sighting?.times else panic("the original's text has been seen")
 }
 
-// If this copy was merged as a legacy version, gives it a receipt for its markings as they're read
-// now. The name has to match, since different copies could have the same legacy version.
-pub fn Memory.renew_receipt(edit self, name: Str, text: Str) {
-  legacy = @receipts.first_where(receipt => {
-    version = @history.versions[receipt.version]
-    version.is_legacy
-      and receipt.name == name
-      and version.fingerprint == fingerprint(score.legacy_marks(text))
-  }) else return
+// Says what a copy with this text is. If the first build merged it, that's recorded afresh.
+pub fn Memory.recognize(edit self, theirs: ConflictCopy, text: Str) -> CopyKind {
+  claim identical(result, @kind_of(theirs))
 
-  theirs = ConflictCopy.of(name, score.parse(text))
+  if legacy.merged_version(@history, @receipts, theirs.name, text) is some(earlier) {
+    @renew_receipt(theirs, earlier)
+  }
+
+  @kind_of(theirs)
+}
+
+// Gives a copy that was merged as the version `earlier` a receipt for its markings as they're read
+// now.
+fn Memory.renew_receipt(edit self, theirs: ConflictCopy, earlier: VersionId) {
   version = match @kind_of(theirs) {
-    :new => @history.add(theirs.marks, legacy.version)
+    :new => @history.add(theirs.marks, earlier)
     :renamed(repeat) => repeat.first.version
     :resent(_) => return
   }
 
   @history.versions[version].was_in_conflict = true
-  @receipts.push(Receipt { name, version, settled: theirs.settled })
+  @receipts.push(theirs.receipt(version, was_original: false))
 }
 
 pub fn Memory.kind_of(self, theirs: ConflictCopy) -> CopyKind {

@@ -1,6 +1,6 @@
 // A file of markings as the players wrote it. Any text can be read as one, since a line that isn't
 // a bar's heading or a marking is a remark.
-part legacy, rewrite
+part rewrite
 
 import unicode
 import ./discussion
@@ -74,11 +74,17 @@ fn parse_mark(bar: Str, words: Str) -> Mark? {
   Mark { slot: Slot { bar, kind, name }, label, value, has_sign, is_tight }
 }
 
+// Returns what these words would say as a line of this bar, or none if they're empty.
+pub fn slot_and_value(bar: Str, words: Str) -> (Slot, Text)? {
+  mark = try parse_mark(bar, words)
+  (mark.slot, mark.value)
+}
+
 // Returns the slot that these words would give a value to, or none if they're only a remark.
 pub fn marking_in(bar: Str, words: Str) -> Slot? {
   claim if result is some(slot) { slot.kind is not :remark }
 
-  slot = (try parse_mark(bar, words)).slot
+  (slot, _) = try slot_and_value(bar, words)
   if slot.kind is :remark { none } else { slot }
 }
 

@@ -133,9 +133,8 @@ fn Sweeper.merge_copy(self, original: Str, conflict_copy: Str) -> Wait? {
   if not ours.score.has_bars() and not theirs.score.has_bars() { return :no_bars }
 
   var remembered = @memory_with(original, ours)
-  remembered.renew_receipt(conflict_copy, theirs.text)
   arrived = ConflictCopy.of(conflict_copy, theirs.score)
-  kind = remembered.kind_of(arrived)
+  kind = remembered.recognize(arrived, theirs.text)
   their_arrival = @folder.times(conflict_copy).arrived
 
   // The original may have been touched before we first saw its text. A chmod leaves `modified`
