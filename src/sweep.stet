@@ -1,6 +1,6 @@
 // One look at the whole folder, which remembers each original, merges its conflict copies and lists
 // the bars to discuss. It goes by what's on the disk, so it's always safe to run again.
-part settle
+part settle, waiting
 
 import io
 import system
@@ -23,18 +23,6 @@ pub data Leftovers {
   failures: List<Text> = [],
   // Nothing announces that a disk has room again, or that a network drive has changed.
   sweep_again_after: Duration = 1m,
-}
-
-type Wait = no_original | old_original(time_left: Duration) | same_text | unfinished | no_bars
-
-fn Wait.reason(self) -> Str {
-  match self {
-    :no_original => "its original hasn't arrived in full"
-    :old_original(_) => "a newer original may be on its way"
-    :same_text => "it's the same as its original, so the newer one hasn't arrived"
-    :unfinished => "it hasn't arrived in full"
-    :no_bars => "it has no bars, so it's left alone"
-  }
 }
 
 // A file's text, what it says, and the file's times just before it was read.
@@ -135,24 +123,7 @@ fn Sweeper.merge_copy(self, original: Str, conflict_copy: Str) -> Wait? {
   var remembered = @memory_with(original, ours)
   arrived = ConflictCopy.of(conflict_copy, theirs.score)
   kind = remembered.recognize(arrived, theirs.text)
-  their_arrival = @folder.times(conflict_copy).arrived
-
-  // The original may have been touched before we first saw its text. A chmod leaves `modified`
-  // alone, so the copy's very text gets the benefit of that doubt.
-  (our_times, is_same_text) = (remembered.text_times(), ours.text == theirs.text)
-  came_first =
-    our_times.arrived <= their_arrival or (is_same_text and our_times.modified <= their_arrival)
-  if @patience > 0s and came_first {
-    is_at_risk = remembered.relies_on_original(ours.score.marks(), arrived, kind)
-
-    // A file doesn't conflict with itself, so there's a newer original however long it takes.
-    if is_at_risk and is_same_text { return :same_text }
-
-    time_left = @patience - (Clock.now() - their_arrival.moment()).abs()
-    if time_left > 0s and (is_at_risk or remembered.is_ahead_of_original(arrived.marks)) {
-      return :old_original(time_left)
-    }
-  }
+  if @wait_for_newer_original(ours, theirs, arrived, kind, remembered) is some(wait) { return wait }
 
   @write_merge(original, ours, theirs, arrived, kind, edit remembered)
   @folder.put_away(conflict_copy, theirs.text)
