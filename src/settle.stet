@@ -98,12 +98,7 @@ fn Sweeper.settle_file(
     var remembered = @memory_with(original, ours)
     text = if found.changes.is_empty() { copy ours.text } else { ours.score.settled(found.changes) }
     if text != ours.text {
-      {
-        @folder.replace(original, ours.text, text)
-        remembered.see_text(text, @folder.times(original))
-        remembered.see_original(score.parse(text).marks())
-        @record(original, remembered)
-      } catch e {
+      @update(original, ours, text, score.parse(text).marks(), edit remembered) catch e {
         if @folder.read_finished(original) != text { fail e }
         report.failures.push("can't finish settling {original}, so run the sheet again: {e}")
       }

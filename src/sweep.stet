@@ -5,7 +5,7 @@ part settle, waiting
 import io
 import system
 import ./agenda
-import ./marks { fingerprint }
+import ./marks { Marks, fingerprint }
 import ./memory { ConflictCopy, CopyKind, Memory }
 import ./memory_store { MemoryStore }
 import ./score { Score }
@@ -180,12 +180,24 @@ fn Sweeper.write_merge(
   @memories.save(original, remembered)
 
   // A file that already has the markings isn't written, so the sync tool has nothing to send.
-  if our_marks != merged {
-    text = ours.score.rewritten(merged, theirs.score)
-    @folder.replace(original, ours.text, text)
+  text: Text? = if our_marks == merged { none } else { ours.score.rewritten(merged, theirs.score) }
+  @update(original, ours, text, merged, edit remembered)
+}
+
+// Replaces the original if it has a new text, and remembers that it now has these markings.
+fn Sweeper.update(
+  self,
+  original: Str,
+  was: Reading,
+  new_text: Text?,
+  new_marks: Marks,
+  edit remembered: Memory,
+) {
+  if new_text is some(text) {
+    @folder.replace(original, was.text, text)
     remembered.see_text(text, @folder.times(original))
   }
 
-  remembered.see_original(merged)
+  remembered.see_original(new_marks)
   @record(original, remembered)
 }
