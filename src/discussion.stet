@@ -1,7 +1,6 @@
 // The list of bars to discuss. It's worked out from the markings each time, so a disagreement
 // leaves the list as soon as someone deletes the line that lost, and a dropped tempo as soon as
-// someone deletes its remark.
-import ./heading
+// someone deletes its remark. list_line.stet reads its lines back.
 import ./marks { Marks, Slot, says, values_at }
 import ./merge { erased, is_tempo_remark, tempo_remark }
 import ./score
@@ -83,12 +82,11 @@ pub fn disputed_slots(all: Marks) -> List<Slot> {
   })
 }
 
-fn place_of(slot: Slot) -> Text {
-  if slot.bar.is_empty() { "at the top" } else { "bar {slot.bar}" }
-}
+// What the list calls the lines above the first bar.
+pub const top = "at the top"
 
-fn bar_at(place: Str) -> Text? {
-  if place == "at the top" { "" } else { heading.parse(place, is_indented: true)?.bar }
+fn place_of(slot: Slot) -> Text {
+  if slot.bar.is_empty() { top } else { "bar {slot.bar}" }
 }
 
 // Returns the marking that a listed slot is about, which is the slot itself unless it's a remark.
@@ -100,14 +98,6 @@ pub fn marking_of(listed: Slot) -> Slot? {
 
 // Returns what a dropped tempo's line says before its "NOW".
 pub fn dropped_tempo(remark: Slot) -> Text { "{place_of(remark)}, {remark.name.trim_prefix("# ")}" }
-
-// Returns that part of a sheet's line, which may be an old one or have had its spaces squeezed.
-pub fn without_now(line: Str) -> Text {
-  claim line == result or line.starts_with("{result}  NOW  ") or line.starts_with("{result} NOW ")
-
-  (start, now) = line.cut_text("  NOW  ")
-  if now is none { line.cut_text(" NOW ").0 } else { start }
-}
 
 // Returns a slot's line of the list, without its indent.
 pub fn line_for(all: Marks, slot: Slot) -> Text {
@@ -131,35 +121,6 @@ fn present_values(all: Marks, listed: Slot) -> Text {
 
   values = values_at(all, marking_of(listed) else return erased)
   if values.is_empty() { erased } else { choice_between(values.keys().sorted()) }
-}
-
-// Returns the slots that a line of the list, old or new, may stand for. There can be two, since a
-// dropped tempo's line used to have no "NOW", and a marking may have any name. The remark is last.
-pub fn slots_named_by(line: Str) -> List<Slot> {
-  (place, some(rest)) = line.cut_text(", ") else return []
-  bar = bar_at(place) else return []
-  (before_now, now) = rest.cut_text("  NOW  ")
-  has_now = now is not none and not before_now.ends_with("  OR")  // After an OR, it's a value.
-  words = score.single_spaced(before_now)
-
-  var slots = List<Slot>()
-  if not has_now and score.marking_in(bar, words) is some(marking) { slots.push(marking) }
-
-  // An editor may have squeezed the line's spaces, and its remark mustn't then seem to be gone.
-  remarked = if has_now { words[..] } else { words.cut_text(" NOW ").0 }
-  remark = Slot { bar, kind: :remark, name: "# {remarked}" }
-  if is_tempo_remark(remark) { slots.push(remark) }
-  slots
-}
-
-// Returns true if a line of the list, old or new, has this as a present value or as its dropped
-// tempo.
-pub fn shows_value(line: Str, value: Str) -> Bool {
-  values = (line.cut(':').1 else return false).trim()
-
-  // No value has two spaces in a row, but an editor may have squeezed those between them.
-  gap = if values.contains("  ") { "  " } else { " " }
-  values.replace("{gap}NOW{gap}", "{gap}OR{gap}").split_text("{gap}OR{gap}").has(value)
 }
 
 fn choice_between(values: [Text]) -> Text {

@@ -1,6 +1,7 @@
 // Judging a sheet's decisions about one file against the markings that it has now.
 import printf { replace_control_chars }
 import ./discussion { dropped_tempo, line_for, listed_slots, marking_of }
+import ./list_line
 import ./marks { Marks, Slot, Values, says, values_at, with_changes }
 import ./merge { erased, is_tempo_remark }
 import ./sheet { Decision, keep }
@@ -199,7 +200,7 @@ fn verdict_on_keeping_all(all: Marks, shown: [Text]) -> Verdict {
   remarks = all.keys().filter(is_tempo_remark)
   if remarks.is_empty() { return :already_settled }
 
-  seen = Set.of(shown.map(line => discussion.without_now(line)))
+  seen = Set.of(shown.map(line => list_line.without_now(line)))
   if remarks.all(remark => seen.has(replace_control_chars(dropped_tempo(remark)))) {
     :all_kept
   } else {
@@ -274,7 +275,7 @@ fn slip_in(decision: Decision) -> Refusal? {
     return none
   }
 
-  if decision.list_line is some(line) and discussion.shows_value(line, value) { none } else { slip }
+  if decision.list_line is some(line) and list_line.shows_value(line, value) { none } else { slip }
 }
 
 fn values_for(decided: Text) -> Values {
@@ -292,7 +293,7 @@ fn Judge.new(all: Marks, has_bars: Bool) -> Judge {
 
 // Returns the slot whose line the decision is under, which needn't be on the list any more.
 fn Judge.subject_of(self, decision: Decision) -> Slot? {
-  slots = discussion.slots_named_by(try decision.list_line)
+  slots = list_line.slots_named_by(try decision.list_line)
   for slot in slots {
     if @by_printed_name.get(slot) is some(found) { return found }
   }
