@@ -4,7 +4,7 @@ import ./discussion { dropped_tempo, line_for, listed_slots, marking_of }
 import ./list_line
 import ./marks { Marks, Slot, Values, says, values_at, with_changes }
 import ./merge { erased, is_tempo_remark }
-import ./sheet { Decision, keep }
+import ./sheet { Answer, Decision, keep }
 
 pub table Refusal | reason: Str {
   no_value        | "it has no value"
@@ -45,9 +45,9 @@ spec fn is_shown(shown: [Text], remark: Slot) -> Bool {
 spec fn is_about(listed: Slot, slot: Slot) -> Bool { slot == listed or marking_of(listed) == slot }
 
 // Whether a decision with this verdict may change this slot.
-spec fn covers(all: Marks, verdict: Verdict, decided: Text, slot: Slot) -> Bool {
+spec fn covers(all: Marks, verdict: Verdict, decided: Answer, slot: Slot) -> Bool {
   match verdict {
-    :accepted(listed) if decided == keep => slot == listed and slot.kind is :remark
+    :accepted(listed) if decided is :keep => slot == listed and slot.kind is :remark
     :accepted(listed) => is_about(listed, slot)
     :all_kept => all.has(slot) and is_tempo_remark(slot)
     else => false
@@ -58,15 +58,21 @@ spec fn deletes(changes: Marks, remark: Slot) -> Bool {
   changes.get(remark) is some(left) and left.is_empty()
 }
 
-// Whether the changes delete any remark that was listed, and leave the marking with just this value
-// unless it's `keep`.
-spec fn carries_out(changes: Marks, listed: Slot, decided: Text) -> Bool {
+// Whether the changes delete any remark that was listed and, unless the answer is `keep`, leave the
+// marking with no value but the one that was decided.
+spec fn carries_out(changes: Marks, listed: Slot, decided: Answer) -> Bool {
   (if listed.kind is :remark { deletes(changes, listed) })
-    and (if decided != keep and marking_of(listed) is some(marking) {
+    and (if decided is not :keep and marking_of(listed) is some(marking) {
       changes.has(marking) and every value: Text {
-        says(changes, marking, value) == (value == decided and decided != erased)
+        says(changes, marking, value) == (decided is :value(given) and value == given)
       }
     })
+}
+
+spec fn refuses_mistake(verdict: Verdict, decided: Answer) -> Bool {
+  (if decided is :missing { verdict is :refused(:no_value) })
+    and (if decided is :slip_for_keep { verdict is :refused(:slip_for_keep) })
+    and (if decided is :slip_for_erased { verdict is :refused(:slip_for_erased) })
 }
 
 // `shown` has all of the sheet's list lines for this file.
@@ -78,14 +84,14 @@ pub fn settle(all: Marks, has_bars: Bool, decisions: [Decision], shown: [Text]) 
     if verdict is :accepted(listed) {
       listed_slots(all, has_bars).has(listed)
         and is_under(decisions[at], all, listed)
-        and carries_out(result.changes, listed, decisions[at].value)
+        and carries_out(result.changes, listed, decisions[at].answer)
     }
   }
 
   // Or it's `keep` below the file's name, and then every dropped tempo's remark goes.
   claim every at, verdict in result.verdicts {
     if verdict is :all_kept {
-      decisions[at].is_below_name and decisions[at].value == keep and every slot, _ in all {
+      decisions[at].is_below_name and decisions[at].answer is :keep and every slot, _ in all {
         if is_tempo_remark(slot) { deletes(result.changes, slot) }
       }
     }
@@ -93,13 +99,13 @@ pub fn settle(all: Marks, has_bars: Bool, decisions: [Decision], shown: [Text]) 
 
   // Nothing else changes.
   claim every slot, _ in result.changes {
-    any at, verdict in result.verdicts { covers(all, verdict, decisions[at].value, slot) }
+    any at, verdict in result.verdicts { covers(all, verdict, decisions[at].answer, slot) }
   }
 
   // Only a decision that isn't `keep` can change a marking.
   claim every slot, _ in result.changes {
     slot.kind is :remark or any decision in decisions {
-      decision.value != keep and any listed: Slot {
+      decision.answer is not :keep and any listed: Slot {
         is_under(decision, all, listed) and marking_of(listed) == slot
       }
     }
@@ -108,10 +114,8 @@ pub fn settle(all: Marks, has_bars: Bool, decisions: [Decision], shown: [Text]) 
   // `keep` is never written as a value.
   claim every slot: Slot { not says(result.changes, slot, keep) }
 
-  // A slip is refused, so it changes nothing.
-  claim every at, verdict in result.verdicts {
-    if slip_in(decisions[at]) is some(slip) { verdict == :refused(slip) }
-  }
+  // A slip or a missing value is refused, so it changes nothing.
+  claim every at, verdict in result.verdicts { refuses_mistake(verdict, decisions[at].answer) }
 
   // No remark is added.
   claim every slot: Slot, value: Text {
@@ -147,9 +151,9 @@ spec fn are_consistent(decisions: [Decision], verdicts: [Verdict]) -> Bool {
         and verdicts[second] is :accepted(other)
         and marking_of(one) is some(marking)
         and marking_of(other) == marking
-        and decisions[first].value != keep
-        and decisions[second].value != keep {
-      decisions[first].value == decisions[second].value
+        and decisions[first].answer is not :keep
+        and decisions[second].answer is not :keep {
+      decisions[first].answer == decisions[second].answer
     }
   }
 }
@@ -160,13 +164,11 @@ fn verdicts_on(all: Marks, has_bars: Bool, decisions: [Decision], shown: [Text])
     if verdict is :accepted(listed) {
       listed_slots(all, has_bars).has(listed)
         and is_under(decisions[at], all, listed)
-        and (if decisions[at].value == keep { listed.kind is :remark })
+        and (if decisions[at].answer is :keep { listed.kind is :remark })
     }
   }
 
-  claim every at, verdict in result {
-    if slip_in(decisions[at]) is some(slip) { verdict == :refused(slip) }
-  }
+  claim every at, verdict in result { refuses_mistake(verdict, decisions[at].answer) }
 
   claim every at, verdict in result {
     if verdict is :all_kept { decisions[at].keeps_all() and shows_all(shown, all) }
@@ -211,7 +213,7 @@ fn verdict_on_keeping_all(all: Marks, shown: [Text]) -> Verdict {
 fn changes_for(all: Marks, decisions: [Decision], verdicts: [Verdict]) -> Marks {
   proved require are_consistent(decisions, verdicts)
   claim every at, verdict in verdicts {
-    if verdict is :accepted(listed) { carries_out(result, listed, decisions[at].value) }
+    if verdict is :accepted(listed) { carries_out(result, listed, decisions[at].answer) }
   }
 
   claim if verdicts.has(:all_kept) {
@@ -221,23 +223,25 @@ fn changes_for(all: Marks, decisions: [Decision], verdicts: [Verdict]) -> Marks 
   }
 
   claim every slot, _ in result {
-    any at, verdict in verdicts { covers(all, verdict, decisions[at].value, slot) }
+    any at, verdict in verdicts { covers(all, verdict, decisions[at].answer, slot) }
   }
 
   var changes: Marks = Map()
   for at, verdict in verdicts {
     invariant every done in 0..at {
-      if verdicts[done] is :accepted(listed) { carries_out(changes, listed, decisions[done].value) }
+      if verdicts[done] is :accepted(listed) {
+        carries_out(changes, listed, decisions[done].answer)
+      }
     }
 
     invariant every slot, _ in changes {
-      any index, given in verdicts { covers(all, given, decisions[index].value, slot) }
+      any index, given in verdicts { covers(all, given, decisions[index].answer, slot) }
     }
 
     :accepted(listed) = verdict else continue
     if listed.kind is :remark { changes[listed] = Set() }
-    if decisions[at].value != keep and marking_of(listed) is some(marking) {
-      changes[marking] = values_for(decisions[at].value)
+    if decisions[at].answer is not :keep and marking_of(listed) is some(marking) {
+      changes[marking] = values_for(decisions[at].answer)
     }
   }
 
@@ -254,32 +258,25 @@ fn changes_for(all: Marks, decisions: [Decision], verdicts: [Verdict]) -> Marks 
   changes
 }
 
-// Returns the first thing that a decision lacks, if it has no file to be judged against.
-pub fn refusal_without_file(decision: Decision) -> Refusal {
-  if decision.value.is_empty() { return :no_value }
-  if slip_in(decision) is some(slip) { return slip }
-  if decision.list_line is none and not decision.keeps_all() { :no_list_line } else { :no_file }
-}
-
-// Returns the refusal for a value that's nearly `keep` or `erased`, unless its own line shows it.
-fn slip_in(decision: Decision) -> Refusal? {
-  value = decision.value
-  if value.is_empty() or value == keep or value == erased { return none }
-
-  lower = value.lower_ascii()
-  slip: Refusal = if lower.trim_suffix(".") == "keep" or lower.starts_with(keep) {
-    :slip_for_keep
-  } else if lower.trim_suffix(".") == "erased" or lower.starts_with(erased) {
-    :slip_for_erased
-  } else {
-    return none
+// Returns the first thing that's wrong with a decision, whatever its file holds.
+fn flaw_in(decision: Decision) -> Refusal? {
+  match decision.answer {
+    :missing => :no_value
+    :slip_for_keep => :slip_for_keep
+    :slip_for_erased => :slip_for_erased
+    :keep | :erase | :value(_) => if decision.list_line is none and not decision.keeps_all() {
+      :no_list_line
+    } else {
+      none
+    }
   }
-
-  if decision.list_line is some(line) and list_line.shows_value(line, value) { none } else { slip }
 }
 
-fn values_for(decided: Text) -> Values {
-  if decided == erased { Set() } else { Set.of([decided]) }
+pub fn refusal_without_file(decision: Decision) -> Refusal { flaw_in(decision) else :no_file }
+
+// Returns what an answer that changes a marking leaves it with.
+fn values_for(decided: Answer) -> Values {
+  if decided is :value(value) { Set.of([value]) } else { Set() }
 }
 
 // A file's markings, and what today's list says about them.
@@ -301,64 +298,65 @@ fn Judge.subject_of(self, decision: Decision) -> Slot? {
   slots.last()
 }
 
-// Returns all the values that the decisions give each marking.
-fn proposed_values(decisions: [Decision], subjects: [Slot?]) -> Marks {
+// The different answers that would change each marking.
+type Proposals = Map<Slot, Set<Answer>>
+
+fn proposed_values(decisions: [Decision], subjects: [Slot?]) -> Proposals {
   require subjects.size == decisions.size
   claim every at, decision in decisions {
-    if not decision.value.is_empty()
-        and decision.value != keep
-        and slip_in(decision) is none
+    if decision.answer is :erase | :value(_)
         and subjects[at] is some(subject)
         and marking_of(subject) is some(marking) {
-      says(result, marking, decision.value)
+      result.get(marking) is some(answers) and answers.has(decision.answer)
     }
   }
 
-  var proposed: Marks = Map()
+  var proposed: Proposals = Map()
   for at, decision in decisions {
-    if not decision.value.is_empty()
-        and decision.value != keep
-        and slip_in(decision) is none
+    if decision.answer is :erase | :value(_)
         and subjects[at] is some(subject)
         and marking_of(subject) is some(marking) {
-      proposed.get_or_insert(marking, Set()).add(decision.value)
+      proposed.get_or_insert(marking, Set()).add(decision.answer)
     }
   }
 
   proposed
 }
 
-fn Judge.verdict_on(self, decision: Decision, about: Slot?, proposed: Marks) -> Verdict {
+fn Judge.verdict_on(self, decision: Decision, about: Slot?, proposed: Proposals) -> Verdict {
   claim if result is :accepted(listed) {
     about == listed
-      and not decision.value.is_empty()
+      and decision.answer is not :missing
       and @listed.has(listed)
       and is_under(decision, @all, listed)
-      and (if decision.value == keep { listed.kind is :remark })
-      and (if decision.value != keep and marking_of(listed) is some(marking) {
-        values_at(proposed, marking).size <= 1
-      })
+      and (if decision.answer is :keep { listed.kind is :remark })
+      and (if decision.answer is not :keep
+          and marking_of(listed) is some(marking)
+          and proposed.get(marking) is some(answers) {
+            answers.size <= 1
+          })
   }
 
   claim result is not :all_kept
-  claim if slip_in(decision) is some(slip) { result == :refused(slip) }
+  claim refuses_mistake(result, decision.answer)
 
-  if decision.value.is_empty() { return :refused(:no_value) }
-  if slip_in(decision) is some(slip) { return :refused(slip) }
+  if flaw_in(decision) is some(flaw) { return :refused(flaw) }
   subject = about else return :refused(:no_list_line)
   if not @has_bars and subject.kind is not :remark { return :refused(:no_file) }
 
-  if decision.value == keep {
+  if decision.answer is :keep {
     if subject.kind is not :remark { return :refused(:nothing_won) }
   } else if marking_of(subject) is some(marking) {
-    if values_at(proposed, marking).size > 1 { return :refused(:contradicted) }
-  } else if decision.value != erased {
+    if proposed.get(marking) is some(answers) and answers.size > 1 {
+      return :refused(:contradicted)
+    }
+  } else if decision.answer is not :erase {
     return :refused(:no_marking)
   }
 
   if @listed.has(subject) and decision.list_line == replace_control_chars(line_for(@all, subject)) {
     :accepted(subject)
-  } else if is_as_decided(@all, subject, decision.value) {
+  } else if is_as_decided(@all, subject, decision.answer) {
     :already_settled
   } else {
     :refused(:out_of_date)
@@ -366,9 +364,13 @@ fn Judge.verdict_on(self, decision: Decision, about: Slot?, proposed: Marks) -> 
 }
 
 // A player who settles on an erasure by hand may leave `erased` in the file.
-fn is_as_decided(all: Marks, subject: Slot, decided: Text) -> Bool {
+fn is_as_decided(all: Marks, subject: Slot, decided: Answer) -> Bool {
   if subject.kind is :remark and all.has(subject) { return false }
-  if decided == keep { return true }
+  if decided is :keep { return true }
   values = values_at(all, marking_of(subject) else return true)
-  if values.is_empty() { decided == erased } else { values == Set.of([decided]) }
+  if decided is :erase {
+    values.all(value => value == erased)
+  } else {
+    values == values_for(decided)
+  }
 }

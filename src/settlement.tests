@@ -4,7 +4,7 @@ import ./score
 // Reads "bar 1, tempo: 80  OR  96 => 80".
 fn decision_of(text: Str) -> Decision {
   (line, some(value)) = text.cut_text(" =>") else panic("a decision has an arrow")
-  Decision { line_number: 1, file: "a.txt", list_line: line, value: value.trim() }
+  Decision { line_number: 1, file: "a.txt", list_line: line, answer: Answer.of(value.trim(), line) }
 }
 
 fn judged(lines: Str, decisions: [Str]) -> List<Text> {
@@ -140,7 +140,7 @@ const keep_all = Decision {
   file: "a.txt",
   list_line: none,
   is_below_name: true,
-  value: keep,
+  answer: :keep,
 }
 
 test "(keep) for a whole file needs each remark on the sheet, whatever comes after NOW" {

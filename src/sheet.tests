@@ -1,7 +1,13 @@
 // Returns each decision as its number, file, list line and value.
 fn read(text: Str) -> List<Text> {
   parse(text).decisions.map(found => {
-    "{found.line_number}|{found.file}|{found.list_line else "-"}|{found.value}"
+    value = match found.answer {
+      :missing => ""
+      :value(words) => "{words}"
+      else => "{found.answer}"
+    }
+
+    "{found.line_number}|{found.file}|{found.list_line else "-"}|{value}"
   })
 }
 
