@@ -67,7 +67,8 @@ fn Score.wrongly_signed(self, slots: Set<Slot>, disputed: Set<Slot>) -> Set<Slot
   var wrong = Set<Slot>()
   for section in @sections {
     section.each_mark(mark => {
-      if slots.has(mark.slot) and mark.has_sign != disputed.has(mark.slot) { wrong.add(mark.slot) }
+      has_sign = mark.sign is not :absent
+      if slots.has(mark.slot) and has_sign != disputed.has(mark.slot) { wrong.add(mark.slot) }
     })
   }
 
@@ -92,16 +93,21 @@ fn spellings_in(sections: [Section], is_wanted: fn(Slot) -> Bool) -> Map<Slot, S
 fn lines_of(slot: Slot, wanted: Marks, wording: Wording) -> List<Line> {
   values = values_at(wanted, slot).keys().sorted()
   spelling = wording.spellings.get(slot) else Spelling { label: slot.name }
-  sign = if wording.disputed.has(slot) { dispute_sign } else { "" }
+  (sign, prefix) = if wording.disputed.has(slot) {
+    (Sign.leading, dispute_sign)
+  } else {
+    (Sign.absent, "")
+  }
+
   values.map(value => {
     (label, is_tight) = (spelling.label, spelling.tight_values.get(value) else spelling.is_tight)
     colon = if is_tight { ":" } else { ": " }
     Line {
       text: placed_in(
         slot.bar,
-        if slot.kind is :remark { label } else { "{sign}{label}{colon}{value}" },
+        if slot.kind is :remark { label } else { "{prefix}{label}{colon}{value}" },
       ),
-      mark: Mark { slot, label, value, has_sign: not sign.is_empty(), is_tight },
+      mark: Mark { slot, label, value, sign, is_tight },
     }
   })
 }

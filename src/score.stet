@@ -17,7 +17,15 @@ type Line { text: Text, mark: Mark? }
 
 // `label` is the slot's name as it was spelled. A tight mark has no space after its colon, which
 // may really be part of a link or a time.
-type Mark { slot: Slot, label: Text, value: Text, has_sign: Bool = false, is_tight: Bool = false }
+type Mark { slot: Slot, label: Text, value: Text, sign: Sign, is_tight: Bool = false }
+
+// How a mark is written with a question mark. Any sign makes it look disputed, so a decision has to
+// put either kind right. But a merge only adds leading ones, so no other is taken to show that a
+// player deleted the rival line. Saved receipts go by that too.
+type Sign =
+  | absent
+  | leading    // The line begins with `dispute_sign`, after a plain indent. It may be a remark.
+  | elsewhere  // It's in a heading, or has another kind of space beside it.
 
 const byte_order_mark = "\u{feff}"
 
@@ -29,10 +37,10 @@ pub fn parse(text: Str) -> Score {
   for line in text.lines() {
     words = single_spaced(line)
     if heading.parse(words, is_indented(line)) is some(found) {
-      first = Line { text: line, mark: parse_mark(found.bar, found.rest) }
+      first = Line { text: line, mark: parse_mark(found.bar, found.rest, line) }
       sections.push(replace(edit section, Section { bar: found.bar, heading: first }))
     } else {
-      section.lines.push(Line { text: line, mark: parse_mark(section.bar, words) })
+      section.lines.push(Line { text: line, mark: parse_mark(section.bar, words, line) })
     }
   }
 
@@ -63,20 +71,31 @@ pub fn is_indented(line: Str) -> Bool {
   false
 }
 
-fn parse_mark(bar: Str, words: Str) -> Mark? {
+// `words` are the single-spaced words of `line`, without any heading.
+fn parse_mark(bar: Str, words: Str, line: Str) -> Mark? {
   if words.is_empty() { return none }
-  (label, value, is_tight) = split_marking(words)
-    else return Mark { slot: Slot { bar, kind: :remark, name: words }, label: words, value: "" }
+  sign = sign_of(words, line)
+  (label, value, is_tight) = split_marking(words) else return Mark {
+    slot: Slot { bar, kind: :remark, name: words },
+    label: words,
+    value: "",
+    sign,
+  }
 
   name = unicode.name_key(label)
   kind: Kind = if name == "tempo" or name.ends_with(" tempo") { :tempo } else { :marking }
-  has_sign = words.starts_with(dispute_sign)
-  Mark { slot: Slot { bar, kind, name }, label, value, has_sign, is_tight }
+  Mark { slot: Slot { bar, kind, name }, label, value, sign, is_tight }
+}
+
+fn sign_of(words: Str, line: Str) -> Sign {
+  if not words.starts_with("?") { return :absent }
+  if line.trim_start().starts_with(dispute_sign) { return :leading }
+  if words.starts_with(dispute_sign) { :elsewhere } else { :absent }
 }
 
 // Returns what these words would say as a line of this bar, or none if they're empty.
 pub fn slot_and_value(bar: Str, words: Str) -> (Slot, Text)? {
-  mark = try parse_mark(bar, words)
+  mark = try parse_mark(bar, words, line: words)
   (mark.slot, mark.value)
 }
 
@@ -126,11 +145,9 @@ pub fn Score.marks_where(self, is_wanted: fn(Slot) -> Bool) -> Marks {
 pub fn Score.settled_slots(self) -> Set<Slot> {
   var signed = Set<Slot>()
   for section in @sections {
-    for line in section.lines {
-      if line.mark is some(mark) and line.text.trim_start().starts_with(dispute_sign) {
-        signed.add(mark.slot)
-      }
-    }
+    section.each_mark(mark => {
+      if mark.sign is :leading { signed.add(mark.slot) }
+    })
   }
 
   if signed.is_empty() { return signed }
