@@ -17,13 +17,42 @@ type Wording { spellings: Map<Slot, Spelling>, disputed: Set<Slot> }
 // How a slot's first line was written. `tight_values` has the same for each value's first line.
 type Spelling { label: Text, is_tight: Bool = false, tight_values: Map<Text, Bool> = Map() }
 
-// Returns this file's text with `wanted` as its markings. Only the slots that differ or have
-// become a disagreement are rewritten, so the players' own layout stays. New names and headings are
-// spelled as they are in `other`, which has to have each bar that's new. A `decided` slot is also
-// rewritten if it's only its sign that's wrong.
-pub fn Score.rewritten(self, wanted: Marks, other: Score, decided: Set<Slot> = Set()) -> Text {
+// A file's markings now, and those that it's to have, of which `disputed` are disagreements. Only
+// the lines of the `changed` slots are rewritten, so the players' own layout stays.
+type Plan { current: Marks, wanted: read Marks, disputed: Set<Slot>, changed: Set<Slot> }
+
+// Returns this file's text with `wanted` as its markings. New names and headings are spelled as
+// they are in `other`, which has to have each bar that's new.
+pub fn Score.rewritten(self, wanted: Marks, other: Score) -> Text {
   claim if succeeds { parse(result).marks() == wanted }
 
+  checked(@text_after(@plan_for(wanted), other), wanted)
+}
+
+// Returns this file's text with a settlement's changes, which are all in bars that it has. A
+// decided slot is rewritten even if it's only its sign that's wrong.
+pub fn Score.settled(self, changes: Marks) -> Text {
+  claim if succeeds {
+    parse(result).marks() == marks.with_changes(@marks(), changes)
+  }
+
+  wanted = marks.with_changes(@marks(), changes)
+  var plan = @plan_for(wanted)
+  plan.changed.add_all(@wrongly_signed(Set.of(changes.keys()), plan.disputed))
+  var text = @text_after(plan, self)
+
+  // An empty file would be taken for one that hasn't arrived, and the same sheet would be refused.
+  if text.is_empty() { text = "\n" }
+  checked(text, wanted)
+}
+
+fn checked(take text: Text, wanted: Marks) -> Text {
+  if parse(text).marks() != wanted { fail Unwritable {} }
+  text
+}
+
+// Plans to rewrite the slots that differ or have become a disagreement.
+fn Score.plan_for(self, wanted: Marks) -> Plan {
   current = @marks()
   disputed = Set.of(discussion.disputed_slots(wanted))
   var changed = disputed.difference(Set.of(discussion.disputed_slots(current)))
@@ -31,8 +60,11 @@ pub fn Score.rewritten(self, wanted: Marks, other: Score, decided: Set<Slot> = S
     if values_at(wanted, slot) != values { changed.add(slot) }
   }
 
-  if not decided.is_empty() { changed.add_all(@wrongly_signed(decided, disputed)) }
+  Plan { current, wanted, disputed, changed }
+}
 
+fn Score.text_after(self, take plan: Plan, other: Score) -> Text {
+  Plan { current, wanted, disputed, changed } = take plan
   spellings =
     spellings_in(@sections + other.sections, slot => changed.has(slot) or not current.has(slot))
   wording = Wording { spellings, disputed }
@@ -46,21 +78,7 @@ pub fn Score.rewritten(self, wanted: Marks, other: Score, decided: Set<Slot> = S
   }
 
   score.add(additions, wanted, other)
-  var text = score.text()
-
-  // An empty file would be taken for one that hasn't arrived, and the same sheet would be refused.
-  if text.is_empty() and not decided.is_empty() { text = "\n" }
-  if parse(text).marks() != wanted { fail Unwritable {} }
-  text
-}
-
-// Returns this file's text with a settlement's changes, which are all in bars that it has.
-pub fn Score.settled(self, changes: Marks) -> Text {
-  claim if succeeds {
-    parse(result).marks() == marks.with_changes(@marks(), changes)
-  }
-
-  @rewritten(marks.with_changes(@marks(), changes), self, decided: Set.of(changes.keys()))
+  score.text()
 }
 
 fn Score.wrongly_signed(self, slots: Set<Slot>, disputed: Set<Slot>) -> Set<Slot> {
